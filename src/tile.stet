@@ -53,6 +53,14 @@ pub proof fn corners_are_enough(cell: Cell, box: Rect, x: Int, y: Int) {
   claim if cell.is_solid_at(x, y) { cell.hits(box.area()) }
 }
 
+// Whether this is a one-way floor that the box's feet would pass in a fall of `distance`.
+pub spec fn Cell.catches(self, box: Rect, distance: Int) -> Bool {
+  @tile is :one_way
+    and box.left < @left + @size
+    and @left < box.right
+    and box.bottom <= @top < box.bottom + distance
+}
+
 // Returns the bounds of what's solid in the rows that the box covers. To a box that moves sideways,
 // the tile is just that rectangle.
 fn Cell.solid_in_rows(self, box: Rect) -> Rect? {

@@ -1,0 +1,6 @@
+// Why a call was refused. A refused call changes nothing.
+pub type Problem =
+  // There are no tiles, or the last row is incomplete.
+  | bad_map_shape
+  // The map is wider or taller than `max_number` subpixels.
+  | map_too_large

@@ -1,0 +1,148 @@
+// The tile map, and sweeps of a box across it.
+
+import ./problem { Problem }
+import ./rect { Area, Direction, Length, Rect }
+import ./tile { Cell, Tile }
+
+pub type Terrain {
+  tiles: List<Tile>,
+  tile_size: Length,
+  columns: Length,
+  rows: Length,
+  pub readonly width: Length,
+  pub readonly height: Length,
+}
+  claim @tiles.size == @rows * @columns
+  claim @width == @columns * @tile_size and @height == @rows * @tile_size
+
+// `tiles` has the rows one after another, from the top.
+pub fn Terrain.new(tiles: [Tile], columns: Length, tile_size: Length) -> Terrain fails Problem {
+  if tiles.is_empty() or tiles.size % columns != 0 { fail :bad_map_shape }
+  rows = Length.of(tiles.size / columns) else fail :map_too_large
+  width = Length.of(columns * tile_size) else fail :map_too_large
+  height = Length.of(rows * tile_size) else fail :map_too_large
+  Terrain { tiles, tile_size, columns, rows, width, height }
+}
+
+spec fn Terrain.has_inside(self, area: Area) -> Bool {
+  0 <= area.left and area.right <= @width and 0 <= area.top and area.bottom <= @height
+}
+
+// Whether the area is inside the map, and covers no solid part of any tile.
+pub spec fn Terrain.is_clear(self, area: Area) -> Bool {
+  @has_inside(area) and every row in 0..@rows {
+    every column in 0..@columns { not @cell(column, row).hits(area) }
+  }
+}
+
+fn Terrain.cell(self, column: Int, row: Int) -> Cell {
+  Cell {
+    tile: @tiles[row * @columns + column],
+    left: column * @tile_size,
+    top: row * @tile_size,
+    size: @tile_size,
+  }
+}
+
+// Returns the first row or column that has a subpixel in `from..to`, and the one after the last.
+fn Terrain.lines(self, from: Int, to: Int) -> (Int, Int) {
+  (from / @tile_size, (to - 1) / @tile_size + 1)
+}
+
+pub fn Terrain.fits(self, box: Rect) -> Bool {
+  claim result == @is_clear(box.area())
+
+  if not Rect.at(0, 0, @width, @height).contains(box) { return false }
+  (first_row, end_row) = @lines(box.top, box.bottom)
+  (first_column, end_column) = @lines(box.left, box.right)
+  for row in first_row..end_row {
+    for column in first_column..end_column {
+      if @cell(column, row).overlaps(box) { return false }
+    }
+  }
+
+  true
+}
+
+// Returns how much of `distance` the box can move before it touches something solid. It looks at
+// every tile on the way, so speed can't carry a box through one.
+pub fn Terrain.room(self, box: Rect, direction: Direction, distance: Size) -> Size {
+  proved require @is_clear(box.area())
+  claim result <= distance
+  claim @is_clear(box.path(direction, result))
+  claim if result < distance { not @is_clear(box.path(direction, result + 1)) }
+
+  to_edge = match direction {
+    :left => box.left
+    :right => @width - box.right
+    :up => box.top
+    :down => @height - box.bottom
+  }
+
+  reach: Size = min(distance, to_edge)
+  swept = box.swept(direction, reach)
+  (first_row, end_row) = @lines(swept.top, swept.bottom)
+  (first_column, end_column) = @lines(swept.left, swept.right)
+  var room = reach
+  for row in first_row..end_row {
+    invariant room <= reach and (room == reach or not @is_clear(box.path(direction, room + 1)))
+    invariant every r in 0..row {
+      every c in 0..@columns { not @cell(c, r).hits(box.path(direction, room)) }
+    }
+
+    for column in first_column..end_column {
+      invariant room <= reach and (room == reach or not @is_clear(box.path(direction, room + 1)))
+      invariant every r in 0..row {
+        every c in 0..@columns { not @cell(c, r).hits(box.path(direction, room)) }
+      }
+
+      invariant every c in 0..column { not @cell(c, row).hits(box.path(direction, room)) }
+
+      room = @cell(column, row).room(box, direction, room)
+    }
+  }
+
+  room
+}
+
+// Whether a fall of `distance` would take the box's feet through the top of a one-way tile.
+pub spec fn Terrain.crosses_one_way(self, box: Rect, distance: Int) -> Bool {
+  any row in 0..@rows {
+    any column in 0..@columns { @cell(column, row).catches(box, distance) }
+  }
+}
+
+// Returns how much of `distance` the box can fall before it lands on a tile of any kind.
+pub fn Terrain.room_to_fall(self, box: Rect, distance: Size) -> Size {
+  proved require @is_clear(box.area())
+  claim result <= distance
+  claim @is_clear(box.path(:down, result)) and not @crosses_one_way(box, result)
+  claim if result < distance {
+    not @is_clear(box.path(:down, result + 1)) or @crosses_one_way(box, result + 1)
+  }
+
+  reach = @room(box, :down, distance)
+  (first_row, end_row) = @lines(box.bottom, box.bottom + reach)
+  (first_column, end_column) = @lines(box.left, box.right)
+  var room = reach
+  for row in first_row..end_row {
+    invariant room <= reach and (room == reach or @crosses_one_way(box, room + 1))
+    invariant every r in 0..row {
+      every c in 0..@columns { not @cell(c, r).catches(box, room) }
+    }
+
+    for column in first_column..end_column {
+      invariant room <= reach and (room == reach or @crosses_one_way(box, room + 1))
+      invariant every r in 0..row {
+        every c in 0..@columns { not @cell(c, r).catches(box, room) }
+      }
+
+      invariant every c in 0..column { not @cell(c, row).catches(box, room) }
+
+      cell = @cell(column, row)
+      if cell.tile is :one_way { room = box.room_before(cell.square(), :down, room) }
+    }
+  }
+
+  room
+}
