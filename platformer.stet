@@ -1,7 +1,7 @@
 // Moves a platform game's characters over tiles and moving platforms, in whole subpixels.
 
-import ./src/terrain
+import ./src/scene
 import ./src/tile
 
-pub type Terrain = terrain.Terrain
+pub type Scene = scene.Scene
 pub type Tile = tile.Tile
