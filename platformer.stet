@@ -2,6 +2,7 @@
 
 import ./src/scene
 import ./src/tile
+import ./src/travel
 
 pub type Scene = scene.Scene
 pub type Tile = tile.Tile

@@ -97,3 +97,10 @@ pub spec fn Rect.path(self, direction: Direction, distance: Int) -> Area {
     :down => @span(0, distance)
   }
 }
+
+pub spec fn Rect.is_shift_of(self, start: Rect, dx: Int, dy: Int) -> Bool {
+  @left == start.left + dx
+    and @right == start.right + dx
+    and @top == start.top + dy
+    and @bottom == start.bottom + dy
+}

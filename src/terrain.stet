@@ -6,7 +6,7 @@ import ./tile { Cell, Tile }
 
 pub type Terrain {
   tiles: List<Tile>,
-  tile_size: Length,
+  pub readonly tile_size: Length,
   columns: Length,
   rows: Length,
   pub readonly width: Length,

@@ -1,0 +1,94 @@
+// Moves a box through a scene, up and down its slopes. Every move is made of the scene's sweeps.
+
+import ./rect { Coordinate, Direction, Rect }
+import ./scene { Scene }
+
+// Moves the box sideways by up to `dx`, climbing slopes on the way. With `hugs_ground`, a box
+// that's standing also follows them downhill.
+pub fn walk(scene: Scene, start: Rect, dx: Int, hugs_ground: Bool) -> Rect {
+  proved require scene.terrain.is_clear(start.area())
+  claim scene.terrain.is_clear(result.area())
+  claim if dx == 0 or (not hugs_ground and scene.is_open(start.span(dx, 0))) {
+    result.is_shift_of(start, dx, 0)
+  }
+
+  direction: Direction = if dx < 0 { :left } else { :right }
+  var box = start, remaining = dx.abs()
+  while remaining > 0 {
+    invariant scene.terrain.is_clear(box.area()) and 0 <= remaining <= dx.abs()
+    invariant if dx == 0 or (not hugs_ground and scene.is_open(start.span(dx, 0))) {
+      box.is_shift_of(start, if dx < 0 { dx + remaining } else { dx - remaining }, 0)
+    }
+
+    length = stride_length(scene, box, direction, remaining)
+    next = stride(scene, box, direction, length, hugs_ground)
+    if (next.left - box.left).abs() < length { return next }
+    box = next
+    remaining -= length
+  }
+
+  box
+}
+
+// Returns how far the box can go before one of its sides crosses the edge of a tile or a deck, or 1
+// if it's about to. Over such a stretch the ceiling is level, and the floor has no step and no
+// crest, so one stride ends just where many strides of one subpixel would.
+fn stride_length(scene: Scene, box: Rect, direction: Direction, limit: Size) -> Size {
+  require limit >= 1
+  claim 1 <= result <= limit
+
+  // With x measured in the direction of travel, one calculation serves for left and right.
+  sign = if direction is :left { -1 } else { 1 }
+  (back, front) = if direction is :left { (-box.right, -box.left) } else { (box.left, box.right) }
+  var length = limit
+  for side in [back + 1, front] {
+    length = min(length, (-side).floor_mod(scene.terrain.tile_size))
+    for deck in scene.decks {
+      for edge in [sign * deck.box.left, sign * deck.box.right] {
+        if edge >= side { length = min(length, edge - side) }
+      }
+    }
+  }
+
+  max(length, 1)
+}
+
+// Moves the box sideways by up to `length`. No slope is steeper than 45 degrees, so it never has to
+// rise or sink by more than it advances.
+fn stride(
+  scene: Scene,
+  start: Rect,
+  direction: Direction,
+  length: Size,
+  hugs_ground: Bool,
+) -> Rect {
+  proved require scene.terrain.is_clear(start.area())
+  claim scene.terrain.is_clear(result.area())
+  claim if not hugs_ground and scene.is_open(start.path(direction, length)) {
+    result == start.moved(direction, length)
+  }
+
+  level = scene.room(start, direction, length)
+  var box = start.moved(direction, level)
+  if level < length { box = climb(scene, box, direction, length - level) }
+
+  if hugs_ground and scene.room_to_fall(start, 1) == 0 {
+    drop = scene.room_to_fall(box, length + 1)
+    if drop <= length { box = box.moved(:down, drop) }
+  }
+
+  box
+}
+
+// Lifts the box, moves it sideways, and lowers it again as far as it can go back.
+fn climb(scene: Scene, start: Rect, direction: Direction, length: Size) -> Rect {
+  proved require scene.terrain.is_clear(start.area())
+  claim scene.terrain.is_clear(result.area())
+
+  rise = scene.room(start, :up, length)
+  lifted = start.moved(:up, rise)
+  across = lifted.moved(direction, scene.room(lifted, direction, length))
+
+  // This isn't a fall, or the box would land on one-way floors that it was only lifted past.
+  across.moved(:down, scene.room(across, :down, rise))
+}
