@@ -3,6 +3,56 @@
 import ./rect { Coordinate, Direction, Rect }
 import ./scene { Scene }
 
+// Where a move ended, and what cut it short.
+pub data Trip {
+  box: Rect,
+  hit_wall: Bool = false,
+  hit_floor: Bool = false,
+  hit_ceiling: Bool = false,
+}
+
+// Moves the box by up to (dx, dy), and lets it slide along whatever it hits. It goes across and
+// then up or down, in slices that keep it within about a quarter of a tile of the straight line.
+pub fn travel(scene: Scene, start: Rect, dx: Coordinate, dy: Coordinate) -> Trip {
+  proved require scene.terrain.is_clear(start.area())
+  claim scene.terrain.is_clear(result.box.area())
+  claim if dx == 0 and dy >= 0 and any deck in scene.decks { deck.supports(start) } {
+    result.box == start
+  }
+
+  slice_length = scene.terrain.tile_size.ceil_div(4)
+  var trip = Trip { box: start }, remaining_x: Int = dx, remaining_y: Int = dy
+  while remaining_x != 0 or remaining_y != 0 {
+    invariant scene.terrain.is_clear(trip.box.area())
+    invariant if dx == 0 and dy >= 0 and any deck in scene.decks { deck.supports(start) } {
+      trip.box == start and remaining_x == 0 and remaining_y >= 0
+    }
+
+    slices = max(min(remaining_x.abs(), remaining_y.abs()).ceil_div(slice_length), 1)
+    (step_x, step_y) = (remaining_x / slices, remaining_y / slices)
+    across = walk(scene, trip.box, step_x, hugs_ground: dy >= 0)
+    next = rise_or_fall(scene, across, step_y)
+    if across.left != trip.box.left + step_x { trip.hit_wall = true }
+    if next.top < across.top + step_y { trip.hit_floor = true }
+    if next.top > across.top + step_y { trip.hit_ceiling = true }
+
+    trip.box = next
+    remaining_x = if trip.hit_wall { 0 } else { remaining_x - step_x }
+    remaining_y = if trip.hit_floor or trip.hit_ceiling { 0 } else { remaining_y - step_y }
+  }
+
+  trip
+}
+
+// Moves the box up or down by up to `dy`.
+pub fn rise_or_fall(scene: Scene, start: Rect, dy: Int) -> Rect {
+  proved require scene.terrain.is_clear(start.area())
+  claim scene.terrain.is_clear(result.area())
+
+  if dy < 0 { return start.moved(:up, scene.room(start, :up, -dy)) }
+  start.moved(:down, scene.room_to_fall(start, dy))
+}
+
 // Moves the box sideways by up to `dx`, climbing slopes on the way. With `hugs_ground`, a box
 // that's standing also follows them downhill.
 pub fn walk(scene: Scene, start: Rect, dx: Int, hugs_ground: Bool) -> Rect {

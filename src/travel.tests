@@ -39,6 +39,19 @@ test "a walker isn't pulled down over a ledge" {
   expect walk(Scene { terrain, decks: [] }, Rect.at(0, 6, 4, 4), 25, true) == Rect.at(25, 6, 4, 4)
 }
 
+test "a fast diagonal fall hits the ledge that lies on its line" {
+  terrain = drawn([".....", ".....", "..-..", ".....", "....."])
+  trip = travel(Scene { terrain, decks: [] }, Rect.at(5, 0, 4, 4), 40, 40)
+  expect trip == Trip { box: Rect.at(45, 16, 4, 4), hit_floor: true }
+}
+
+test "a box slides into the corner that it's thrown at" {
+  terrain = drawn(["...", "..."])
+  scene = Scene { terrain, decks: [] }
+  trip = travel(scene, Rect.at(20, 5, 4, 4), -1_000_000_000, -1_000_000_000)
+  expect trip == Trip { box: Rect.at(0, 0, 4, 4), hit_wall: true, hit_ceiling: true }
+}
+
 // A slow model, which looks at each subpixel and moves by one at a time.
 data Model { tiles: List<Tile>, size: Int, decks: List<Deck> }
 
