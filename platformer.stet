@@ -2,7 +2,7 @@
 
 import ./src/scene
 import ./src/tile
-import ./src/travel
+import ./src/character
 
 pub type Scene = scene.Scene
 pub type Tile = tile.Tile

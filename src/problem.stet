@@ -4,3 +4,5 @@ pub type Problem =
   | bad_map_shape
   // The map is wider or taller than `max_number` subpixels.
   | map_too_large
+  // The character would be outside the map, or inside a solid tile or platform.
+  | no_room

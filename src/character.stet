@@ -1,0 +1,125 @@
+// One character's state, and what a tick does to it.
+
+import ./jump { JumpTimer, JumpWindows }
+import ./problem { Problem }
+import ./rect { Coordinate, Rect, max_number }
+import ./scene { Scene }
+import ./travel { travel }
+
+// Subpixels per tick. As an acceleration, it's the change in speed in one tick.
+pub type Speed = Int where 0 <= it <= max_number
+
+// How a character handles.
+pub data Tuning {
+  run_speed: Speed,
+  // These two are for speeding up, turning and stopping alike.
+  ground_acceleration: Speed,
+  air_acceleration: Speed,
+  gravity: Speed,
+  // Gravity doesn't speed up a fall beyond this.
+  fall_speed: Speed,
+  jump_speed: Speed,
+  // Letting go of the button slows a jump to this. Make it `jump_speed` for jumps of one height.
+  released_jump_speed: Speed,
+  windows: JumpWindows,
+}
+
+// Which buttons are down. A press is a tick in which `jump` is down after one in which it wasn't.
+pub data Buttons { left: Bool = false, right: Bool = false, jump: Bool = false }
+
+// What a character is standing on.
+pub type Footing = air | tiles
+
+// What happened to a character in the latest tick.
+pub data Events {
+  jumped: Bool = false,
+  // It was in the air, and came down on a floor.
+  landed: Bool = false,
+  // It was rising, and its head was stopped.
+  hit_ceiling: Bool = false,
+}
+
+pub data Character {
+  box: Rect,
+  tuning: Tuning,
+  footing: Footing,
+  velocity_x: Coordinate = 0,
+  velocity_y: Coordinate = 0,
+  buttons: Buttons = Buttons {},
+  timer: JumpTimer = JumpTimer {},
+  // Its upward speed comes from a jump, and not from the game, so the button can cut it short.
+  is_jumping: Bool = false,
+  events: Events = Events {},
+}
+
+pub fn Character.new(scene: Scene, box: Rect, tuning: Tuning) -> Character fails Problem {
+  claim succeeds == scene.is_open(box.area())
+  claim if succeeds { result.box == box }
+
+  if not scene.fits(box) { fail :no_room }
+  Character { box, tuning, footing: find_footing(scene, box) }
+}
+
+pub fn Character.tick(edit self, scene: Scene) {
+  proved require scene.terrain.is_clear(@box.area())
+  claim scene.terrain.is_clear(@box.area())
+
+  // One that touched down and slid off again within a tick still gets its grace period.
+  is_grounded = @footing is not :air or @events.landed
+  jumped = @timer.tick(@tuning.windows, is_grounded, @buttons.jump)
+  @steer()
+  if jumped { @take_off() } else { @apply_gravity() }
+
+  trip = travel(scene, @box, @velocity_x, @velocity_y)
+  @box = trip.box
+  if trip.hit_wall { @velocity_x = 0 }
+  if trip.hit_ceiling { @velocity_y = 0 }
+
+  was_airborne = @footing is :air or jumped
+  @footing = if @velocity_y < 0 { :air } else { find_footing(scene, @box) }
+  touched_floor = trip.hit_floor or @footing is not :air
+  if touched_floor { @velocity_y = 0 }
+  @events = Events { jumped, landed: was_airborne and touched_floor, hit_ceiling: trip.hit_ceiling }
+}
+
+fn Character.steer(edit self) {
+  target = (Int(@buttons.right) - Int(@buttons.left)) * @tuning.run_speed
+  limit = if @footing is :air { @tuning.air_acceleration } else { @tuning.ground_acceleration }
+  @velocity_x += (target - @velocity_x).clamp(-limit, limit)
+}
+
+// A jump never slows down a character that the game has launched faster.
+fn Character.take_off(edit self) {
+  @is_jumping = @velocity_y > -@tuning.jump_speed
+  if @is_jumping { @velocity_y = -@tuning.jump_speed }
+}
+
+fn Character.apply_gravity(edit self) {
+  if @velocity_y < @tuning.fall_speed {
+    @velocity_y = min(@velocity_y + @tuning.gravity, @tuning.fall_speed)
+  }
+
+  if @is_jumping and not @buttons.jump {
+    @velocity_y = max(@velocity_y, -@tuning.released_jump_speed)
+  }
+}
+
+pub fn Character.launch(edit self, velocity_x: Coordinate, velocity_y: Coordinate) {
+  // A game that only changes the sideways speed hasn't taken over the jump.
+  if velocity_y != @velocity_y { @is_jumping = false }
+  (@velocity_x, @velocity_y) = (velocity_x, velocity_y)
+}
+
+// Starts again at rest in another place. A button that's still down doesn't count as a new press.
+pub fn Character.place(edit self, scene: Scene, x: Coordinate, y: Coordinate) fails Problem {
+  claim if succeeds { scene.is_open(@box.area()) } else { self == old self }
+
+  fresh = Character.new(scene, @box.shifted(x - @box.left, y - @box.top), @tuning)
+  self = Character { ..fresh, buttons: @buttons, timer: JumpTimer { was_held: @timer.was_held } }
+}
+
+fn find_footing(scene: Scene, box: Rect) -> Footing {
+  proved require scene.terrain.is_clear(box.area())
+
+  if scene.terrain.room_to_fall(box, 1) == 0 { :tiles } else { :air }
+}
