@@ -1,8 +1,88 @@
-// Moves a platform game's characters over tiles and moving platforms, in whole subpixels.
+// Moves a platform game's characters over tiles and moving platforms, in whole subpixels. x grows
+// to the right and y grows downward, and a box's position is its top left corner.
 
-import ./src/scene
-import ./src/tile
-import ./src/character
+import ./src/character { Buttons, Character, Events, Footing, Tuning }
+import ./src/problem { Problem }
+import ./src/rect { Coordinate, Length, Rect }
+import ./src/scene { Scene }
+import ./src/terrain { Terrain }
+import ./src/tile { Tile }
 
-pub type Scene = scene.Scene
-pub type Tile = tile.Tile
+// A level and all that moves in it.
+pub type World { terrain: Terrain, characters: Map<Int, Character> = Map(), next_id: Int = 0 }
+  // No character is ever inside a solid tile or a slope, or outside the map.
+  claim every _, character in @characters { @terrain.is_clear(character.box.area()) }
+
+// A character as the latest tick left it.
+pub data Report {
+  x: Int,
+  y: Int,
+  // Its own velocity, which leaves out what slopes and platforms add.
+  velocity_x: Int,
+  velocity_y: Int,
+  footing: Footing,
+  events: Events,
+}
+
+// Copies a map whose rows come one after another, from the top. A tile is a square of `tile_size`
+// subpixels, and all that's outside the map is solid.
+export fn World.new(tiles: [Tile], columns: Length, tile_size: Length) -> World fails Problem {
+  World { terrain: Terrain.new(tiles, columns, tile_size) }
+}
+
+// Adds a character at rest, and returns an id that's never used for another.
+export fn World.add_character(
+  edit self,
+  x: Coordinate,
+  y: Coordinate,
+  width: Length,
+  height: Length,
+  tuning: Tuning,
+) -> Int fails Problem {
+  scene = Scene { terrain: @terrain, decks: [] }
+  character = Character.new(scene, Rect.at(x, y, width, height), tuning)
+  id = @next_id
+  @characters[id] = character
+  @next_id += 1
+  id
+}
+
+export fn World.remove_character(edit self, id: Int) fails Problem {
+  _ = @characters.swap_remove(id) else fail :unknown_character
+}
+
+// Puts a character at rest in a new place, as for a door or a new life.
+export fn World.place_character(edit self, id: Int, x: Coordinate, y: Coordinate) fails Problem {
+  edit character = @characters.get(id) else fail :unknown_character
+  character.place(Scene { terrain: @terrain, decks: [] }, x, y)
+}
+
+// Replaces a character's velocity, as for a spring or a blow.
+export fn World.set_velocity(edit self, id: Int, x: Coordinate, y: Coordinate) fails Problem {
+  edit character = @characters.get(id) else fail :unknown_character
+  character.launch(x, y)
+}
+
+// Says which of a character's buttons are down, from the next tick until they're set again.
+export fn World.set_buttons(edit self, id: Int, buttons: Buttons) fails Problem {
+  edit character = @characters.get(id) else fail :unknown_character
+  character.buttons = buttons
+}
+
+// Moves everything by one tick. Characters don't collide with each other.
+export fn World.tick(edit self) {
+  scene = Scene { terrain: @terrain, decks: [] }
+  for _, edit character in @characters { character.tick(scene) }
+}
+
+export fn World.character(self, id: Int) -> Report fails Problem {
+  character = @characters.get(id) else fail :unknown_character
+  Report {
+    x: character.box.left,
+    y: character.box.top,
+    velocity_x: character.velocity_x,
+    velocity_y: character.velocity_y,
+    footing: character.footing,
+    events: character.events,
+  }
+}

@@ -6,3 +6,5 @@ pub type Problem =
   | map_too_large
   // The character would be outside the map, or inside a solid tile or platform.
   | no_room
+  // No character has that id, or it has been removed.
+  | unknown_character

@@ -1,0 +1,94 @@
+// Tests the library as a C game sees it.
+#include "platformer.h"
+
+#include <stdio.h>
+#include <stdlib.h>
+
+#define CHECK(condition)                                                      \
+  do {                                                                        \
+    if (!(condition)) {                                                       \
+      fprintf(stderr, "%s:%d: failed: %s\n", __FILE__, __LINE__, #condition); \
+      exit(1);                                                                \
+    }                                                                         \
+  } while (0)
+
+enum { TILE = 4096, HERO = 2048, COLUMNS = 4, ROWS = 8, LEDGE_TOP = 4 * TILE };
+
+static const platformer_Tuning tuning = {
+    .run_speed = 512,
+    .ground_acceleration = 512,
+    .air_acceleration = 64,
+    .gravity = 64,
+    .fall_speed = 1536,
+    .jump_speed = 1024,
+    .released_jump_speed = 512,
+    .windows = {.grace_ticks = 6, .buffer_ticks = 6},
+};
+
+// An empty room with one ledge, halfway up its left wall.
+static platformer_World new_room(void) {
+  platformer_Tile tiles[ROWS * COLUMNS] = {[4 * COLUMNS] = platformer_Tile_one_way};
+  platformer_WorldOrProblem made =
+      platformer_World_new((platformer_TileSlice){tiles, ROWS * COLUMNS}, COLUMNS, TILE);
+  CHECK(made.kind == platformer_WorldOrProblem_ok);
+  return made.ok;
+}
+
+static int64_t add_hero(platformer_World *world, int64_t x, int64_t y) {
+  platformer_IntOrProblem added = platformer_World_add_character(world, x, y, HERO, HERO, &tuning);
+  CHECK(added.kind == platformer_IntOrProblem_ok);
+  return added.ok;
+}
+
+static platformer_Report play(platformer_World *world, int64_t hero, platformer_Buttons buttons) {
+  CHECK(platformer_World_set_buttons(world, hero, &buttons).kind == platformer_NothingOrProblem_ok);
+  platformer_World_tick(world);
+  platformer_ReportOrProblem report = platformer_World_character(world, hero);
+  CHECK(report.kind == platformer_ReportOrProblem_ok);
+  return report.ok;
+}
+
+static void test_thin_floor_holds_at_top_speed(void) {
+  platformer_World world = new_room();
+  int64_t hero = add_hero(&world, 0, 0);
+  CHECK(platformer_World_set_velocity(&world, hero, 0, platformer_max_number).kind ==
+        platformer_NothingOrProblem_ok);
+  platformer_Report report = play(&world, hero, (platformer_Buttons){0});
+  CHECK(report.y + HERO == LEDGE_TOP && report.events.landed);
+  platformer_drop_World(&world);
+}
+
+static void test_late_jump_fires_once(void) {
+  for (int press = 1; press <= 8; press++) {
+    platformer_World world = new_room();
+    int64_t hero = add_hero(&world, TILE - 1, LEDGE_TOP - HERO);
+    CHECK(play(&world, hero, (platformer_Buttons){.right = true}).y + HERO > LEDGE_TOP);
+
+    int jumps = 0;
+    for (int tick = 1; tick <= 12; tick++) {
+      bool is_mashing = tick >= press && (tick - press) % 2 == 0;
+      jumps += play(&world, hero, (platformer_Buttons){.jump = is_mashing}).events.jumped;
+    }
+    CHECK(jumps == (press <= tuning.windows.grace_ticks ? 1 : 0));
+    platformer_drop_World(&world);
+  }
+}
+
+static void test_bad_input_is_refused(void) {
+  platformer_World world = new_room();
+  platformer_ReportOrProblem report = platformer_World_character(&world, -1);
+  CHECK(report.kind == platformer_ReportOrProblem_failed);
+  CHECK(report.failed == platformer_Problem_unknown_character);
+  platformer_drop_World(&world);
+
+  static const platformer_Tile unknown_tile = 99;
+  static const platformer_TileSlice tiles = {&unknown_tile, 1};
+  CHECK(platformer_TRY(NULL, platformer_World_new(tiles, 1, TILE)) != platformer_RETURNED);
+}
+
+int main(void) {
+  test_thin_floor_holds_at_top_speed();
+  test_late_jump_fires_once();
+  test_bad_input_is_refused();
+  puts("The C tests passed.");
+}
