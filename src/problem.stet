@@ -8,3 +8,7 @@ pub type Problem =
   | no_room
   // No character has that id, or it has been removed.
   | unknown_character
+  // A platform's path has no waypoints.
+  | empty_path
+  // No platform has that id.
+  | unknown_platform

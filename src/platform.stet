@@ -1,0 +1,57 @@
+// Platforms that follow paths. Nothing stops one: they pass through tiles and each other.
+
+import ./problem { Problem }
+import ./rect { Coordinate, Length, Rect }
+import ./scene { Deck, PlatformKind }
+
+// A place on a platform's path, for its top left corner.
+pub data Waypoint {
+  x: Coordinate,
+  y: Coordinate,
+  // How long it takes from here to the next waypoint, or from the last back to the first.
+  ticks: Length,
+}
+
+pub type Platform {
+  kind: PlatformKind,
+  width: Length,
+  height: Length,
+  path: List<Waypoint>,
+  leg: Size = 0,
+  ticks_on_leg: Size = 0,
+} where leg < path.size and ticks_on_leg < path[leg].ticks
+
+// What a platform does in one tick. `deck` is where it starts.
+pub data Move { deck: Deck, dx: Int, dy: Int }
+
+pub fn Move.end(self) -> Deck { Deck { ..@deck, box: @deck.box.shifted(@dx, @dy) } }
+
+pub fn Platform.new(kind: PlatformKind, width: Length, height: Length, path: [Waypoint]) -> Platform
+    fails Problem {
+  if path.is_empty() { fail :empty_path }
+  Platform { kind, width, height, path }
+}
+
+// The position is worked out afresh from the waypoints, so rounding never adds up to a drift.
+pub fn Platform.deck(self) -> Deck {
+  start = @path[@leg]
+  end = @path[(@leg + 1) % @path.size]
+  x = start.x + (end.x - start.x) * @ticks_on_leg / start.ticks
+  y = start.y + (end.y - start.y) * @ticks_on_leg / start.ticks
+  Deck { box: Rect.at(x, y, @width, @height), kind: @kind }
+}
+
+pub fn Platform.advance(edit self) -> Move {
+  claim result.deck == (old self).deck() and result.end() == @deck()
+
+  deck = @deck()
+  if @ticks_on_leg + 1 < @path[@leg].ticks {
+    @ticks_on_leg += 1
+  } else {
+    @ticks_on_leg = 0
+    @leg = (@leg + 1) % @path.size
+  }
+
+  end = @deck().box
+  Move { deck, dx: end.left - deck.box.left, dy: end.top - deck.box.top }
+}

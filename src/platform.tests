@@ -1,0 +1,23 @@
+expect Platform.new(:solid, 1, 1, []) fails :empty_path
+
+test "a platform spreads an uneven distance over a leg, waits, and goes back" {
+  var platform = Platform.new(:solid, 1, 1, [
+    Waypoint { x: 0, y: 0, ticks: 3 },
+    Waypoint { x: 10, y: -4, ticks: 1 },
+    Waypoint { x: 10, y: -4, ticks: 2 },
+  ])
+  steps = List.filled_by(7, _ => platform.advance()).map(move => (move.dx, move.dy))
+  expect steps == [(3, -1), (3, -1), (4, -2), (0, 0), (-5, 2), (-5, 2), (3, -1)]
+}
+
+test "a platform reaches each waypoint on time, lap after lap" (
+  stops: List<(Coordinate, Coordinate, u8)>,
+) {
+  path = stops.map(((x, y, extra)) => Waypoint { x, y, ticks: 1 + Int(extra) })
+  if path.is_empty() { return }
+  var platform = Platform.new(:solid, 1, 1, path)
+  for waypoint in path + path {
+    expect platform.deck().box == Rect.at(waypoint.x, waypoint.y, 1, 1)
+    for _ in 0..waypoint.ticks { _ = platform.advance() }
+  }
+}
