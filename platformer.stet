@@ -2,14 +2,20 @@
 // to the right and y grows downward, and a box's position is its top left corner.
 
 import ./src/character { Buttons, Character, Events, Footing, Tuning }
+import ./src/platform { Move, Platform, Waypoint }
 import ./src/problem { Problem }
 import ./src/rect { Coordinate, Length, Rect }
-import ./src/scene { Scene }
+import ./src/scene { Deck, PlatformKind, Scene }
 import ./src/terrain { Terrain }
 import ./src/tile { Tile }
 
 // A level and all that moves in it.
-pub type World { terrain: Terrain, characters: Map<Int, Character> = Map(), next_id: Int = 0 }
+pub type World {
+  terrain: Terrain,
+  platforms: List<Platform> = [],
+  characters: Map<Int, Character> = Map(),
+  next_id: Int = 0,
+}
   // No character is ever inside a solid tile or a slope, or outside the map.
   claim every _, character in @characters { @terrain.is_clear(character.box.area()) }
 
@@ -30,6 +36,27 @@ export fn World.new(tiles: [Tile], columns: Length, tile_size: Length) -> World 
   World { terrain: Terrain.new(tiles, columns, tile_size) }
 }
 
+// Adds a platform at the start of a path that it follows forever. With one waypoint it stands
+// still, and with two it goes back and forth. Returns its id, counting from 0.
+export fn World.add_platform(
+  edit self,
+  kind: PlatformKind,
+  width: Length,
+  height: Length,
+  path: [Waypoint],
+) -> Int fails Problem {
+  @platforms.push(Platform.new(kind, width, height, path))
+  @platforms.size - 1
+}
+
+// Returns where a platform is now.
+export fn World.platform(self, id: Int) -> Rect fails Problem {
+  platform = @platforms.get(id) else fail :unknown_platform
+  platform.deck().box
+}
+
+fn World.decks(self) -> List<Deck> { @platforms.map(platform => platform.deck()) }
+
 // Adds a character at rest, and returns an id that's never used for another.
 export fn World.add_character(
   edit self,
@@ -39,7 +66,8 @@ export fn World.add_character(
   height: Length,
   tuning: Tuning,
 ) -> Int fails Problem {
-  scene = Scene { terrain: @terrain, decks: [] }
+  decks = @decks()
+  scene = Scene { terrain: @terrain, decks }
   character = Character.new(scene, Rect.at(x, y, width, height), tuning)
   id = @next_id
   @characters[id] = character
@@ -53,8 +81,9 @@ export fn World.remove_character(edit self, id: Int) fails Problem {
 
 // Puts a character at rest in a new place, as for a door or a new life.
 export fn World.place_character(edit self, id: Int, x: Coordinate, y: Coordinate) fails Problem {
+  decks = @decks()
   edit character = @characters.get(id) else fail :unknown_character
-  character.place(Scene { terrain: @terrain, decks: [] }, x, y)
+  character.place(Scene { terrain: @terrain, decks }, x, y)
 }
 
 // Replaces a character's velocity, as for a spring or a blow.
@@ -69,10 +98,13 @@ export fn World.set_buttons(edit self, id: Int, buttons: Buttons) fails Problem 
   character.buttons = buttons
 }
 
-// Moves everything by one tick. Characters don't collide with each other.
+// Moves the platforms, and then the characters. Characters don't collide with each other.
 export fn World.tick(edit self) {
-  scene = Scene { terrain: @terrain, decks: [] }
-  for _, edit character in @characters { character.tick(scene) }
+  var moves = List<Move>()
+  for edit platform in @platforms { moves.push(platform.advance()) }
+  decks = moves.map(move => move.end())
+  scene = Scene { terrain: @terrain, decks }
+  for _, edit character in @characters { character.tick(scene, moves) }
 }
 
 export fn World.character(self, id: Int) -> Report fails Problem {

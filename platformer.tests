@@ -53,3 +53,49 @@ test "a removed character's id never names another" {
   expect world.remove_character(first) fails :unknown_character
   expect world.character(second).x == 1 and world.character(third).x == 2
 }
+
+// Adds a platform that moves by (dx, dy) for `ticks` ticks, and then comes back.
+fn World.add_shuttle(
+  edit self,
+  kind: PlatformKind,
+  box: Rect,
+  dx: Int,
+  dy: Int,
+  ticks: Length = 10,
+) {
+  _ = @add_platform(kind, box.right - box.left, box.bottom - box.top, [
+    Waypoint { x: box.left, y: box.top, ticks },
+    Waypoint { x: box.left + dx * ticks, y: box.top + dy * ticks, ticks },
+  ])
+}
+
+test "an idle rider keeps its place on a platform, in any direction and at any speed" {
+  var world = drawn(["."], 100_000)
+  box = Rect.at(50_000, 50_000, 8, 1)
+  world.add_shuttle(each(PlatformKind.all), box, each(-999, -1, 0, 7), each(-999, -1, 0, 1, 999))
+  hero = world.add_hero(50_007, 49_996)
+  for _ in 0..25 {
+    report = world.after_tick(hero)
+    expect report.x == world.platform(0).left + 7 and report.y == world.platform(0).top - 4
+    expect report.footing == :platform(0) and report.events == Events {}
+  }
+}
+
+test "a passing platform takes nobody off a ledge or another platform" {
+  var world = drawn(["....", ".#.."])
+  world.add_shuttle(:solid, Rect.at(0, 10, 10, 2), 3, 0)
+  world.add_shuttle(:solid, Rect.at(25, 10, 10, 2), 0, 0)
+  (on_ledge, on_platform) = (world.add_hero(12, 6), world.add_hero(26, 6))
+  for _ in 0..15 { world.tick() }
+  expect world.character(on_ledge).x == 12 and world.character(on_platform).x == 26
+}
+
+test "a wall scrapes a rider off, and a floor catches one" {
+  var world = drawn([".#..", "....", "...-", "...."])
+  world.add_shuttle(:solid, Rect.at(0, 10, 10, 2), 2, 0)
+  world.add_shuttle(:solid, Rect.at(32, 10, 8, 2), 0, 2)
+  (scraped, caught) = (world.add_hero(4, 6), world.add_hero(34, 6))
+  for _ in 0..10 { expect not world.after_tick(scraped).events.landed }
+  expect world.character(scraped).x == 6 and world.character(scraped).footing is :air
+  expect world.character(caught).y == 16 and world.character(caught).footing is :tiles
+}

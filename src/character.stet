@@ -1,6 +1,8 @@
 // One character's state, and what a tick does to it.
 
+import ./carry { carry }
 import ./jump { JumpTimer, JumpWindows }
+import ./platform { Move }
 import ./problem { Problem }
 import ./rect { Coordinate, Rect, max_number }
 import ./scene { Scene }
@@ -27,8 +29,8 @@ pub data Tuning {
 // Which buttons are down. A press is a tick in which `jump` is down after one in which it wasn't.
 pub data Buttons { left: Bool = false, right: Bool = false, jump: Bool = false }
 
-// What a character is standing on.
-pub type Footing = air | tiles
+// What a character is standing on. A platform is named by its id.
+pub type Footing = air | tiles | platform(Size)
 
 // What happened to a character in the latest tick.
 pub data Events {
@@ -57,10 +59,20 @@ pub fn Character.new(scene: Scene, box: Rect, tuning: Tuning) -> Character fails
   claim if succeeds { result.box == box }
 
   if not scene.fits(box) { fail :no_room }
-  Character { box, tuning, footing: find_footing(scene, box) }
+  Character { box, tuning, footing: find_footing(scene, box, :air) }
 }
 
-pub fn Character.tick(edit self, scene: Scene) {
+// The platforms have just made `moves`, and `scene` has them where they ended.
+pub fn Character.tick(edit self, scene: Scene, moves: [Move]) {
+  proved require scene.terrain.is_clear(@box.area())
+  claim scene.terrain.is_clear(@box.area())
+
+  if @footing is :platform(id) { @box = carry(scene.terrain, @box, moves[id]) }
+  @act(scene)
+}
+
+// Runs, jumps and falls.
+fn Character.act(edit self, scene: Scene) {
   proved require scene.terrain.is_clear(@box.area())
   claim scene.terrain.is_clear(@box.area())
 
@@ -76,7 +88,7 @@ pub fn Character.tick(edit self, scene: Scene) {
   if trip.hit_ceiling { @velocity_y = 0 }
 
   was_airborne = @footing is :air or jumped
-  @footing = if @velocity_y < 0 { :air } else { find_footing(scene, @box) }
+  @footing = if @velocity_y < 0 { :air } else { find_footing(scene, @box, @footing) }
   touched_floor = trip.hit_floor or @footing is not :air
   if touched_floor { @velocity_y = 0 }
   @events = Events { jumped, landed: was_airborne and touched_floor, hit_ceiling: trip.hit_ceiling }
@@ -118,8 +130,15 @@ pub fn Character.place(edit self, scene: Scene, x: Coordinate, y: Coordinate) fa
   self = Character { ..fresh, buttons: @buttons, timer: JumpTimer { was_held: @timer.was_held } }
 }
 
-fn find_footing(scene: Scene, box: Rect) -> Footing {
+// A character keeps its footing for as long as that holds it up, so a platform that passes by can't
+// take it off a ledge or another platform.
+fn find_footing(scene: Scene, box: Rect, previous: Footing) -> Footing {
   proved require scene.terrain.is_clear(box.area())
 
-  if scene.terrain.room_to_fall(box, 1) == 0 { :tiles } else { :air }
+  if previous is :platform(id) and scene.decks[id].supports(box) { return previous }
+  is_on_tiles = scene.terrain.room_to_fall(box, 1) == 0
+  if previous is :tiles and is_on_tiles { return previous }
+
+  if scene.decks.find_where(deck => deck.supports(box)) is some(id) { return :platform(id) }
+  if is_on_tiles { :tiles } else { :air }
 }

@@ -26,7 +26,7 @@ fn Game.play(edit self, keys: Str) -> List<Character> {
   var states = List<Character>()
   for key in keys.bytes {
     @hero.buttons = Buttons { left: key is '<' | 'X', right: key is '>' | 'X', jump: key == 'J' }
-    @hero.tick(Scene { terrain: @terrain, decks: [] })
+    @hero.tick(Scene { terrain: @terrain, decks: [] }, [])
     states.push(@hero)
   }
 
