@@ -99,3 +99,82 @@ test "a wall scrapes a rider off, and a floor catches one" {
   expect world.character(scraped).x == 6 and world.character(scraped).footing is :air
   expect world.character(caught).y == 16 and world.character(caught).footing is :tiles
 }
+
+test "a thin platform can't pass through a hero, however fast it is" {
+  var world = drawn(["."], 1000)
+  (kind, box, dx, dy, end) = each(
+    (PlatformKind.solid, Rect.at(100, 490, 1, 20), 700, 0, (801, 501)),
+    (PlatformKind.solid, Rect.at(900, 490, 1, 20), -700, 0, (196, 501)),
+    (PlatformKind.solid, Rect.at(490, 100, 20, 1), 0, 700, (500, 802)),
+    (PlatformKind.solid, Rect.at(490, 900, 20, 1), 0, -700, (500, 196)),
+    (PlatformKind.one_way, Rect.at(490, 900, 20, 1), 0, -700, (500, 196)),
+  )
+  world.add_shuttle(kind, box, dx, dy)
+  report = world.after_tick(world.add_hero(500, 500))
+  expect (report.x, report.y) == end and report.events == Events { landed: dy < 0 }
+}
+
+test "a one-way platform passes through a hero from above and from the side" {
+  var world = drawn(["."], 20)
+  world.add_shuttle(:one_way, Rect.at(8, 10, 8, 2), 0, 1)
+  world.add_shuttle(:one_way, Rect.at(0, 17, 8, 2), 1, 0)
+  hero = world.add_hero(10, 16)
+  before = world.character(hero)
+  for _ in 0..10 { expect world.after_tick(hero) == before }
+}
+
+test "a press crushes just when the gap is too small, against tiles or a platform" {
+  floor = each("#", "-", ".")
+  var world = drawn([".", ".", floor, "."])
+  world.add_shuttle(:solid, Rect.at(0, 4, 10, 10), 0, 1, ticks: 4)
+  if floor == "." {
+    world.add_shuttle(each(PlatformKind.all), Rect.at(0, 20, 10, 1), 0, 0)
+  }
+
+  hero = world.add_hero(3, 16)
+  for _ in 0..8 {
+    report = world.after_tick(hero)
+    expect report.y == 16 and report.events.crushed == (world.platform(0).bottom > 16)
+  }
+}
+
+test "a platform that passes right through a cornered hero in one tick crushes it" {
+  var world = drawn(["..#......."])
+  world.add_shuttle(:solid, Rect.at(0, 0, 1, 10), 90, 0)
+  report = world.after_tick(world.add_hero(5, 6))
+  expect report.x == 16 and report.events.crushed
+}
+
+test "a lift crushes its rider against a ceiling" {
+  var world = drawn(["#", ".", "."])
+  world.add_shuttle(each(PlatformKind.all), Rect.at(0, 16, 10, 2), 0, -2)
+  hero = world.add_hero(3, 12)
+  expect not world.after_tick(hero).events.crushed
+  expect world.after_tick(hero).events.crushed
+}
+
+test "a stack of platforms pushes a hero over a hill" {
+  var world = drawn(["......", "......", "..UD.."])
+  world.add_shuttle(:solid, Rect.at(0, 20, 10, 10), 4, 0)
+  world.add_shuttle(:solid, Rect.at(0, 10, 10, 10), 4, 0)
+  hero = world.add_hero(10, 26)
+  for _ in 0..10 {
+    report = world.after_tick(hero)
+    expect report.x == world.platform(0).right
+    expect report.footing is :tiles and report.events == Events {}
+  }
+}
+
+test "a tight cage of platforms carries a hero unharmed" {
+  var world = drawn(["."], 1000)
+  (dx, dy) = (each(-9, 0, 9), each(-9, 0, 9))
+  for (x, y) in [(500, 496), (496, 500), (504, 500), (500, 504)] {
+    world.add_shuttle(:solid, Rect.at(x, y, 4, 4), dx, dy)
+  }
+
+  hero = world.add_hero(500, 500)
+  for tick in 1..=10 {
+    report = world.after_tick(hero)
+    expect (report.x, report.y) == (500 + tick * dx, 500 + tick * dy) and report.events == Events {}
+  }
+}

@@ -1,16 +1,97 @@
-// What the platforms' moves do to a character. All of them move across, and then up or down.
+// What the platforms' moves do to a character. All of them move across, and then all of them move
+// up or down, so platforms that travel together never squeeze what's between them.
 
 import ./platform { Move }
 import ./rect { Rect }
-import ./scene { Scene }
+import ./scene { Deck, Scene }
 import ./terrain { Terrain }
 import ./travel { rise_or_fall, walk }
 
-// `ride` is the move of the platform that the box is standing on.
-pub fn carry(terrain: Terrain, start: Rect, ride: Move) -> Rect {
-  proved require terrain.is_clear(start.area())
-  claim terrain.is_clear(result.area())
+pub data Carried { box: Rect, is_crushed: Bool }
 
-  scene = Scene { terrain, decks: [] }
-  rise_or_fall(scene, walk(scene, start, ride.dx, hugs_ground: false), ride.dy)
+// Carries the box on `ride`, which is the move of the platform that it's standing on, and pushes it
+// out of the way of all `moves`. It's crushed if it can't get out of the way.
+pub fn carry(terrain: Terrain, moves: [Move], start: Rect, ride: Move?) -> Carried {
+  proved require terrain.is_clear(start.area())
+  claim terrain.is_clear(result.box.area())
+
+  across = carry_across(terrain, moves, start, ride)
+  end = carry_up_or_down(terrain, moves, across.box, ride)
+  is_inside = moves.any(move => move.deck.kind is :solid and move.end().box.overlaps(end.box))
+  Carried { box: end.box, is_crushed: across.is_crushed or end.is_crushed or is_inside }
+}
+
+// The shifts along one axis that keep a box out of the platforms' way.
+data Leeway { least: Int = Int.min_value(), most: Int = Int.max_value() }
+
+fn Leeway.allows(self, shift: Int) -> Bool { @least <= shift <= @most }
+
+// If platforms close in from both sides, the box is only pushed until it meets the second.
+fn Leeway.nearest(self, wanted: Int) -> Int {
+  if @least <= @most { wanted.clamp(@least, @most) } else { min(max(0, @most), @least) }
+}
+
+fn carry_across(terrain: Terrain, moves: [Move], start: Rect, ride: Move?) -> Carried {
+  proved require terrain.is_clear(start.area())
+  claim terrain.is_clear(result.box.area())
+
+  var leeway = Leeway {}
+  for move in moves {
+    deck = move.deck.box
+    if move.deck.kind is :one_way or not deck.shares_rows(start) { continue }
+    if deck.right <= start.left {
+      leeway.least = max(leeway.least, deck.right + move.dx - start.left)
+    }
+
+    if deck.left >= start.right {
+      leeway.most = min(leeway.most, deck.left + move.dx - start.right)
+    }
+  }
+
+  dx = leeway.nearest(ride?.dx else 0)
+  if dx == 0 {
+    return Carried { box: start, is_crushed: not leeway.allows(0) }
+  }
+
+  // The box walks, so that it's pushed up a slope and not crushed against it.
+  decks = moves.filter(move => not stays_behind(move, start, dx)).map(move => move.corner())
+  box = walk(Scene { terrain, decks }, start, dx, hugs_ground: ride is none)
+  Carried { box, is_crushed: not leeway.allows(box.left - start.left) }
+}
+
+// Whether a platform follows a box that shifts by `dx`, without catching up. It's then never in the
+// box's way, even if it ends where the box has been.
+fn stays_behind(move: Move, box: Rect, dx: Int) -> Bool {
+  if dx > 0 {
+    return move.deck.box.right + max(move.dx - dx, 0) <= box.left
+  }
+
+  move.deck.box.left + min(move.dx - dx, 0) >= box.right
+}
+
+fn carry_up_or_down(terrain: Terrain, moves: [Move], start: Rect, ride: Move?) -> Carried {
+  proved require terrain.is_clear(start.area())
+  claim terrain.is_clear(result.box.area())
+
+  var leeway = Leeway {}
+  for move in moves {
+    deck = move.corner().box
+    if not deck.shares_columns(start) { continue }
+    if deck.top >= start.bottom {
+      leeway.most = min(leeway.most, deck.top + move.dy - start.bottom)
+    }
+
+    if move.deck.kind is :solid and deck.bottom <= start.top {
+      leeway.least = max(leeway.least, deck.bottom + move.dy - start.top)
+    }
+  }
+
+  // A rider that was scraped off on the way across is left behind.
+  wanted = match ride {
+    some(move) if move.end().box.shares_columns(start) => move.end().box.top - start.bottom
+    else => 0
+  }
+
+  box = rise_or_fall(Scene { terrain, decks: [] }, start, leeway.nearest(wanted))
+  Carried { box, is_crushed: not leeway.allows(box.top - start.top) }
 }

@@ -39,6 +39,8 @@ pub data Events {
   landed: Bool = false,
   // It was rising, and its head was stopped.
   hit_ceiling: Bool = false,
+  // A platform pushed it where it couldn't go, or it's still inside a solid platform.
+  crushed: Bool = false,
 }
 
 pub data Character {
@@ -67,8 +69,11 @@ pub fn Character.tick(edit self, scene: Scene, moves: [Move]) {
   proved require scene.terrain.is_clear(@box.area())
   claim scene.terrain.is_clear(@box.area())
 
-  if @footing is :platform(id) { @box = carry(scene.terrain, @box, moves[id]) }
+  ride: Move? = if @footing is :platform(id) { moves[id] } else { none }
+  carried = carry(scene.terrain, moves, @box, ride)
+  @box = carried.box
   @act(scene)
+  @events.crushed = carried.is_crushed
 }
 
 // Runs, jumps and falls.

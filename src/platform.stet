@@ -24,6 +24,9 @@ pub type Platform {
 // What a platform does in one tick. `deck` is where it starts.
 pub data Move { deck: Deck, dx: Int, dy: Int }
 
+// Where the platform is once it has moved across, and before it moves up or down.
+pub fn Move.corner(self) -> Deck { Deck { ..@deck, box: @deck.box.shifted(@dx, 0) } }
+
 pub fn Move.end(self) -> Deck { Deck { ..@deck, box: @deck.box.shifted(@dx, @dy) } }
 
 pub fn Platform.new(kind: PlatformKind, width: Length, height: Length, path: [Waypoint]) -> Platform

@@ -74,6 +74,26 @@ static void test_late_jump_fires_once(void) {
   }
 }
 
+static void test_lift_carries_and_then_crushes(void) {
+  platformer_World world = new_room();
+  platformer_Waypoint path[] = {{.x = TILE, .y = 7 * TILE, .ticks = 37},
+                                {.x = 3 * TILE, .y = 0, .ticks = 37}};
+  platformer_IntOrProblem lift = platformer_World_add_platform(
+      &world, platformer_PlatformKind_solid, TILE, TILE / 4, (platformer_WaypointSlice){path, 2});
+  CHECK(lift.kind == platformer_IntOrProblem_ok);
+  int64_t hero = add_hero(&world, TILE + 5, 7 * TILE - HERO);
+
+  for (bool is_crushed = false; !is_crushed;) {
+    platformer_Report report = play(&world, hero, (platformer_Buttons){0});
+    platformer_RectOrProblem deck = platformer_World_platform(&world, lift.ok);
+    CHECK(deck.kind == platformer_RectOrProblem_ok);
+    is_crushed = deck.ok.top < HERO;
+    CHECK(report.events.crushed == is_crushed && report.y >= 0);
+    CHECK(is_crushed || (report.x == deck.ok.left + 5 && report.y + HERO == deck.ok.top));
+  }
+  platformer_drop_World(&world);
+}
+
 static void test_bad_input_is_refused(void) {
   platformer_World world = new_room();
   platformer_ReportOrProblem report = platformer_World_character(&world, -1);
@@ -89,6 +109,7 @@ static void test_bad_input_is_refused(void) {
 int main(void) {
   test_thin_floor_holds_at_top_speed();
   test_late_jump_fires_once();
+  test_lift_carries_and_then_crushes();
   test_bad_input_is_refused();
   puts("The C tests passed.");
 }
