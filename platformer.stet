@@ -18,6 +18,12 @@ pub type World {
 }
   // No character is ever inside a solid tile or a slope, or outside the map.
   claim every _, character in @characters { @terrain.is_clear(character.box.area()) }
+  // A character that's said to be on a platform is standing on it.
+  claim every _, character in @characters {
+    if character.footing is :platform(id) {
+      id < @platforms.size and @platforms[id].deck().supports(character.box)
+    }
+  }
 
 // A character as the latest tick left it.
 pub data Report {
@@ -56,6 +62,8 @@ export fn World.platform(self, id: Int) -> Rect fails Problem {
 }
 
 fn World.decks(self) -> List<Deck> { @platforms.map(platform => platform.deck()) }
+
+fn World.next_moves(self) -> List<Move> { @platforms.map(platform => platform.next_move()) }
 
 // Adds a character at rest, and returns an id that's never used for another.
 export fn World.add_character(
@@ -100,11 +108,21 @@ export fn World.set_buttons(edit self, id: Int, buttons: Buttons) fails Problem 
 
 // Moves the platforms, and then the characters. Characters don't collide with each other.
 export fn World.tick(edit self) {
-  var moves = List<Move>()
-  for edit platform in @platforms { moves.push(platform.advance()) }
+  // An idle, unobstructed rider moves exactly as far as its platform.
+  claim every id, before in old @platforms { @platforms[id].deck() == before.next_move().end() }
+  claim every id, before in old @characters {
+    @characters.get(id) is some(after)
+      and after.rode_along(before, @terrain, (old self).next_moves())
+  }
+
+  moves = @next_moves()
+  for edit platform in @platforms { platform.advance() }
   decks = moves.map(move => move.end())
   scene = Scene { terrain: @terrain, decks }
   for _, edit character in @characters { character.tick(scene, moves) }
+  prove decks.size == @platforms.size
+  prove every id, platform in @platforms { platform.deck() == decks[id] }
+  prove every _, character in @characters { character.has_true_footing(decks) }
 }
 
 export fn World.character(self, id: Int) -> Report fails Problem {

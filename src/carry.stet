@@ -2,18 +2,35 @@
 // up or down, so platforms that travel together never squeeze what's between them.
 
 import ./platform { Move }
-import ./rect { Rect }
+import ./rect { Area, Rect }
 import ./scene { Deck, Scene }
 import ./terrain { Terrain }
 import ./travel { rise_or_fall, walk }
 
 pub data Carried { box: Rect, is_crushed: Bool }
 
+// Whether no tile and no other platform comes into the area that the rider's move spans.
+pub spec fn is_unobstructed(terrain: Terrain, moves: [Move], rider: Rect, ride: Move) -> Bool {
+  terrain.lets_through(rider, ride.dx, ride.dy)
+    and others_avoid(moves, ride, rider.span(ride.dx, ride.dy))
+}
+
+spec fn others_avoid(moves: [Move], ride: Move, area: Area) -> Bool {
+  every move in moves {
+    move == ride or not move.deck.box.span(move.dx, move.dy).overlaps(area)
+  }
+}
+
 // Carries the box on `ride`, which is the move of the platform that it's standing on, and pushes it
 // out of the way of all `moves`. It's crushed if it can't get out of the way.
 pub fn carry(terrain: Terrain, moves: [Move], start: Rect, ride: Move?) -> Carried {
   proved require terrain.is_clear(start.area())
   claim terrain.is_clear(result.box.area())
+  claim if ride is some(move)
+      and move.deck.supports(start)
+      and is_unobstructed(terrain, moves, start, move) {
+    result.box.is_shift_of(start, move.dx, move.dy) and not result.is_crushed
+  }
 
   across = carry_across(terrain, moves, start, ride)
   end = carry_up_or_down(terrain, moves, across.box, ride)
@@ -34,9 +51,20 @@ fn Leeway.nearest(self, wanted: Int) -> Int {
 fn carry_across(terrain: Terrain, moves: [Move], start: Rect, ride: Move?) -> Carried {
   proved require terrain.is_clear(start.area())
   claim terrain.is_clear(result.box.area())
+  claim if ride is some(move)
+      and move.deck.supports(start)
+      and is_unobstructed(terrain, moves, start, move) {
+    result.box.is_shift_of(start, move.dx, 0) and not result.is_crushed
+  }
 
   var leeway = Leeway {}
   for move in moves {
+    invariant if ride is some(own)
+        and own.deck.supports(start)
+        and is_unobstructed(terrain, moves, start, own) {
+      leeway.allows(own.dx)
+    }
+
     deck = move.deck.box
     if move.deck.kind is :one_way or not deck.shares_rows(start) { continue }
     if deck.right <= start.left {
@@ -72,9 +100,19 @@ fn stays_behind(move: Move, box: Rect, dx: Int) -> Bool {
 fn carry_up_or_down(terrain: Terrain, moves: [Move], start: Rect, ride: Move?) -> Carried {
   proved require terrain.is_clear(start.area())
   claim terrain.is_clear(result.box.area())
+  spec is_free = ride is some(own)
+    and own.corner().supports(start)
+    and terrain.lets_through(start, 0, own.dy)
+    and others_avoid(moves, own, start.span(0, own.dy))
+  spec dy = ride?.dy else 0
+  claim if is_free {
+    result.box.is_shift_of(start, 0, dy) and not result.is_crushed
+  }
 
   var leeway = Leeway {}
   for move in moves {
+    invariant if is_free { leeway.allows(dy) }
+
     deck = move.corner().box
     if not deck.shares_columns(start) { continue }
     if deck.top >= start.bottom {

@@ -1,11 +1,12 @@
 // One character's state, and what a tick does to it.
 
-import ./carry { carry }
+import ./carry { carry, is_unobstructed }
 import ./jump { JumpTimer, JumpWindows }
 import ./platform { Move }
 import ./problem { Problem }
 import ./rect { Coordinate, Rect, max_number }
-import ./scene { Scene }
+import ./scene { Deck, Scene }
+import ./terrain { Terrain }
 import ./travel { travel }
 
 // Subpixels per tick. As an acceleration, it's the change in speed in one tick.
@@ -58,16 +59,44 @@ pub data Character {
 
 pub fn Character.new(scene: Scene, box: Rect, tuning: Tuning) -> Character fails Problem {
   claim succeeds == scene.is_open(box.area())
-  claim if succeeds { result.box == box }
+  claim if succeeds { result.box == box and result.has_true_footing(scene.decks) }
 
   if not scene.fits(box) { fail :no_room }
   Character { box, tuning, footing: find_footing(scene, box, :air) }
 }
 
+// Whether it has no button down, no remembered press, and no speed sideways or upward.
+pub spec fn Character.is_idle(self) -> Bool {
+  @buttons == Buttons {} and @timer.buffer_left == 0 and @velocity_x == 0 and @velocity_y >= 0
+}
+
+// Whether the platform that it's said to stand on, if any, is really under its feet.
+pub spec fn Character.has_true_footing(self, decks: [Deck]) -> Bool {
+  if @footing is :platform(id) { id < decks.size and decks[id].supports(@box) } else { true }
+}
+
+// Whether a tick that turned `before` into this kept the rule for riders: if it was idle and
+// unobstructed, it moved just as far as its platform, and is still on it.
+pub spec fn Character.rode_along(self, before: Character, terrain: Terrain, moves: [Move]) -> Bool {
+  :platform(id) = before.footing else return true
+  ride = moves.get(id) else return false
+  if not (before.is_idle() and is_unobstructed(terrain, moves, before.box, ride)) { return true }
+  @box.is_shift_of(before.box, ride.dx, ride.dy)
+    and @footing == before.footing
+    and @is_idle()
+    and not @events.crushed
+}
+
 // The platforms have just made `moves`, and `scene` has them where they ended.
 pub fn Character.tick(edit self, scene: Scene, moves: [Move]) {
   proved require scene.terrain.is_clear(@box.area())
-  claim scene.terrain.is_clear(@box.area())
+  proved require scene.decks.size == moves.size
+  proved require if @footing is :platform(id) {
+    id < moves.size and moves[id].deck.supports(@box) and scene.decks[id] == moves[id].end()
+  }
+
+  claim scene.terrain.is_clear(@box.area()) and @has_true_footing(scene.decks)
+  claim @rode_along(old self, scene.terrain, moves)
 
   ride: Move? = if @footing is :platform(id) { moves[id] } else { none }
   carried = carry(scene.terrain, moves, @box, ride)
@@ -79,7 +108,12 @@ pub fn Character.tick(edit self, scene: Scene, moves: [Move]) {
 // Runs, jumps and falls.
 fn Character.act(edit self, scene: Scene) {
   proved require scene.terrain.is_clear(@box.area())
-  claim scene.terrain.is_clear(@box.area())
+  claim scene.terrain.is_clear(@box.area()) and @has_true_footing(scene.decks)
+  claim if (old self).is_idle()
+      and old @footing is :platform(_)
+      and (old self).has_true_footing(scene.decks) {
+    @box == old @box and @footing == old @footing and @is_idle()
+  }
 
   // One that touched down and slid off again within a tick still gets its grace period.
   is_grounded = @footing is not :air or @events.landed
@@ -129,7 +163,11 @@ pub fn Character.launch(edit self, velocity_x: Coordinate, velocity_y: Coordinat
 
 // Starts again at rest in another place. A button that's still down doesn't count as a new press.
 pub fn Character.place(edit self, scene: Scene, x: Coordinate, y: Coordinate) fails Problem {
-  claim if succeeds { scene.is_open(@box.area()) } else { self == old self }
+  claim if succeeds {
+    scene.is_open(@box.area()) and @has_true_footing(scene.decks)
+  } else {
+    self == old self
+  }
 
   fresh = Character.new(scene, @box.shifted(x - @box.left, y - @box.top), @tuning)
   self = Character { ..fresh, buttons: @buttons, timer: JumpTimer { was_held: @timer.was_held } }

@@ -35,26 +35,31 @@ pub fn Platform.new(kind: PlatformKind, width: Length, height: Length, path: [Wa
   Platform { kind, width, height, path }
 }
 
-// The position is worked out afresh from the waypoints, so rounding never adds up to a drift.
-pub fn Platform.deck(self) -> Deck {
-  start = @path[@leg]
-  end = @path[(@leg + 1) % @path.size]
-  x = start.x + (end.x - start.x) * @ticks_on_leg / start.ticks
-  y = start.y + (end.y - start.y) * @ticks_on_leg / start.ticks
-  Deck { box: Rect.at(x, y, @width, @height), kind: @kind }
+pub fn Platform.deck(self) -> Deck { Deck { box: @box_after(@ticks_on_leg), kind: @kind } }
+
+pub fn Platform.next_move(self) -> Move {
+  deck = @deck()
+  end = @box_after(@ticks_on_leg + 1)
+  Move { deck, dx: end.left - deck.box.left, dy: end.top - deck.box.top }
 }
 
-pub fn Platform.advance(edit self) -> Move {
-  claim result.deck == (old self).deck() and result.end() == @deck()
+pub fn Platform.advance(edit self) {
+  claim @deck() == (old self).next_move().end()
 
-  deck = @deck()
   if @ticks_on_leg + 1 < @path[@leg].ticks {
     @ticks_on_leg += 1
   } else {
     @ticks_on_leg = 0
     @leg = (@leg + 1) % @path.size
   }
+}
 
-  end = @deck().box
-  Move { deck, dx: end.left - deck.box.left, dy: end.top - deck.box.top }
+// Returns where the platform is after `ticks` on its present leg. That's worked out afresh from the
+// waypoints, so rounding never adds up to a drift.
+fn Platform.box_after(self, ticks: Size) -> Rect {
+  start = @path[@leg]
+  end = @path[(@leg + 1) % @path.size]
+  x = start.x + (end.x - start.x) * ticks / start.ticks
+  y = start.y + (end.y - start.y) * ticks / start.ticks
+  Rect.at(x, y, @width, @height)
 }

@@ -6,8 +6,11 @@ test "a platform spreads an uneven distance over a leg, waits, and goes back" {
     Waypoint { x: 10, y: -4, ticks: 1 },
     Waypoint { x: 10, y: -4, ticks: 2 },
   ])
-  steps = List.filled_by(7, _ => platform.advance()).map(move => (move.dx, move.dy))
-  expect steps == [(3, -1), (3, -1), (4, -2), (0, 0), (-5, 2), (-5, 2), (3, -1)]
+  for step in [(3, -1), (3, -1), (4, -2), (0, 0), (-5, 2), (-5, 2), (3, -1)] {
+    move = platform.next_move()
+    expect (move.dx, move.dy) == step
+    platform.advance()
+  }
 }
 
 test "a platform reaches each waypoint on time, lap after lap" (
@@ -18,6 +21,6 @@ test "a platform reaches each waypoint on time, lap after lap" (
   var platform = Platform.new(:solid, 1, 1, path)
   for waypoint in path + path {
     expect platform.deck().box == Rect.at(waypoint.x, waypoint.y, 1, 1)
-    for _ in 0..waypoint.ticks { _ = platform.advance() }
+    for _ in 0..waypoint.ticks { platform.advance() }
   }
 }

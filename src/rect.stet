@@ -70,8 +70,8 @@ pub fn Rect.room_before(self, obstacle: Rect, direction: Direction, distance: Si
 // A rectangle for claims, whose numbers can't overflow.
 pub spec data Area { left: Int, top: Int, right: Int, bottom: Int }
 
-pub spec fn Area.overlaps(self, box: Rect) -> Bool {
-  @left < box.right and box.left < @right and @top < box.bottom and box.top < @bottom
+pub spec fn Area.overlaps(self, other: Area) -> Bool {
+  @left < other.right and other.left < @right and @top < other.bottom and other.top < @bottom
 }
 
 // The area that spans the box as it is now, and as it would be after a shift.

@@ -18,7 +18,7 @@ pub fn Deck.supports(self, box: Rect) -> Bool {
   @box.top == box.bottom and @box.shares_columns(box)
 }
 
-pub spec fn Deck.blocks(self, area: Area) -> Bool { @kind is :solid and area.overlaps(@box) }
+pub spec fn Deck.blocks(self, area: Area) -> Bool { @kind is :solid and area.overlaps(@box.area()) }
 
 // Whether a fall of `distance` would take the box's feet through the top of the deck.
 pub spec fn Deck.catches(self, box: Rect, distance: Int) -> Bool {
@@ -59,8 +59,13 @@ pub fn Scene.room(self, box: Rect, direction: Direction, distance: Size) -> Size
 pub fn Scene.room_to_fall(self, box: Rect, distance: Size) -> Size {
   proved require @terrain.is_clear(box.area())
   claim result <= distance and @terrain.is_clear(box.path(:down, result))
-  claim not @terrain.crosses_one_way(box, result)
+  claim not @terrain.crosses_one_way(box.area(), result)
   claim every deck in @decks { not deck.catches(box, result) }
+  claim if result < distance {
+    not @terrain.is_clear(box.path(:down, result + 1))
+      or @terrain.crosses_one_way(box.area(), result + 1)
+      or any deck in @decks { deck.catches(box, result + 1) }
+  }
 
   var room = @terrain.room_to_fall(box, distance)
   for deck in @decks { room = box.room_before(deck.box, :down, room) }

@@ -106,19 +106,24 @@ pub fn Terrain.room(self, box: Rect, direction: Direction, distance: Size) -> Si
 }
 
 // Whether a fall of `distance` would take the box's feet through the top of a one-way tile.
-pub spec fn Terrain.crosses_one_way(self, box: Rect, distance: Int) -> Bool {
+pub spec fn Terrain.crosses_one_way(self, box: Area, distance: Int) -> Bool {
   any row in 0..@rows {
     any column in 0..@columns { @cell(column, row).catches(box, distance) }
   }
+}
+
+// Whether no tile of any kind is in the way, anywhere in the area that a shift spans.
+pub spec fn Terrain.lets_through(self, box: Rect, dx: Int, dy: Int) -> Bool {
+  @is_clear(box.span(dx, dy)) and not @crosses_one_way(box.span(dx, 0), dy)
 }
 
 // Returns how much of `distance` the box can fall before it lands on a tile of any kind.
 pub fn Terrain.room_to_fall(self, box: Rect, distance: Size) -> Size {
   proved require @is_clear(box.area())
   claim result <= distance
-  claim @is_clear(box.path(:down, result)) and not @crosses_one_way(box, result)
+  claim @is_clear(box.path(:down, result)) and not @crosses_one_way(box.area(), result)
   claim if result < distance {
-    not @is_clear(box.path(:down, result + 1)) or @crosses_one_way(box, result + 1)
+    not @is_clear(box.path(:down, result + 1)) or @crosses_one_way(box.area(), result + 1)
   }
 
   reach = @room(box, :down, distance)
@@ -126,18 +131,18 @@ pub fn Terrain.room_to_fall(self, box: Rect, distance: Size) -> Size {
   (first_column, end_column) = @lines(box.left, box.right)
   var room = reach
   for row in first_row..end_row {
-    invariant room <= reach and (room == reach or @crosses_one_way(box, room + 1))
+    invariant room <= reach and (room == reach or @crosses_one_way(box.area(), room + 1))
     invariant every r in 0..row {
-      every c in 0..@columns { not @cell(c, r).catches(box, room) }
+      every c in 0..@columns { not @cell(c, r).catches(box.area(), room) }
     }
 
     for column in first_column..end_column {
-      invariant room <= reach and (room == reach or @crosses_one_way(box, room + 1))
+      invariant room <= reach and (room == reach or @crosses_one_way(box.area(), room + 1))
       invariant every r in 0..row {
-        every c in 0..@columns { not @cell(c, r).catches(box, room) }
+        every c in 0..@columns { not @cell(c, r).catches(box.area(), room) }
       }
 
-      invariant every c in 0..column { not @cell(c, row).catches(box, room) }
+      invariant every c in 0..column { not @cell(c, row).catches(box.area(), room) }
 
       cell = @cell(column, row)
       if cell.tile is :one_way { room = box.room_before(cell.square(), :down, room) }

@@ -54,7 +54,7 @@ pub proof fn corners_are_enough(cell: Cell, box: Rect, x: Int, y: Int) {
 }
 
 // Whether this is a one-way floor that the box's feet would pass in a fall of `distance`.
-pub spec fn Cell.catches(self, box: Rect, distance: Int) -> Bool {
+pub spec fn Cell.catches(self, box: Area, distance: Int) -> Bool {
   @tile is :one_way
     and box.left < @left + @size
     and @left < box.right

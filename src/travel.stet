@@ -48,6 +48,9 @@ pub fn travel(scene: Scene, start: Rect, dx: Coordinate, dy: Coordinate) -> Trip
 pub fn rise_or_fall(scene: Scene, start: Rect, dy: Int) -> Rect {
   proved require scene.terrain.is_clear(start.area())
   claim scene.terrain.is_clear(result.area())
+  claim if scene.decks.is_empty() and scene.terrain.lets_through(start, 0, dy) {
+    result.is_shift_of(start, 0, dy)
+  }
 
   if dy < 0 { return start.moved(:up, scene.room(start, :up, -dy)) }
   start.moved(:down, scene.room_to_fall(start, dy))
