@@ -178,3 +178,12 @@ test "a tight cage of platforms carries a hero unharmed" {
     expect (report.x, report.y) == (500 + tick * dx, 500 + tick * dy) and report.events == Events {}
   }
 }
+
+test "a crush is reported until the platform has left the hero" {
+  var world = drawn(["."])
+  world.add_shuttle(:solid, Rect.at(0, 5, 10, 1), 0, 2)
+  hero = world.add_hero(3, 6)
+  for is_crushed in [true, true, false] {
+    expect world.after_tick(hero).events.crushed == is_crushed
+  }
+}
