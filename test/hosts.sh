@@ -10,3 +10,7 @@ compile() {
 
 compile tests
 dist/tests
+
+compile demo
+dist/demo > dist/demo.out
+diff hosts/c/demo.expected dist/demo.out
