@@ -187,3 +187,16 @@ test "a crush is reported until the platform has left the hero" {
     expect world.after_tick(hero).events.crushed == is_crushed
   }
 }
+
+test "the largest platform on the longest path can't push a hero out of the largest map" {
+  var world = drawn(["."], max_number)
+  (x, y) = (each(-max_number, 0, max_number), each(-max_number, 0, max_number))
+  hero = world.add_hero(5, 5)
+  path = [Waypoint { x, y, ticks: 1 }, Waypoint { x: -x, y: -y, ticks: max_number }]
+  _ = world.add_platform(each(PlatformKind.all), max_number, max_number, path)
+  for _ in 0..3 {
+    world.set_velocity(hero, x, y)
+    report = world.after_tick(hero)
+    expect 0 <= report.x <= max_number - 4 and 0 <= report.y <= max_number - 4
+  }
+}

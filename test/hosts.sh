@@ -14,3 +14,6 @@ dist/tests
 compile demo
 dist/demo > dist/demo.out
 diff hosts/c/demo.expected dist/demo.out
+
+compile load
+dist/load

@@ -1,16 +1,7 @@
 // Tests the library as a C game sees it.
 #include "platformer.h"
 
-#include <stdio.h>
-#include <stdlib.h>
-
-#define CHECK(condition)                                                      \
-  do {                                                                        \
-    if (!(condition)) {                                                       \
-      fprintf(stderr, "%s:%d: failed: %s\n", __FILE__, __LINE__, #condition); \
-      exit(1);                                                                \
-    }                                                                         \
-  } while (0)
+#include "check.h"
 
 enum { TILE = 4096, HERO = 2048, COLUMNS = 4, ROWS = 8, LEDGE_TOP = 4 * TILE };
 

@@ -1,0 +1,79 @@
+// Runs a large level through the built library, checks that its floor holds, and prints the time.
+#include "platformer.h"
+
+#include <time.h>
+
+#include "check.h"
+
+enum { TILE = 4096, COLUMNS = 4096, ROWS = 256, FLOOR = ROWS - 2, PLATFORMS = 100, HEROES = 100 };
+
+static platformer_Tile tiles[ROWS * COLUMNS];
+
+static int64_t random_below(int64_t limit) {
+  static uint64_t state = 1;
+  state = state * 6364136223846793005u + 1442695040888963407u;
+  return (state >> 33) % limit;
+}
+
+static platformer_World new_level(void) {
+  for (int at = COLUMNS; at < FLOOR * COLUMNS; at++) {
+    tiles[at] = random_below(8) ? 0 : random_below(platformer_Tile_gentle_down_low + 1);
+  }
+  for (int at = 0; at < COLUMNS; at++) tiles[FLOOR * COLUMNS + at] = platformer_Tile_one_way;
+
+  platformer_WorldOrProblem made =
+      platformer_World_new((platformer_TileSlice){tiles, ROWS * COLUMNS}, COLUMNS, TILE);
+  CHECK(made.kind == platformer_WorldOrProblem_ok);
+
+  for (int id = 0; id < PLATFORMS; id++) {
+    int64_t x = random_below(HEROES * TILE), y = TILE + random_below(30 * TILE);
+    platformer_Waypoint path[] = {{.x = x, .y = y, .ticks = 100},
+                                  {.x = x + 8 * TILE, .y = y + 3 * TILE, .ticks = 70}};
+    platformer_IntOrProblem added = platformer_World_add_platform(
+        &made.ok, id % 2, 3 * TILE, TILE / 2, (platformer_WaypointSlice){path, 2});
+    CHECK(added.kind == platformer_IntOrProblem_ok);
+  }
+  return made.ok;
+}
+
+static void run(const char *name, int64_t speed, int ticks) {
+  platformer_World world = new_level();
+  platformer_Tuning tuning = {
+      .run_speed = speed / 2,
+      .ground_acceleration = speed / 16,
+      .air_acceleration = speed / 16,
+      .gravity = speed / 16,
+      .fall_speed = speed,
+      .jump_speed = speed,
+      .released_jump_speed = speed,
+      .windows = {.grace_ticks = 6, .buffer_ticks = 6},
+  };
+  int64_t heroes[HEROES];
+  for (int at = 0; at < HEROES; at++) {
+    platformer_IntOrProblem added =
+        platformer_World_add_character(&world, at * TILE, 0, TILE / 2, TILE, &tuning);
+    CHECK(added.kind == platformer_IntOrProblem_ok);
+    heroes[at] = added.ok;
+  }
+
+  clock_t start = clock();
+  for (int tick = 0; tick < ticks; tick++) {
+    platformer_World_tick(&world);
+    for (int at = 0; at < HEROES; at++) {
+      platformer_ReportOrProblem report = platformer_World_character(&world, heroes[at]);
+      CHECK(report.kind == platformer_ReportOrProblem_ok && report.ok.y + TILE <= FLOOR * TILE);
+
+      bool goes_left = (tick + at) % 200 < 80;
+      platformer_Buttons held = {.left = goes_left, .right = !goes_left, .jump = !random_below(20)};
+      platformer_NothingOrProblem set = platformer_World_set_buttons(&world, heroes[at], &held);
+      CHECK(set.kind == platformer_NothingOrProblem_ok);
+    }
+  }
+  printf("%s: %.3f ms a tick\n", name, 1000.0 * (clock() - start) / CLOCKS_PER_SEC / ticks);
+  platformer_drop_World(&world);
+}
+
+int main(void) {
+  run("ordinary speed", TILE / 3, 3600);
+  run("top speed", platformer_max_number, 300);
+}
