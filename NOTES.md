@@ -16,3 +16,23 @@
 4. A jump pressed just before landing fires on landing, and no press ever fires twice.
 5. An idle, unobstructed rider moves exactly as far as its platform.
 6. A runner stays on the ground up and down slopes, and never snags on a seam between tiles.
+
+## Other rules
+- In a tick, all platforms move across and then up or down, carrying and pushing as they go. Then
+  each character makes its own move. So a very fast diagonal platform sweeps an L and not a line.
+- Platforms pass through tiles and each other, and characters pass through each other.
+- A box rests on a slope by its corner. Slopes don't change running speed, and nobody slides down.
+- A step of one subpixel counts as a slope, and anything higher is a wall.
+- A character that stands on two things stays with the one that it was on first. If it lands on
+  both at once, a platform wins over tiles, and an older platform over a newer.
+- A character doesn't keep a platform's speed when it jumps or walks off. The game can add that
+  with `set_velocity`.
+- A wall scrapes a rider off its platform, and a floor catches the rider of a sinking one. Neither
+  is a crush.
+- `crushed` is reported again in each tick that leaves a solid platform inside the character. That
+  platform doesn't hold the character, which can walk or fall out of it.
+- An early press fires in the tick after the one that reports `landed`, even if the button has been
+  let go. Several early presses give one jump, and holding the button never repeats one.
+- Touching a floor and sliding off it within one tick is a landing, and gives a grace period.
+- `set_velocity` doesn't end the grace period, but a jump never slows a faster launch.
+- Holding left and right together is the same as holding neither.
