@@ -26,6 +26,7 @@ pub fn late_press_fires_once(
 
   fired = timer.tick(windows, is_grounded: false, is_held: true)
   for is_held in later {
+    // The grace period has either run out, or been used up by the jump.
     invariant timer.grace_left == 0
 
     if timer.tick(windows, is_grounded: false, is_held: is_held) { return false }

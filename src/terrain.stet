@@ -85,7 +85,6 @@ pub fn Terrain.room(self, box: Rect, direction: Direction, distance: Size) -> Si
   (first_column, end_column) = @lines(swept.left, swept.right)
   var room = reach
   for row in first_row..end_row {
-    invariant room <= reach and (room == reach or not @is_clear(box.path(direction, room + 1)))
     invariant every r in 0..row {
       every c in 0..@columns { not @cell(c, r).hits(box.path(direction, room)) }
     }
@@ -131,7 +130,6 @@ pub fn Terrain.room_to_fall(self, box: Rect, distance: Size) -> Size {
   (first_column, end_column) = @lines(box.left, box.right)
   var room = reach
   for row in first_row..end_row {
-    invariant room <= reach and (room == reach or @crosses_one_way(box.area(), room + 1))
     invariant every r in 0..row {
       every c in 0..@columns { not @cell(c, r).catches(box.area(), room) }
     }

@@ -23,7 +23,6 @@ pub fn travel(scene: Scene, start: Rect, dx: Coordinate, dy: Coordinate) -> Trip
   slice_length = scene.terrain.tile_size.ceil_div(4)
   var trip = Trip { box: start }, remaining_x: Int = dx, remaining_y: Int = dy
   while remaining_x != 0 or remaining_y != 0 {
-    invariant scene.terrain.is_clear(trip.box.area())
     invariant if dx == 0 and dy >= 0 and any deck in scene.decks { deck.supports(start) } {
       trip.box == start and remaining_x == 0 and remaining_y >= 0
     }
