@@ -7,6 +7,8 @@
   stays out of them, the platform moves through it, and `crushed` is reported.
 - **Can a one-way platform crush?** Here it does, when it lifts a rider into a ceiling. Otherwise
   the rider would slip through a floor and the game wouldn't be told.
+- **How fast is "any speed"?** Up to a billion subpixels per tick, which crosses the largest map in
+  one tick. That bound on every number keeps the arithmetic exact in 64 bits.
 
 ## Rules that must always hold
 1. A character never ends a tick inside a solid tile or a slope, at any speed.

@@ -43,7 +43,7 @@ characters times platforms, and with the number of tiles that a move spans.
 
 ## What's proved
 - **No character is ever inside a solid tile or a slope,** or outside the map, after any call, at
-  any speed, even when it's crushed.
+  any speed, even when it's crushed. Looking up which tile lies where is only tested.
 - **An idle, unobstructed rider moves exactly as far as its platform** in a tick, stays on it and
   isn't crushed. Idle means no button down, no remembered press, and no speed sideways or upward.
   Unobstructed means that no tile or other platform comes into the rectangle that its move spans.

@@ -126,6 +126,11 @@ export fn World.tick(edit self) {
 }
 
 export fn World.character(self, id: Int) -> Report fails Problem {
+  claim succeeds == @characters.has(id)
+  claim if succeeds {
+    result.x == @characters[id].box.left and result.y == @characters[id].box.top
+  }
+
   character = @characters.get(id) else fail :unknown_character
   Report {
     x: character.box.left,

@@ -25,7 +25,7 @@ spec fn others_avoid(moves: [Move], ride: Move, area: Area) -> Bool {
 // out of the way of all `moves`. It's crushed if it can't get out of the way.
 pub fn carry(terrain: Terrain, moves: [Move], start: Rect, ride: Move?) -> Carried {
   proved require terrain.is_clear(start.area())
-  claim terrain.is_clear(result.box.area())
+  claim terrain.is_clear(result.box.area()) and result.box.has_size_of(start)
   claim if ride is some(move)
       and move.deck.supports(start)
       and is_unobstructed(terrain, moves, start, move) {
@@ -50,7 +50,7 @@ fn Leeway.nearest(self, wanted: Int) -> Int {
 
 fn carry_across(terrain: Terrain, moves: [Move], start: Rect, ride: Move?) -> Carried {
   proved require terrain.is_clear(start.area())
-  claim terrain.is_clear(result.box.area())
+  claim terrain.is_clear(result.box.area()) and result.box.has_size_of(start)
   claim if ride is some(move)
       and move.deck.supports(start)
       and is_unobstructed(terrain, moves, start, move) {
@@ -99,7 +99,7 @@ fn stays_behind(move: Move, box: Rect, dx: Int) -> Bool {
 
 fn carry_up_or_down(terrain: Terrain, moves: [Move], start: Rect, ride: Move?) -> Carried {
   proved require terrain.is_clear(start.area())
-  claim terrain.is_clear(result.box.area())
+  claim terrain.is_clear(result.box.area()) and result.box.has_size_of(start)
   spec is_free = ride is some(own)
     and own.corner().supports(start)
     and terrain.lets_through(start, 0, own.dy)

@@ -95,6 +95,7 @@ pub fn Character.tick(edit self, scene: Scene, moves: [Move]) {
     id < moves.size and moves[id].deck.supports(@box) and scene.decks[id] == moves[id].end()
   }
 
+  claim @box.has_size_of(old @box)
   claim scene.terrain.is_clear(@box.area()) and @has_true_footing(scene.decks)
   claim @rode_along(old self, scene.terrain, moves)
 
@@ -108,6 +109,7 @@ pub fn Character.tick(edit self, scene: Scene, moves: [Move]) {
 // Runs, jumps and falls.
 fn Character.act(edit self, scene: Scene) {
   proved require scene.terrain.is_clear(@box.area())
+  claim @box.has_size_of(old @box)
   claim scene.terrain.is_clear(@box.area()) and @has_true_footing(scene.decks)
   claim if (old self).is_idle()
       and old @footing is :platform(_)
@@ -163,6 +165,7 @@ pub fn Character.launch(edit self, velocity_x: Coordinate, velocity_y: Coordinat
 
 // Starts again at rest in another place. A button that's still down doesn't count as a new press.
 pub fn Character.place(edit self, scene: Scene, x: Coordinate, y: Coordinate) fails Problem {
+  claim @box.has_size_of(old @box)
   claim if succeeds {
     scene.is_open(@box.area()) and @has_true_footing(scene.decks)
   } else {

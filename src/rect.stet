@@ -104,3 +104,7 @@ pub spec fn Rect.is_shift_of(self, start: Rect, dx: Int, dy: Int) -> Bool {
     and @top == start.top + dy
     and @bottom == start.bottom + dy
 }
+
+pub spec fn Rect.has_size_of(self, other: Rect) -> Bool {
+  @right - @left == other.right - other.left and @bottom - @top == other.bottom - other.top
+}

@@ -15,7 +15,7 @@ pub data Trip {
 // then up or down, in slices that keep it within about a quarter of a tile of the straight line.
 pub fn travel(scene: Scene, start: Rect, dx: Coordinate, dy: Coordinate) -> Trip {
   proved require scene.terrain.is_clear(start.area())
-  claim scene.terrain.is_clear(result.box.area())
+  claim scene.terrain.is_clear(result.box.area()) and result.box.has_size_of(start)
   claim if dx == 0 and dy >= 0 and any deck in scene.decks { deck.supports(start) } {
     result.box == start
   }
@@ -46,7 +46,7 @@ pub fn travel(scene: Scene, start: Rect, dx: Coordinate, dy: Coordinate) -> Trip
 // Moves the box up or down by up to `dy`.
 pub fn rise_or_fall(scene: Scene, start: Rect, dy: Int) -> Rect {
   proved require scene.terrain.is_clear(start.area())
-  claim scene.terrain.is_clear(result.area())
+  claim scene.terrain.is_clear(result.area()) and result.has_size_of(start)
   claim if scene.decks.is_empty() and scene.terrain.lets_through(start, 0, dy) {
     result.is_shift_of(start, 0, dy)
   }
@@ -59,7 +59,7 @@ pub fn rise_or_fall(scene: Scene, start: Rect, dy: Int) -> Rect {
 // that's standing also follows them downhill.
 pub fn walk(scene: Scene, start: Rect, dx: Int, hugs_ground: Bool) -> Rect {
   proved require scene.terrain.is_clear(start.area())
-  claim scene.terrain.is_clear(result.area())
+  claim scene.terrain.is_clear(result.area()) and result.has_size_of(start)
   claim if dx == 0 or (not hugs_ground and scene.is_open(start.span(dx, 0))) {
     result.is_shift_of(start, dx, 0)
   }
@@ -115,7 +115,7 @@ fn stride(
   hugs_ground: Bool,
 ) -> Rect {
   proved require scene.terrain.is_clear(start.area())
-  claim scene.terrain.is_clear(result.area())
+  claim scene.terrain.is_clear(result.area()) and result.has_size_of(start)
   claim if not hugs_ground and scene.is_open(start.path(direction, length)) {
     result == start.moved(direction, length)
   }
@@ -135,7 +135,7 @@ fn stride(
 // Lifts the box, moves it sideways, and lowers it again as far as it can go back.
 fn climb(scene: Scene, start: Rect, direction: Direction, length: Size) -> Rect {
   proved require scene.terrain.is_clear(start.area())
-  claim scene.terrain.is_clear(result.area())
+  claim scene.terrain.is_clear(result.area()) and result.has_size_of(start)
 
   rise = scene.room(start, :up, length)
   lifted = start.moved(:up, rise)
