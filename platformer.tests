@@ -200,3 +200,59 @@ test "the largest platform on the longest path can't push a hero out of the larg
     expect 0 <= report.x <= max_number - 4 and 0 <= report.y <= max_number - 4
   }
 }
+
+test "a platform that's touching any side of a hero pushes it" {
+  var world = drawn(["."], 1000)
+  (x, y, dx, dy) = each((496, 500, 2, 0), (504, 500, -2, 0), (500, 496, 0, 2), (500, 504, 0, -2))
+  world.add_shuttle(:solid, Rect.at(x, y, 4, 4), dx, dy)
+  hero = world.add_character(500, 500, 4, 4, Tuning { ..tuning, gravity: 0 })
+  report = world.after_tick(hero)
+  expect (report.x, report.y) == (500 + dx, 500 + dy) and not report.events.crushed
+}
+
+test "a rider that's scraped off doesn't follow its lift up or down" {
+  var world = drawn([".#.", ".#.", "...", "..."])
+  world.add_shuttle(each(PlatformKind.all), Rect.at(4, 12, 6, 1), 20, each(-5, 5))
+  report = world.after_tick(world.add_hero(6, 8))
+  expect (report.x, report.y) == (6, 8 + tuning.gravity)
+  expect report.footing is :air and report.events == Events {}
+}
+
+test "a hero that's rising past a one-way floor doesn't stand or land on it" {
+  is_tile = each(true, false)
+  var world = drawn([".", if is_tile { "-" } else { "." }, "."])
+  if not is_tile { world.add_shuttle(:one_way, Rect.at(0, 10, 10, 1), 0, 0) }
+  hero = world.add_hero(3, 9)
+  world.set_velocity(hero, 0, -4)
+  report = world.after_tick(hero)
+  expect report.y + 4 == 10 and report.velocity_y == -3
+  expect report.footing is :air and report.events == Events {}
+}
+
+test "on landing, a platform wins over tiles, and an older platform over a newer" {
+  var world = drawn([".", each("#", "-")])
+  for x in [9, 5, 0] { world.add_shuttle(:one_way, Rect.at(x, 10, 4, 1), 0, 0) }
+  report = world.after_tick(world.add_hero(2, 5))
+  expect report.footing == :platform(1) and report.events.landed
+}
+
+test "a sideways shove keeps the short hop, and an upward one takes it away" {
+  var world = drawn(["."], 100)
+  hero = world.add_character(50, 96, 4, 4, Tuning { ..tuning, released_jump_speed: 1 })
+  world.set_buttons(hero, Buttons { jump: true })
+  expect world.after_tick(hero).velocity_y == -5
+
+  (shove_y, velocity_y) = each((-5, -1), (-6, -5))
+  world.set_velocity(hero, 9, shove_y)
+  world.set_buttons(hero, Buttons {})
+  expect world.after_tick(hero).velocity_y == velocity_y
+}
+
+test "a report has the hero's own velocity, and not its platform's" {
+  var world = drawn(["."], 100)
+  world.add_shuttle(:solid, Rect.at(30, 50, 40, 1), 7, 0)
+  hero = world.add_hero(50, 46)
+  world.set_buttons(hero, Buttons { left: true, jump: true })
+  report = world.after_tick(hero)
+  expect (report.x, report.y) == (54, 41) and (report.velocity_x, report.velocity_y) == (-3, -5)
+}
