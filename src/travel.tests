@@ -1,8 +1,7 @@
 import random
 import ./drawing { tiles_from }
-import ./scene { Deck, PlatformKind }
+import ./model { Model, random_tiles }
 import ./terrain { Terrain }
-import ./tile { Tile }
 
 fn drawn(rows: [Str]) -> Terrain { Terrain.new(tiles_from(rows), rows[0].size, 10) }
 
@@ -52,97 +51,15 @@ test "a box slides into the corner that it's thrown at" {
   expect trip == Trip { box: Rect.at(0, 0, 4, 4), hit_wall: true, hit_ceiling: true }
 }
 
-// A slow model, which looks at each subpixel and moves by one at a time.
-data Model { tiles: List<Tile>, size: Int, decks: List<Deck> }
-
-const model_side = 5
-
-// How many subpixels are solid in a tile's column `x`.
-fn thickness(tile: Tile, size: Int, x: Int) -> Int {
-  match tile {
-    :empty | :one_way => 0
-    :solid => size
-    :slope_up => x + 1
-    :slope_down => size - x
-    :gentle_up_low => (x + 1).ceil_div(2)
-    :gentle_up_high => (size + x + 1).ceil_div(2)
-    :gentle_down_high => (2 * size - x).ceil_div(2)
-    :gentle_down_low => (size - x).ceil_div(2)
-  }
-}
-
-fn Model.tile_at(self, x: Int, y: Int) -> Tile {
-  if not (0 <= x < model_side * @size and 0 <= y < model_side * @size) { return :solid }
-  @tiles[y / @size * model_side + x / @size]
-}
-
-fn Model.is_solid(self, x: Int, y: Int) -> Bool {
-  @size - y.floor_mod(@size) <= thickness(@tile_at(x, y), @size, x.floor_mod(@size))
-    or @decks.any(deck => {
-      deck.kind is :solid
-        and deck.box.left <= x < deck.box.right
-        and deck.box.top <= y < deck.box.bottom
-    })
-}
-
-fn Model.is_free(self, box: Rect) -> Bool {
-  for x in box.left..box.right {
-    for y in box.top..box.bottom {
-      if @is_solid(x, y) { return false }
-    }
-  }
-
-  true
-}
-
-fn Model.is_standing(self, box: Rect) -> Bool {
-  y = box.bottom
-  for x in box.left..box.right {
-    if @is_solid(x, y) or (@tile_at(x, y) is :one_way and y % @size == 0) { return true }
-    if @decks.any(deck => deck.box.top == y and deck.box.left <= x < deck.box.right) { return true }
-  }
-
-  false
-}
-
-fn Model.walk(self, start: Rect, dx: Int, hugs_ground: Bool) -> Rect {
-  var box = start
-  for _ in 0..dx.abs() {
-    var next = box.shifted(dx.sign(), 0)
-    if not @is_free(next) {
-      next = next.shifted(0, -1)
-      if not (@is_free(next) and @is_free(box.shifted(0, -1))) { break }
-    } else if hugs_ground and @is_standing(box) and not @is_standing(next) {
-      if @is_standing(next.shifted(0, 1)) { next = next.shifted(0, 1) }
-    }
-
-    box = next
-  }
-
-  box
-}
-
-fn random_box(edit rng: random.Rng, size: Int) -> Rect {
-  extent = model_side * size
-  Rect.at(rng.below(extent), rng.below(extent), 1 + rng.below(size + 2), 1 + rng.below(size + 2))
-}
-
 test "strides end just where steps of one subpixel do" (seed: u32) {
   var rng = random.new(seed)
   size = 1 + rng.below(12)
-  tiles = List.filled_by(model_side * model_side, _ => {
-    if rng.below(2) == 0 { Tile.empty } else { Tile.all[rng.below(Tile.all.size)] }
-  })
-
-  decks = List.filled_by(rng.below(5), _ => {
-    Deck { box: random_box(edit rng, size), kind: PlatformKind.all[rng.below(2)] }
-  })
-
-  model = Model { tiles, size, decks }
-  terrain = Terrain.new(tiles, model_side, size)
-  scene = Scene { terrain, decks }
+  var model = Model { tiles: random_tiles(edit rng, 25, one_in: 2), columns: 5, size }
+  model.decks = List.filled_by(rng.below(5), _ => model.random_deck(edit rng))
+  terrain = model.terrain()
+  scene = Scene { terrain, decks: model.decks }
   for _ in 0..100 {
-    var box = random_box(edit rng, size)
+    var box = model.random_box(edit rng)
     expect scene.fits(box) == model.is_free(box)
     if not scene.fits(box) { continue }
 

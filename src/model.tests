@@ -1,0 +1,128 @@
+// A slow model of a level, which looks at each subpixel and moves by one at a time. It has its own
+// lookup and its own shapes, so that a slip in the library's isn't repeated here.
+
+import random
+import ./rect { Rect }
+import ./scene { Deck, PlatformKind }
+import ./terrain { Terrain }
+import ./tile { Tile }
+
+// A map of `columns` tiles across, which are each `size` subpixels square.
+pub data Model { tiles: List<Tile>, columns: Int, size: Int, decks: List<Deck> = [] }
+
+pub fn Model.width(self) -> Int { @columns * @size }
+
+pub fn Model.height(self) -> Int { @tiles.size / @columns * @size }
+
+// The library's own version of the map, to compare with.
+pub fn Model.terrain(self) -> Terrain { Terrain.new(@tiles, @columns, @size) }
+
+// How many subpixels are solid in a tile's column `x`.
+pub fn thickness(tile: Tile, size: Int, x: Int) -> Int {
+  match tile {
+    :empty | :one_way => 0
+    :solid => size
+    :slope_up => x + 1
+    :slope_down => size - x
+    :gentle_up_low => (x + 1).ceil_div(2)
+    :gentle_up_high => (size + x + 1).ceil_div(2)
+    :gentle_down_high => (2 * size - x).ceil_div(2)
+    :gentle_down_low => (size - x).ceil_div(2)
+  }
+}
+
+fn Model.tile_at(self, x: Int, y: Int) -> Tile {
+  if not (0 <= x < @width() and 0 <= y < @height()) { return :solid }
+  @tiles[y / @size * @columns + x / @size]
+}
+
+fn Model.is_solid(self, x: Int, y: Int) -> Bool {
+  @size - y.floor_mod(@size) <= thickness(@tile_at(x, y), @size, x.floor_mod(@size))
+    or @decks.any(deck => {
+      deck.kind is :solid
+        and deck.box.left <= x < deck.box.right
+        and deck.box.top <= y < deck.box.bottom
+    })
+}
+
+pub fn Model.is_free(self, box: Rect) -> Bool {
+  for x in box.left..box.right {
+    for y in box.top..box.bottom {
+      if @is_solid(x, y) { return false }
+    }
+  }
+
+  true
+}
+
+pub fn Model.is_standing(self, box: Rect) -> Bool {
+  y = box.bottom
+  for x in box.left..box.right {
+    if @is_solid(x, y) or (@tile_at(x, y) is :one_way and y % @size == 0) { return true }
+    if @decks.any(deck => deck.box.top == y and deck.box.left <= x < deck.box.right) { return true }
+  }
+
+  false
+}
+
+pub fn Model.walk(self, start: Rect, dx: Int, hugs_ground: Bool) -> Rect {
+  var box = start
+  for _ in 0..dx.abs() {
+    var next = box.shifted(dx.sign(), 0)
+    if not @is_free(next) {
+      next = next.shifted(0, -1)
+      if not (@is_free(next) and @is_free(box.shifted(0, -1))) { break }
+    } else if hugs_ground and @is_standing(box) and not @is_standing(next) {
+      if @is_standing(next.shifted(0, 1)) { next = next.shifted(0, 1) }
+    }
+
+    box = next
+  }
+
+  box
+}
+
+pub fn Model.rise_or_fall(self, start: Rect, dy: Int) -> Rect {
+  var box = start
+  for _ in 0..dy.abs() {
+    is_stopped = if dy > 0 { @is_standing(box) } else { not @is_free(box.shifted(0, -1)) }
+    if is_stopped { break }
+    box = box.shifted(0, dy.sign())
+  }
+
+  box
+}
+
+// Follows a diagonal in slices of a quarter of a tile. Returns where the box ends, and whether it
+// was stopped across and whether up or down.
+pub fn Model.travel(self, start: Rect, dx: Int, dy: Int) -> (Rect, Bool, Bool) {
+  var box = start, to_go_x = dx, to_go_y = dy, is_stopped_x = false, is_stopped_y = false
+  while to_go_x != 0 or to_go_y != 0 {
+    slices = max(min(to_go_x.abs(), to_go_y.abs()).ceil_div(@size.ceil_div(4)), 1)
+    (step_x, step_y) = (to_go_x / slices, to_go_y / slices)
+    (to_go_x, to_go_y) = (to_go_x - step_x, to_go_y - step_y)
+
+    across = @walk(box, step_x, dy >= 0)
+    if across.left - box.left != step_x { (to_go_x, is_stopped_x) = (0, true) }
+    box = @rise_or_fall(across, step_y)
+    if box.top - across.top != step_y { (to_go_y, is_stopped_y) = (0, true) }
+  }
+
+  (box, is_stopped_x, is_stopped_y)
+}
+
+// About one tile in `one_in` is of a random kind, and the rest are empty.
+pub fn random_tiles(edit rng: random.Rng, count: Int, one_in: Int) -> List<Tile> {
+  List.filled_by(count, _ => {
+    if rng.below(one_in) == 0 { Tile.all[rng.below(Tile.all.size)] } else { Tile.empty }
+  })
+}
+
+pub fn Model.random_box(self, edit rng: random.Rng) -> Rect {
+  (x, y) = (rng.below(@width()), rng.below(@height()))
+  Rect.at(x, y, 1 + rng.below(@size + 2), 1 + rng.below(@size + 2))
+}
+
+pub fn Model.random_deck(self, edit rng: random.Rng) -> Deck {
+  Deck { box: @random_box(edit rng), kind: PlatformKind.all[rng.below(2)] }
+}

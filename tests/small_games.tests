@@ -1,0 +1,186 @@
+// Plays random games that are small enough to follow a subpixel at a time, among narrow platforms,
+// lone one-way tiles and slopes. Every report has to match what a plain model works out, and the
+// model never asks the library what a hero stands on or runs into.
+
+import random
+import /platformer { Report, World }
+import /src/character { Buttons, Events, Footing, Tuning }
+import /src/jump { JumpWindows }
+import /src/model { Model, random_tiles }
+import /src/platform { Waypoint }
+import /src/rect { Rect }
+
+// The model's hero.
+data Hero {
+  box: Rect,
+  tuning: Tuning,
+  footing: Footing,
+  velocity_x: Int = 0,
+  velocity_y: Int = 0,
+  events: Events = Events {},
+  can_cut_jump: Bool = false,
+  was_held: Bool = false,
+  // The latest ticks since the last jump that had a press, and that began on the ground.
+  pressed_at: Int? = none,
+  grounded_at: Int? = none,
+}
+
+fn Hero.report(self) -> Report {
+  Report {
+    x: @box.left,
+    y: @box.top,
+    velocity_x: @velocity_x,
+    velocity_y: @velocity_y,
+    footing: @footing,
+    events: @events,
+  }
+}
+
+// It stays on what it was on. Otherwise the oldest platform wins, and the tiles come last.
+fn footing_of(level: Model, box: Rect, previous: Footing) -> Footing {
+  var under = List<Footing>()
+  for id, deck in level.decks {
+    if deck.box.top == box.bottom
+        and max(deck.box.left, box.left) < min(deck.box.right, box.right) {
+      under.push(:platform(id))
+    }
+  }
+
+  if Model { ..level, decks: [] }.is_standing(box) { under.push(:tiles) }
+  if under.has(previous) { previous } else { under.first() else :air }
+}
+
+fn Hero.jumps(edit self, tick: Int, is_held: Bool) -> Bool {
+  if is_held and not @was_held { @pressed_at = tick }
+  if @footing is not :air or @events.landed { @grounded_at = tick }
+  @was_held = is_held
+  is_wanted = @pressed_at is some(at) and tick - at <= @tuning.windows.buffer_ticks
+  is_allowed = @grounded_at is some(at) and tick - at <= @tuning.windows.grace_ticks
+  if is_wanted and is_allowed { (@pressed_at, @grounded_at) = (none, none) }
+  is_wanted and is_allowed
+}
+
+fn Hero.change_speed(edit self, buttons: Buttons, jumped: Bool) {
+  target = if buttons.left == buttons.right { 0 } else if buttons.left { -1 } else { 1 }
+  for _ in 0..if @footing is :air {
+    @tuning.air_acceleration
+  } else {
+    @tuning.ground_acceleration
+  } {
+    @velocity_x += (target * @tuning.run_speed - @velocity_x).sign()
+  }
+
+  if jumped {
+    @can_cut_jump = @velocity_y > -@tuning.jump_speed
+    @velocity_y = min(@velocity_y, -@tuning.jump_speed)
+    return
+  }
+
+  for _ in 0..@tuning.gravity {
+    if @velocity_y < @tuning.fall_speed { @velocity_y += 1 }
+  }
+
+  if @can_cut_jump and not buttons.jump {
+    @velocity_y = max(@velocity_y, -@tuning.released_jump_speed)
+  }
+}
+
+fn Hero.act(edit self, level: Model, tick: Int, buttons: Buttons) {
+  jumped = @jumps(tick, buttons.jump)
+  was_in_air = @footing is :air or jumped
+  @change_speed(buttons, jumped)
+
+  (box, is_stopped_x, is_stopped_y) = level.travel(@box, @velocity_x, @velocity_y)
+  hit_ceiling = is_stopped_y and @velocity_y < 0
+  @box = box
+  if is_stopped_x { @velocity_x = 0 }
+  if is_stopped_y { @velocity_y = 0 }
+
+  @footing = if @velocity_y < 0 { :air } else { footing_of(level, box, @footing) }
+  if @footing is not :air { @velocity_y = 0 }
+  landed = was_in_air and (@footing is not :air or (is_stopped_y and not hit_ceiling))
+  @events = Events { jumped, landed, hit_ceiling }
+}
+
+data Game { world: World, level: Model }
+
+// Most speeds are less than a tile, and some cross the map.
+fn random_speed(edit rng: random.Rng, level: Model) -> Int {
+  rng.below(if rng.below(6) == 0 { 2 * level.width() } else { level.size + 1 })
+}
+
+fn random_tuning(edit rng: random.Rng, level: Model) -> Tuning {
+  Tuning {
+    run_speed: random_speed(edit rng, level),
+    ground_acceleration: random_speed(edit rng, level),
+    air_acceleration: random_speed(edit rng, level),
+    gravity: random_speed(edit rng, level).ceil_div(3),
+    fall_speed: random_speed(edit rng, level),
+    jump_speed: random_speed(edit rng, level),
+    released_jump_speed: random_speed(edit rng, level),
+    windows: JumpWindows { grace_ticks: rng.below(5), buffer_ticks: rng.below(5) },
+  }
+}
+
+fn random_game(edit rng: random.Rng) -> Game {
+  (columns, rows, size) = (4 + rng.below(5), 4 + rng.below(5), 1 + rng.below(9))
+  var level = Model { tiles: random_tiles(edit rng, columns * rows, one_in: 3), columns, size }
+  var world = World.new(level.tiles, columns, size)
+  for _ in 0..rng.below(6) {
+    deck = level.random_deck(edit rng)
+    path = [Waypoint { x: deck.box.left, y: deck.box.top, ticks: 1 }]
+    _ = world.add_platform(deck.kind, deck.box.width(), deck.box.height(), path)
+    level.decks.push(deck)
+  }
+
+  Game { world, level }
+}
+
+fn Rect.width(self) -> Int { @right - @left }
+
+fn Rect.height(self) -> Int { @bottom - @top }
+
+fn Game.play(edit self, edit rng: random.Rng, id: Int, edit hero: Hero) {
+  for tick in 0..25 {
+    if rng.below(8) == 0 {
+      x = random_speed(edit rng, @level) * (rng.below(3) - 1)
+      y = [
+        hero.velocity_y,
+        random_speed(edit rng, @level),
+        -random_speed(edit rng, @level),
+      ][rng.below(3)]
+      @world.set_velocity(id, x, y)
+      if y != hero.velocity_y { hero.can_cut_jump = false }
+      (hero.velocity_x, hero.velocity_y) = (x, y)
+    }
+
+    buttons = Buttons { left: rng.below(3) == 0, right: rng.below(3) == 0, jump: rng.below(3) == 0 }
+    @world.set_buttons(id, buttons)
+    @world.tick()
+    hero.act(@level, tick, buttons)
+    expect @world.character(id) == hero.report()
+    expect @level.is_free(hero.box)
+  }
+}
+
+test "every report of a small game matches a model that moves by single subpixels" (seed: u32) {
+  var rng = random.new(seed)
+  var game = random_game(edit rng)
+  for _ in 0..12 {
+    (box, tuning) = (game.level.random_box(edit rng), random_tuning(edit rng, game.level))
+    id = game.world.add_character(
+      box.left,
+      box.top,
+      box.width(),
+      box.height(),
+      tuning,
+    ) catch :no_room {
+      expect not game.level.is_free(box)
+      continue
+    }
+
+    var hero = Hero { box, tuning, footing: footing_of(game.level, box, :air) }
+    expect game.level.is_free(box) and game.world.character(id) == hero.report()
+    game.play(edit rng, id, edit hero)
+  }
+}
