@@ -256,3 +256,22 @@ test "a report has the hero's own velocity, and not its platform's" {
   report = world.after_tick(hero)
   expect (report.x, report.y) == (54, 41) and (report.velocity_x, report.velocity_y) == (-3, -5)
 }
+
+test "a hero that's pushed downhill lands on a platform that keeps pace under it" {
+  var world = drawn(["....", "....", "#D..", "##D."])
+  hero = world.add_hero(10, 16)
+  world.add_shuttle(:solid, Rect.at(6, 10, 4, 10), 12, 0)
+  world.add_shuttle(each(PlatformKind.all), Rect.at(11, 21, 3, 1), 12, 0)
+  report = world.after_tick(hero)
+  expect (report.x, report.y + 4) == (22, 21) and report.footing == :platform(1)
+  expect report.events == Events {}
+}
+
+test "a rider that's carried uphill doesn't pass a roof that keeps pace over it" {
+  var world = drawn(["....", "....", "..U#", ".U##", "####"])
+  world.add_shuttle(:solid, Rect.at(6, 40, 4, 1), 16, 0)
+  world.add_shuttle(:solid, Rect.at(6, 34, 4, 1), 16, 0)
+  report = world.after_tick(world.add_hero(6, 36))
+  expect (report.x, report.y) == (7, 35) and report.footing is :tiles
+  expect report.events == Events {}
+}

@@ -82,7 +82,8 @@ fn carry_across(terrain: Terrain, moves: [Move], start: Rect, ride: Move?) -> Ca
   }
 
   // The box walks, so that it's pushed up a slope and not crushed against it.
-  decks = moves.filter(move => not stays_behind(move, start, dx)).map(move => move.corner())
+  decks =
+    moves.filter(move => not stays_behind(move, start, dx)).map(move => as_met(move, start, dx))
   box = walk(Scene { terrain, decks }, start, dx, hugs_ground: ride is none)
   Carried { box, is_crushed: not leeway.allows(box.left - start.left) }
 }
@@ -95,6 +96,17 @@ fn stays_behind(move: Move, box: Rect, dx: Int) -> Bool {
   }
 
   move.deck.box.left + min(move.dx - dx, 0) >= box.right
+}
+
+// Returns a platform as it's met by a box that shifts by `dx`, which is mostly where it ends its
+// move across. But one that starts over or under the box, and that the box catches up with, has
+// been there all the way. It's stretched back, or a slope could take the box past its level.
+fn as_met(move: Move, box: Rect, dx: Int) -> Deck {
+  (start, end) = (move.deck.box, move.corner().box)
+  is_caught_up = box.right <= end.left < box.right + dx or box.left + dx < end.right <= box.left
+  if not (is_caught_up and start.shares_columns(box)) { return move.corner() }
+  stretched = Rect { ..end, left: min(start.left, end.left), right: max(start.right, end.right) }
+  Deck { ..move.deck, box: stretched }
 }
 
 fn carry_up_or_down(terrain: Terrain, moves: [Move], start: Rect, ride: Move?) -> Carried {
