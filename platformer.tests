@@ -275,3 +275,29 @@ test "a rider that's carried uphill doesn't pass a roof that keeps pace over it"
   expect (report.x, report.y) == (7, 35) and report.footing is :tiles
   expect report.events == Events {}
 }
+
+test "a low platform that pushes a hero uphill and then passes under it doesn't crush it" {
+  var world = drawn(["...#", "..U#"])
+  hero = world.add_hero(10, 16)
+  world.add_shuttle(:solid, Rect.at(8, 19, 2, 1), 20, 0)
+  report = world.after_tick(hero)
+  expect (report.x, report.y) == (26, 6) and report.events == Events {}
+}
+
+test "a platform that follows a rider uphill crushes it against a wall" {
+  var world = drawn(["...#...", "...#...", "..U#...", "#######"])
+  world.add_shuttle(:solid, Rect.at(10, 30, 4, 1), each(22, 40), 0)
+  world.add_shuttle(:solid, Rect.at(8, 18, 2, 1), each(19, 22), -9)
+  report = world.after_tick(world.add_hero(10, 26))
+  expect (report.x, report.y) == (26, 16) and report.events.crushed
+}
+
+test "a hero is pushed up a platform's step of one subpixel, and crushed against a higher one" {
+  var world = drawn(["..."])
+  (hero, step) = (world.add_hero(10, 6), each(1, 2))
+  world.add_shuttle(:solid, Rect.at(8, 0, 2, 10), 3, 0)
+  world.add_shuttle(:solid, Rect.at(15, 10 - step, 10, step), 0, 0)
+  report = world.after_tick(hero)
+  expect (report.x, report.y, report.events.crushed)
+    == if step == 1 { (13, 5, false) } else { (11, 6, true) }
+}

@@ -48,6 +48,14 @@ fn Leeway.nearest(self, wanted: Int) -> Int {
   if @least <= @most { wanted.clamp(@least, @most) } else { min(max(0, @most), @least) }
 }
 
+// The same for a walk, which tries the whole push if only one side pushes. The second platform
+// stops it if it's in the way, but a slope or a step may take the box past.
+fn Leeway.to_walk(self, wanted: Int) -> Int {
+  if @least > @most and @most >= 0 { return @least }
+  if @least > @most and @least <= 0 { return @most }
+  @nearest(wanted)
+}
+
 fn carry_across(terrain: Terrain, moves: [Move], start: Rect, ride: Move?) -> Carried {
   proved require terrain.is_clear(start.area())
   claim terrain.is_clear(result.box.area()) and result.box.has_size_of(start)
@@ -76,7 +84,7 @@ fn carry_across(terrain: Terrain, moves: [Move], start: Rect, ride: Move?) -> Ca
     }
   }
 
-  dx = leeway.nearest(ride?.dx else 0)
+  dx = leeway.to_walk(ride?.dx else 0)
   if dx == 0 {
     return Carried { box: start, is_crushed: not leeway.allows(0) }
   }
@@ -85,7 +93,17 @@ fn carry_across(terrain: Terrain, moves: [Move], start: Rect, ride: Move?) -> Ca
   decks =
     moves.filter(move => not stays_behind(move, start, dx)).map(move => as_met(move, start, dx))
   box = walk(Scene { terrain, decks }, start, dx, hugs_ground: ride is none)
-  Carried { box, is_crushed: not leeway.allows(box.left - start.left) }
+  Carried { box, is_crushed: moves.any(move => runs_into(move, start, dx, box)) }
+}
+
+// Whether a platform runs into a box that had to shift by `dx`, and got as far as `end`. A slope
+// may have taken the box out of the way of its pusher, or into the way of one that was following.
+fn runs_into(move: Move, start: Rect, dx: Int, end: Rect) -> Bool {
+  deck = move.deck.box
+  if move.deck.kind is :one_way or not deck.shares_rows(end) { return false }
+  if not (deck.shares_rows(start) or stays_behind(move, start, dx)) { return false }
+  if deck.right <= start.left { return deck.right + move.dx > max(start.left, end.left) }
+  deck.left >= start.right and deck.left + move.dx < min(start.right, end.right)
 }
 
 // Whether a platform follows a box that shifts by `dx`, without catching up. It's then never in the
