@@ -1,6 +1,6 @@
 import random
 import ./drawing { tiles_from }
-import ./model { Model, random_tiles }
+import ./model { Model, has_crossed, random_tiles }
 import ./scene { PlatformKind }
 
 // A box, and platforms that are about to move around it.
@@ -34,16 +34,6 @@ fn random_jam(edit rng: random.Rng) -> Jam? {
 
   ride: Move? = moves.first_where(move => move.deck.supports(box))
   Jam { level, moves, box, ride }
-}
-
-// Whether a deck and a box that were in line, one over the other, have met or changed places.
-fn has_crossed(deck: Deck, box: Rect, deck_after: Rect, box_after: Rect) -> Bool {
-  was_over = box.bottom <= deck.box.top
-  was_under = deck.kind is :solid and deck.box.bottom <= box.top
-  box.shares_columns(deck.box)
-    and box_after.shares_columns(deck_after)
-    and ((was_over and box_after.bottom > deck_after.top)
-      or (was_under and deck_after.bottom > box_after.top))
 }
 
 test "a box that's carried over slopes doesn't pass a platform unless it's crushed" (seed: u32) {

@@ -111,6 +111,32 @@ pub fn Model.travel(self, start: Rect, dx: Int, dy: Int) -> (Rect, Bool, Bool) {
   (box, is_stopped_x, is_stopped_y)
 }
 
+// Whether a deck and a box that were in line, one over the other, have met or changed places.
+pub fn has_crossed(deck: Deck, box: Rect, deck_after: Rect, box_after: Rect) -> Bool {
+  was_over = box.bottom <= deck.box.top
+  was_under = deck.kind is :solid and deck.box.bottom <= box.top
+  box.shares_columns(deck.box)
+    and box_after.shares_columns(deck_after)
+    and ((was_over and box_after.bottom > deck_after.top)
+      or (was_under and deck_after.bottom > box_after.top))
+}
+
+// Whether an unbroken floor of tiles that was under the box at `start` is over its feet at `end`.
+pub fn Model.has_floor_between(self, start: Rect, end: Rect) -> Bool {
+  tiles = Model { ..self, decks: [] }
+  (first, last) = (max(start.left, end.left), min(start.right, end.right) - 1)
+  for y in start.bottom..end.bottom {
+    is_floor = List.filled_by((last - first).abs() + 1, at => {
+      tiles.is_standing(Rect.at(min(first, last) + at, y - 1, 1, 1))
+    })
+
+    if first <= last and is_floor.has(true) { return true }
+    if not is_floor.has(false) { return true }
+  }
+
+  false
+}
+
 // About one tile in `one_in` is of a random kind, and the rest are empty.
 pub fn random_tiles(edit rng: random.Rng, count: Int, one_in: Int) -> List<Tile> {
   List.filled_by(count, _ => {

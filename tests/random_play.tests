@@ -4,6 +4,7 @@ import random
 import /platformer { Report, World }
 import /src/character { Buttons, Tuning }
 import /src/jump { JumpWindows }
+import /src/model { thickness }
 import /src/platform { Waypoint }
 import /src/rect { Rect, max_number }
 import /src/scene { PlatformKind }
@@ -84,7 +85,13 @@ fn Game.check_position(self, hero: Report) {
   expect Rect.at(0, 0, barrier * @tile_size, barrier * @tile_size).contains(box)
   for at, tile in @tiles {
     square = Rect.at(at % side * @tile_size, at / side * @tile_size, @tile_size, @tile_size)
-    if tile is :solid { expect not square.overlaps(box) }
+    if not square.overlaps(box) { continue }
+
+    // A tile is thickest at one end of the columns that the hero covers.
+    for x in [max(box.left, square.left), min(box.right, square.right) - 1] {
+      solid = thickness(tile, @tile_size, x - square.left)
+      expect solid == 0 or box.bottom <= square.bottom - solid
+    }
   }
 
   for id, kind in @kinds {

@@ -1,14 +1,17 @@
 // Plays random games that are small enough to follow a subpixel at a time, among narrow platforms,
 // lone one-way tiles and slopes. Every report has to match what a plain model works out, and the
-// model never asks the library what a hero stands on or runs into.
+// model never asks the library what a hero stands on or runs into. It does ask where the platforms
+// carry the hero, and checks that answer for a slip or a false crush.
 
 import random
 import /platformer { Report, World }
+import /src/carry { carry }
 import /src/character { Buttons, Events, Footing, Tuning }
 import /src/jump { JumpWindows }
-import /src/model { Model, random_tiles }
-import /src/platform { Waypoint }
+import /src/model { Model, has_crossed, random_tiles }
+import /src/platform { Move, Waypoint }
 import /src/rect { Rect }
+import /src/scene { Deck }
 
 // The model's hero.
 data Hero {
@@ -85,6 +88,36 @@ fn Hero.change_speed(edit self, buttons: Buttons, jumped: Bool) {
   }
 }
 
+// Whether a platform comes into a hero that was moved from `start` to `end`.
+fn reaches(move: Move, start: Rect, end: Rect) -> Bool {
+  (from, to) = (move.deck.box, move.end().box)
+  if move.deck.kind is :one_way {
+    return to.shares_columns(end) and to.top < end.bottom <= from.top
+  }
+
+  // On its way across, slopes can't raise or lower the hero by more than it advances.
+  slack = (end.left - start.left).abs()
+  midway = Rect { ..end, top: start.top - slack, bottom: start.bottom + slack }
+  across = Rect { ..from, left: min(from.left, to.left), right: max(from.right, to.right) }
+  up_or_down = Rect { ..to, top: min(from.top, to.top), bottom: max(from.bottom, to.bottom) }
+  across.overlaps(midway) or up_or_down.overlaps(end)
+}
+
+// Returns whether it's crushed.
+fn Hero.be_carried(edit self, level: Model, moves: [Move]) -> Bool {
+  ride: Move? = if @footing is :platform(id) { moves[id] } else { none }
+  carried = carry(level.terrain(), moves, @box, ride)
+  expect not level.has_floor_between(@box, carried.box)
+  if carried.is_crushed {
+    expect moves.any(move => reaches(move, @box, carried.box))
+  } else {
+    expect not moves.any(move => has_crossed(move.deck, @box, move.end().box, carried.box))
+  }
+
+  @box = carried.box
+  carried.is_crushed
+}
+
 fn Hero.act(edit self, level: Model, tick: Int, buttons: Buttons) {
   jumped = @jumps(tick, buttons.jump)
   was_in_air = @footing is :air or jumped
@@ -128,7 +161,8 @@ fn random_game(edit rng: random.Rng) -> Game {
   var world = World.new(level.tiles, columns, size)
   for _ in 0..rng.below(6) {
     deck = level.random_deck(edit rng)
-    path = [Waypoint { x: deck.box.left, y: deck.box.top, ticks: 1 }]
+    stops = [deck.box] + List.filled_by(rng.below(3), _ => level.random_box(edit rng))
+    path = stops.map(stop => Waypoint { x: stop.left, y: stop.top, ticks: 1 + rng.below(20) })
     _ = world.add_platform(deck.kind, deck.box.width(), deck.box.height(), path)
     level.decks.push(deck)
   }
@@ -139,6 +173,19 @@ fn random_game(edit rng: random.Rng) -> Game {
 fn Rect.width(self) -> Int { @right - @left }
 
 fn Rect.height(self) -> Int { @bottom - @top }
+
+// Plays a tick, and returns how the platforms were seen to move.
+fn Game.tick(edit self) -> List<Move> {
+  @world.tick()
+  var moves = List<Move>()
+  for id, edit deck in @level.decks {
+    end = @world.platform(id)
+    moves.push(Move { deck, dx: end.left - deck.box.left, dy: end.top - deck.box.top })
+    deck = Deck { ..deck, box: end }
+  }
+
+  moves
+}
 
 fn Game.play(edit self, edit rng: random.Rng, id: Int, edit hero: Hero) {
   for tick in 0..25 {
@@ -156,10 +203,22 @@ fn Game.play(edit self, edit rng: random.Rng, id: Int, edit hero: Hero) {
 
     buttons = Buttons { left: rng.below(3) == 0, right: rng.below(3) == 0, jump: rng.below(3) == 0 }
     @world.set_buttons(id, buttons)
-    @world.tick()
+    moves = @tick()
+    is_crushed = hero.be_carried(@level, moves)
+    is_inside = not @level.is_free(hero.box)
+    expect is_crushed or not is_inside
+
+    // The model can't move a hero that's inside a platform, so that one's game is over.
+    report = @world.character(id)
+    box = Rect.at(report.x, report.y, hero.box.width(), hero.box.height())
+    expect Model { ..@level, decks: [] }.is_free(box) and report.events.crushed == is_crushed
+    expect not @level.has_floor_between(hero.box, box)
+    expect not @level.decks.any(deck => has_crossed(deck, hero.box, deck.box, box))
+    if is_inside { return }
+
     hero.act(@level, tick, buttons)
-    expect @world.character(id) == hero.report()
-    expect @level.is_free(hero.box)
+    hero.events.crushed = is_crushed
+    expect report == hero.report()
   }
 }
 
