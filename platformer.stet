@@ -6,7 +6,7 @@ import ./src/platform { Move, Platform, Waypoint }
 import ./src/problem { Problem }
 import ./src/rect { Coordinate, Length, Rect }
 import ./src/scene { Deck, PlatformKind, Scene }
-import ./src/terrain { Terrain }
+import ./src/terrain { Terrain, clear_has_no_solid, is_good_map }
 import ./src/tile { Tile }
 
 // A level and all that moves in it.
@@ -24,6 +24,19 @@ pub type World {
       id < @platforms.size and @platforms[id].deck().supports(character.box)
     }
   }
+  // The map stays as the game gave it.
+  claim every method { @terrain == old @terrain }
+
+// No subpixel of a character is ever in a solid part of the map.
+pub proof fn nobody_is_in_a_tile(world: World, id: Int) {
+  claim if world.characters.get(id) is some(character) {
+    world.terrain.has_no_solid(character.box.area())
+  }
+
+  if world.characters.get(id) is some(character) {
+    clear_has_no_solid(world.terrain, character.box.area())
+  }
+}
 
 // A character as the latest tick left it.
 pub data Report {
@@ -39,6 +52,9 @@ pub data Report {
 // Copies a map whose rows come one after another, from the top. A tile is a square of `tile_size`
 // subpixels, and all that's outside the map is solid.
 export fn World.new(tiles: [Tile], columns: Length, tile_size: Length) -> World fails Problem {
+  claim succeeds == is_good_map(tiles.size, columns, tile_size)
+  claim if succeeds { result.terrain.is_map_of(tiles, columns, tile_size) }
+
   World { terrain: Terrain.new(tiles, columns, tile_size) }
 }
 
@@ -74,6 +90,10 @@ export fn World.add_character(
   height: Length,
   tuning: Tuning,
 ) -> Int fails Problem {
+  claim if succeeds {
+    @characters.get(result) is some(added) and added.box == Rect.at(x, y, width, height)
+  }
+
   decks = @decks()
   scene = Scene { terrain: @terrain, decks }
   character = Character.new(scene, Rect.at(x, y, width, height), tuning)

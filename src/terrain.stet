@@ -1,8 +1,10 @@
 // The tile map, and sweeps of a box across it.
 
+part proofs/terrain
+
 import ./problem { Problem }
-import ./rect { Area, Direction, Length, Rect }
-import ./tile { Cell, Tile }
+import ./rect { Area, Direction, Length, Rect, max_number }
+import ./tile { Cell, Tile, corners_are_enough }
 
 pub type Terrain {
   tiles: List<Tile>,
@@ -17,11 +19,39 @@ pub type Terrain {
 
 // `tiles` has the rows one after another, from the top.
 pub fn Terrain.new(tiles: [Tile], columns: Length, tile_size: Length) -> Terrain fails Problem {
+  claim if succeeds { result.is_map_of(tiles, columns, tile_size) }
+  claim succeeds == is_good_map(tiles.size, columns, tile_size)
+
   if tiles.is_empty() or tiles.size % columns != 0 { fail :bad_map_shape }
   rows = Length.of(tiles.size / columns) else fail :map_too_large
   width = Length.of(columns * tile_size) else fail :map_too_large
   height = Length.of(rows * tile_size) else fail :map_too_large
   Terrain { tiles, tile_size, columns, rows, width, height }
+}
+
+// Whether `count` tiles make whole rows, in a map that isn't too large.
+pub spec fn is_good_map(count: Int, columns: Length, tile_size: Length) -> Bool {
+  count > 0 and count % columns == 0 and max(columns, count / columns) * tile_size <= max_number
+}
+
+pub spec fn Terrain.is_map_of(self, tiles: [Tile], columns: Int, tile_size: Int) -> Bool {
+  @tiles == tiles and @columns == columns and @tile_size == tile_size
+}
+
+// The tile that has the subpixel at (x, y). Claims look it up here, and the code never does.
+spec fn Terrain.tile_at(self, x: Int, y: Int) -> Tile {
+  if not (0 <= x < @width and 0 <= y < @height) { return :solid }
+  @tiles.get(y / @tile_size * @columns + x / @tile_size) else :solid
+}
+
+pub spec fn Terrain.is_solid_at(self, x: Int, y: Int) -> Bool {
+  @tile_at(x, y).is_solid_at(@tile_size, x.floor_mod(@tile_size), y.floor_mod(@tile_size))
+}
+
+pub spec fn Terrain.has_no_solid(self, area: Area) -> Bool {
+  every x in area.left..area.right {
+    every y in area.top..area.bottom { not @is_solid_at(x, y) }
+  }
 }
 
 spec fn Terrain.has_inside(self, area: Area) -> Bool {
@@ -36,6 +66,9 @@ pub spec fn Terrain.is_clear(self, area: Area) -> Bool {
 }
 
 fn Terrain.cell(self, column: Int, row: Int) -> Cell {
+  proved require 0 <= column < @columns and 0 <= row < @rows
+  claim never panics
+
   Cell {
     tile: @tiles[row * @columns + column],
     left: column * @tile_size,

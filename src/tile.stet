@@ -22,21 +22,24 @@ pub data Cell { tile: Tile, left: Int, top: Int, size: Length }
 
 pub fn Cell.square(self) -> Rect { Rect.at(@left, @top, @size, @size) }
 
-// Whether the subpixel at (x, y) is a solid part of this cell. This is what claims mean by "solid".
-pub spec fn Cell.is_solid_at(self, x: Int, y: Int) -> Bool {
-  from_left = x - @left
-  from_right = @size - 1 - from_left
-  height = @top + @size - 1 - y
-  0 <= from_left < @size and 0 <= height < @size and match @tile {
+// Whether the subpixel at (x, y) from the tile's top left corner is a solid part of it. This is
+// what claims mean by "solid".
+pub spec fn Tile.is_solid_at(self, size: Int, x: Int, y: Int) -> Bool {
+  (from_left, from_right, height) = (x, size - 1 - x, size - 1 - y)
+  0 <= x < size and 0 <= y < size and match self {
     :empty | :one_way => false
     :solid => true
     :slope_up => height <= from_left
     :slope_down => height <= from_right
     :gentle_up_low => 2 * height <= from_left
-    :gentle_up_high => 2 * height <= from_left + @size
-    :gentle_down_high => 2 * height <= from_right + @size
+    :gentle_up_high => 2 * height <= from_left + size
+    :gentle_down_high => 2 * height <= from_right + size
     :gentle_down_low => 2 * height <= from_right
   }
+}
+
+pub spec fn Cell.is_solid_at(self, x: Int, y: Int) -> Bool {
+  @tile.is_solid_at(@size, x - @left, y - @top)
 }
 
 // Whether the box covers a solid part of this cell. Only the two lower corners of what they share
@@ -48,9 +51,9 @@ pub spec fn Cell.hits(self, box: Area) -> Bool {
   first <= last and y >= box.top and (@is_solid_at(first, y) or @is_solid_at(last, y))
 }
 
-pub proof fn corners_are_enough(cell: Cell, box: Rect, x: Int, y: Int) {
+pub proof fn corners_are_enough(cell: Cell, box: Area, x: Int, y: Int) {
   require box.left <= x < box.right, box.top <= y < box.bottom
-  claim if cell.is_solid_at(x, y) { cell.hits(box.area()) }
+  claim if cell.is_solid_at(x, y) { cell.hits(box) }
 }
 
 // Whether this is a one-way floor that the box's feet would pass in a fall of `distance`.

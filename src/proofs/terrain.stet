@@ -1,0 +1,66 @@
+// Ties the sweeps, which go a cell at a time, to the map's single subpixels.
+
+part of terrain
+
+// The code's cells agree with the lookup of single subpixels.
+proof fn cell_has_subpixel(terrain: Terrain, column: Int, row: Int, x: Int, y: Int) {
+  require 0 <= column < terrain.columns and 0 <= row < terrain.rows
+  require column * terrain.tile_size <= x < (column + 1) * terrain.tile_size
+  require row * terrain.tile_size <= y < (row + 1) * terrain.tile_size
+  claim terrain.tile_at(x, y) == terrain.cell(column, row).tile
+  claim terrain.is_solid_at(x, y) == terrain.cell(column, row).is_solid_at(x, y)
+
+  prove x / terrain.tile_size == column and y / terrain.tile_size == row
+  prove x.floor_mod(terrain.tile_size) == x - column * terrain.tile_size
+  prove y.floor_mod(terrain.tile_size) == y - row * terrain.tile_size
+}
+
+proof fn clear_misses_cell(terrain: Terrain, area: Area, column: Int, row: Int) {
+  require terrain.is_clear(area), 0 <= column < terrain.columns, 0 <= row < terrain.rows
+  claim not terrain.cell(column, row).hits(area)
+}
+
+proof fn clear_is_not_solid(terrain: Terrain, area: Area, x: Int, y: Int) {
+  require terrain.is_clear(area)
+  require area.left <= x < area.right and area.top <= y < area.bottom
+  claim not terrain.is_solid_at(x, y)
+
+  spec column = x / terrain.tile_size
+  spec row = y / terrain.tile_size
+  prove 0 <= column < terrain.columns and 0 <= row < terrain.rows
+  clear_misses_cell(terrain, area, column, row)
+  cell_has_subpixel(terrain, column, row, x, y)
+  corners_are_enough(terrain.cell(column, row), area, x, y)
+}
+
+// A clear area has no solid subpixel.
+pub proof fn clear_has_no_solid(terrain: Terrain, area: Area) {
+  require terrain.is_clear(area)
+  claim terrain.has_no_solid(area)
+
+  prove every x in area.left..area.right {
+    every y in area.top..area.bottom { not terrain.is_solid_at(x, y) }
+  } by {
+    clear_is_not_solid(terrain, area, x, y)
+  }
+}
+
+// An area that has no solid subpixel is clear.
+pub proof fn no_solid_is_clear(terrain: Terrain, area: Area) {
+  require area.left < area.right and area.top < area.bottom
+  require terrain.has_no_solid(area)
+  claim terrain.is_clear(area)
+
+  prove not terrain.is_solid_at(area.left, area.top)
+  prove not terrain.is_solid_at(area.right - 1, area.bottom - 1)
+  prove every row in 0..terrain.rows {
+    every column in 0..terrain.columns { not terrain.cell(column, row).hits(area) }
+  } by {
+    spec cell = terrain.cell(column, row)
+    if cell.hits(area) {
+      spec y = min(area.bottom, cell.top + cell.size) - 1
+      cell_has_subpixel(terrain, column, row, max(area.left, cell.left), y)
+      cell_has_subpixel(terrain, column, row, min(area.right, cell.left + cell.size) - 1, y)
+    }
+  }
+}
