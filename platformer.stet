@@ -18,11 +18,14 @@ pub type World {
 }
   // No character is ever inside a solid tile or a slope, or outside the map.
   claim every _, character in @characters { @terrain.is_clear(character.box.area()) }
-  // A character that's said to be on a platform is standing on it.
+  // A character that's said to be on a platform, or on tiles, is standing there.
   claim every _, character in @characters {
     if character.footing is :platform(id) {
       id < @platforms.size and @platforms[id].deck().supports(character.box)
     }
+  }
+  claim every _, character in @characters {
+    if character.footing is :tiles { @terrain.supports(character.box) }
   }
   // The map stays as the game gave it.
   claim every method { @terrain == old @terrain }
@@ -73,6 +76,9 @@ export fn World.add_platform(
 
 // Returns where a platform is now.
 export fn World.platform(self, id: Int) -> Rect fails Problem {
+  claim succeeds == (0 <= id < @platforms.size)
+  claim if succeeds { result == @platforms[id].deck().box }
+
   platform = @platforms.get(id) else fail :unknown_platform
   platform.deck().box
 }
@@ -91,7 +97,9 @@ export fn World.add_character(
   tuning: Tuning,
 ) -> Int fails Problem {
   claim if succeeds {
-    @characters.get(result) is some(added) and added.box == Rect.at(x, y, width, height)
+    @characters.get(result) is some(added)
+      and added.box == Rect.at(x, y, width, height)
+      and added.has_true_footing(@terrain, @decks())
   }
 
   decks = @decks()
@@ -109,6 +117,13 @@ export fn World.remove_character(edit self, id: Int) fails Problem {
 
 // Puts a character at rest in a new place, as for a door or a new life.
 export fn World.place_character(edit self, id: Int, x: Coordinate, y: Coordinate) fails Problem {
+  claim if succeeds {
+    @characters.get(id) is some(placed)
+      and placed.box.left == x
+      and placed.box.top == y
+      and placed.has_true_footing(@terrain, @decks())
+  }
+
   decks = @decks()
   edit character = @characters.get(id) else fail :unknown_character
   character.place(Scene { terrain: @terrain, decks }, x, y)
@@ -135,6 +150,9 @@ export fn World.tick(edit self) {
       and after.rode_along(before, @terrain, (old self).next_moves())
   }
 
+  // Each character is said to be in the air just if it's rising, or has nothing under its feet.
+  claim every _, character in @characters { character.has_true_footing(@terrain, @decks()) }
+
   moves = @next_moves()
   for edit platform in @platforms { platform.advance() }
   decks = moves.map(move => move.end())
@@ -142,13 +160,19 @@ export fn World.tick(edit self) {
   for _, edit character in @characters { character.tick(scene, moves) }
   prove decks.size == @platforms.size
   prove every id, platform in @platforms { platform.deck() == decks[id] }
-  prove every _, character in @characters { character.has_true_footing(decks) }
+  prove every _, character in @characters { character.has_true_footing(@terrain, decks) }
 }
 
 export fn World.character(self, id: Int) -> Report fails Problem {
   claim succeeds == @characters.has(id)
-  claim if succeeds {
-    result.x == @characters[id].box.left and result.y == @characters[id].box.top
+  claim if @characters.get(id) is some(actual) {
+    succeeds
+      and result.x == actual.box.left
+      and result.y == actual.box.top
+      and result.velocity_x == actual.velocity_x
+      and result.velocity_y == actual.velocity_y
+      and result.footing == actual.footing
+      and result.events == actual.events
   }
 
   character = @characters.get(id) else fail :unknown_character

@@ -59,7 +59,9 @@ pub data Character {
 
 pub fn Character.new(scene: Scene, box: Rect, tuning: Tuning) -> Character fails Problem {
   claim succeeds == scene.is_open(box.area())
-  claim if succeeds { result.box == box and result.has_true_footing(scene.decks) }
+  claim if succeeds {
+    result.box == box and result.has_true_footing(scene.terrain, scene.decks)
+  }
 
   if not scene.fits(box) { fail :no_room }
   Character { box, tuning, footing: find_footing(scene, box, :air) }
@@ -70,9 +72,24 @@ pub spec fn Character.is_idle(self) -> Bool {
   @buttons == Buttons {} and @timer.buffer_left == 0 and @velocity_x == 0 and @velocity_y >= 0
 }
 
-// Whether the platform that it's said to stand on, if any, is really under its feet.
-pub spec fn Character.has_true_footing(self, decks: [Deck]) -> Bool {
-  if @footing is :platform(id) { id < decks.size and decks[id].supports(@box) } else { true }
+// Whether what it's said to stand on is really under its feet. It's said to be in the air just if
+// nothing is, or if it's on its way up.
+pub spec fn Character.has_true_footing(self, terrain: Terrain, decks: [Deck]) -> Bool {
+  is_true_footing(@footing, @box, terrain, decks, @velocity_y < 0)
+}
+
+spec fn is_true_footing(
+  footing: Footing,
+  box: Rect,
+  terrain: Terrain,
+  decks: [Deck],
+  is_rising: Bool,
+) -> Bool {
+  match footing {
+    :platform(id) => not is_rising and id < decks.size and decks[id].supports(box)
+    :tiles => not is_rising and terrain.supports(box)
+    :air => is_rising or not (terrain.supports(box) or any deck in decks { deck.supports(box) })
+  }
 }
 
 // Whether a tick that turned `before` into this kept the rule for riders: if it was idle and
@@ -96,7 +113,7 @@ pub fn Character.tick(edit self, scene: Scene, moves: [Move]) {
   }
 
   claim @box.has_size_of(old @box)
-  claim scene.terrain.is_clear(@box.area()) and @has_true_footing(scene.decks)
+  claim scene.terrain.is_clear(@box.area()) and @has_true_footing(scene.terrain, scene.decks)
   claim @rode_along(old self, scene.terrain, moves)
 
   ride: Move? = if @footing is :platform(id) { moves[id] } else { none }
@@ -110,10 +127,11 @@ pub fn Character.tick(edit self, scene: Scene, moves: [Move]) {
 fn Character.act(edit self, scene: Scene) {
   proved require scene.terrain.is_clear(@box.area())
   claim @box.has_size_of(old @box)
-  claim scene.terrain.is_clear(@box.area()) and @has_true_footing(scene.decks)
+  claim scene.terrain.is_clear(@box.area()) and @has_true_footing(scene.terrain, scene.decks)
   claim if (old self).is_idle()
-      and old @footing is :platform(_)
-      and (old self).has_true_footing(scene.decks) {
+      and old @footing is :platform(id)
+      and id < scene.decks.size
+      and scene.decks[id].supports(old @box) {
     @box == old @box and @footing == old @footing and @is_idle()
   }
 
@@ -167,7 +185,10 @@ pub fn Character.launch(edit self, velocity_x: Coordinate, velocity_y: Coordinat
 pub fn Character.place(edit self, scene: Scene, x: Coordinate, y: Coordinate) fails Problem {
   claim @box.has_size_of(old @box)
   claim if succeeds {
-    scene.is_open(@box.area()) and @has_true_footing(scene.decks)
+    @box.left == x
+      and @box.top == y
+      and scene.is_open(@box.area())
+      and @has_true_footing(scene.terrain, scene.decks)
   } else {
     self == old self
   }
@@ -180,9 +201,10 @@ pub fn Character.place(edit self, scene: Scene, x: Coordinate, y: Coordinate) fa
 // take it off a ledge or another platform.
 fn find_footing(scene: Scene, box: Rect, previous: Footing) -> Footing {
   proved require scene.terrain.is_clear(box.area())
+  claim is_true_footing(result, box, scene.terrain, scene.decks, false)
 
   if previous is :platform(id) and scene.decks[id].supports(box) { return previous }
-  is_on_tiles = scene.terrain.room_to_fall(box, 1) == 0
+  is_on_tiles = scene.terrain.is_under(box)
   if previous is :tiles and is_on_tiles { return previous }
 
   if scene.decks.find_where(deck => deck.supports(box)) is some(id) { return :platform(id) }

@@ -48,6 +48,15 @@ pub spec fn Terrain.is_solid_at(self, x: Int, y: Int) -> Bool {
   @tile_at(x, y).is_solid_at(@tile_size, x.floor_mod(@tile_size), y.floor_mod(@tile_size))
 }
 
+// Whether feet can stand on this subpixel, which is solid or is in the top row of a one-way tile.
+pub spec fn Terrain.is_floor_at(self, x: Int, y: Int) -> Bool {
+  @is_solid_at(x, y) or (@tile_at(x, y) is :one_way and y.floor_mod(@tile_size) == 0)
+}
+
+pub spec fn Terrain.supports(self, box: Rect) -> Bool {
+  any x in box.left..box.right { @is_floor_at(x, box.bottom) }
+}
+
 pub spec fn Terrain.has_no_solid(self, area: Area) -> Bool {
   every x in area.left..area.right {
     every y in area.top..area.bottom { not @is_solid_at(x, y) }
@@ -181,4 +190,14 @@ pub fn Terrain.room_to_fall(self, box: Rect, distance: Size) -> Size {
   }
 
   room
+}
+
+// Whether the box is standing on a tile of any kind.
+pub fn Terrain.is_under(self, box: Rect) -> Bool {
+  proved require @is_clear(box.area())
+  claim result == @supports(box)
+
+  room = @room_to_fall(box, 1)
+  proof if room == 0 { stopped_fall_has_floor(self, box) } else { fall_has_no_floor(self, box, 1) }
+  room == 0
 }

@@ -20,11 +20,19 @@ pub fn travel(scene: Scene, start: Rect, dx: Coordinate, dy: Coordinate) -> Trip
     result.box == start
   }
 
+  claim if dy < 0 { not result.hit_floor } else { not result.hit_ceiling }
+
   slice_length = scene.terrain.tile_size.ceil_div(4)
   var trip = Trip { box: start }, remaining_x: Int = dx, remaining_y: Int = dy
   while remaining_x != 0 or remaining_y != 0 {
     invariant if dx == 0 and dy >= 0 and any deck in scene.decks { deck.supports(start) } {
       trip.box == start and remaining_x == 0 and remaining_y >= 0
+    }
+
+    invariant if dy < 0 {
+      remaining_y <= 0 and not trip.hit_floor
+    } else {
+      remaining_y >= 0 and not trip.hit_ceiling
     }
 
     slices = max(min(remaining_x.abs(), remaining_y.abs()).ceil_div(slice_length), 1)
@@ -47,6 +55,7 @@ pub fn travel(scene: Scene, start: Rect, dx: Coordinate, dy: Coordinate) -> Trip
 pub fn rise_or_fall(scene: Scene, start: Rect, dy: Int) -> Rect {
   proved require scene.terrain.is_clear(start.area())
   claim scene.terrain.is_clear(result.area()) and result.has_size_of(start)
+  claim min(dy, 0) <= result.top - start.top <= max(dy, 0)
   claim if scene.decks.is_empty() and scene.terrain.lets_through(start, 0, dy) {
     result.is_shift_of(start, 0, dy)
   }

@@ -9,6 +9,7 @@ proof fn cell_has_subpixel(terrain: Terrain, column: Int, row: Int, x: Int, y: I
   require row * terrain.tile_size <= y < (row + 1) * terrain.tile_size
   claim terrain.tile_at(x, y) == terrain.cell(column, row).tile
   claim terrain.is_solid_at(x, y) == terrain.cell(column, row).is_solid_at(x, y)
+  claim (y.floor_mod(terrain.tile_size) == 0) == (y == row * terrain.tile_size)
 
   prove x / terrain.tile_size == column and y / terrain.tile_size == row
   prove x.floor_mod(terrain.tile_size) == x - column * terrain.tile_size
@@ -61,6 +62,59 @@ pub proof fn no_solid_is_clear(terrain: Terrain, area: Area) {
       spec y = min(area.bottom, cell.top + cell.size) - 1
       cell_has_subpixel(terrain, column, row, max(area.left, cell.left), y)
       cell_has_subpixel(terrain, column, row, min(area.right, cell.left + cell.size) - 1, y)
+    }
+  }
+}
+
+proof fn fall_misses_cell(terrain: Terrain, area: Area, distance: Int, column: Int, row: Int) {
+  require not terrain.crosses_one_way(area, distance)
+  require 0 <= column < terrain.columns, 0 <= row < terrain.rows
+  claim not terrain.cell(column, row).catches(area, distance)
+}
+
+proof fn fall_is_not_floor(terrain: Terrain, box: Rect, distance: Int, x: Int, y: Int) {
+  require terrain.is_clear(box.path(:down, distance))
+  require not terrain.crosses_one_way(box.area(), distance)
+  require box.left <= x < box.right and box.bottom <= y < box.bottom + distance
+  claim not terrain.is_floor_at(x, y)
+
+  clear_is_not_solid(terrain, box.path(:down, distance), x, y)
+  spec column = x / terrain.tile_size
+  spec row = y / terrain.tile_size
+  prove 0 <= column < terrain.columns and 0 <= row < terrain.rows
+  fall_misses_cell(terrain, box.area(), distance, column, row)
+  cell_has_subpixel(terrain, column, row, x, y)
+}
+
+// A fall that no cell stops takes the feet past no floor.
+pub proof fn fall_has_no_floor(terrain: Terrain, box: Rect, distance: Int) {
+  require terrain.is_clear(box.path(:down, distance))
+  require not terrain.crosses_one_way(box.area(), distance)
+  claim every x in box.left..box.right {
+    every y in box.bottom..box.bottom + distance { not terrain.is_floor_at(x, y) }
+  } by {
+    fall_is_not_floor(terrain, box, distance, x, y)
+  }
+}
+
+// A box that a cell keeps from falling has a floor under its feet.
+proof fn stopped_fall_has_floor(terrain: Terrain, box: Rect) {
+  require terrain.is_clear(box.area())
+  require not terrain.is_clear(box.path(:down, 1)) or terrain.crosses_one_way(box.area(), 1)
+  claim terrain.supports(box)
+
+  if not terrain.supports(box) {
+    clear_has_no_solid(terrain, box.area())
+    prove every x in box.left..box.right { not terrain.is_floor_at(x, box.bottom) }
+    no_solid_is_clear(terrain, box.path(:down, 1))
+    prove every row in 0..terrain.rows {
+      every column in 0..terrain.columns { not terrain.cell(column, row).catches(box.area(), 1) }
+    } by {
+      spec cell = terrain.cell(column, row)
+      if cell.catches(box.area(), 1) {
+        cell_has_subpixel(terrain, column, row, max(box.left, cell.left), box.bottom)
+        prove terrain.is_floor_at(max(box.left, cell.left), box.bottom)
+      }
     }
   }
 }
