@@ -2,6 +2,7 @@
 // to the right and y grows downward, and a box's position is its top left corner.
 
 import ./src/character { Buttons, Character, Events, Footing, Tuning }
+import ./src/jump { JumpTimer }
 import ./src/platform { Move, Platform, Waypoint }
 import ./src/problem { Problem }
 import ./src/rect { Coordinate, Length, Rect }
@@ -40,6 +41,9 @@ pub proof fn nobody_is_in_a_tile(world: World, id: Int) {
     clear_has_no_solid(world.terrain, character.box.area())
   }
 }
+
+// Lets the laws in proved.stet speak of what C can't see.
+pub spec fn World.state_of(self, id: Int) -> Character? { @characters.get(id) }
 
 // A character as the latest tick left it.
 pub data Report {
@@ -98,6 +102,8 @@ export fn World.add_character(
 ) -> Int fails Problem {
   claim if succeeds {
     @characters.get(result) is some(added)
+      and added.tuning == tuning
+      and added.timer == JumpTimer {}
       and added.box == Rect.at(x, y, width, height)
       and added.has_true_footing(@terrain, @decks())
   }
@@ -148,6 +154,13 @@ export fn World.tick(edit self) {
   claim every id, before in old @characters {
     @characters.get(id) is some(after)
       and after.rode_along(before, @terrain, (old self).next_moves())
+  }
+
+  // Jumps fire when the timer says, and every landing is reported.
+  claim every id, before in old @characters {
+    @characters.get(id) is some(after)
+      and after.obeyed_timer(before)
+      and after.reports_landing(before)
   }
 
   // Each character is said to be in the air just if it's rising, or has nothing under its feet.

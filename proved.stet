@@ -1,7 +1,10 @@
 // Laws that span several ticks. Each function plays out a story with the real code, and its claim
 // is proved for all of its arguments. None of this is built into the library.
 
+import ./platformer { Report, World }
+import ./src/character { Buttons, Character, Tuning }
 import ./src/jump { JumpTimer, JumpWindows, Ticks }
+import ./src/rect { Coordinate, Length }
 
 // A character with any past leaves a ledge without jumping, falls for `delay` ticks, and presses
 // jump. That fires just if it's within the grace period, and nothing that the player does with the
@@ -74,6 +77,123 @@ pub fn no_press_fires_twice(windows: JumpWindows, frames: [Frame]) -> Bool {
       if not has_unused_press { return false }
       has_unused_press = false
     }
+  }
+
+  true
+}
+
+// The laws below make the calls that C makes, in any level, and go by the reports that C gets.
+
+// What a game does to a character before a tick.
+pub data Input { buttons: Buttons, launch: (Coordinate, Coordinate)? }
+
+fn play(edit world: World, id: Int, input: Input) -> Report {
+  claim if (old world).state_of(id) is some(before) {
+    succeeds
+      and world.state_of(id) is some(after)
+      and after.obeyed_timer(Character { ..before, buttons: input.buttons })
+      and result.footing == after.footing
+      and result.events == after.events
+  }
+
+  if input.launch is some((x, y)) { world.set_velocity(id, x, y) }
+  world.set_buttons(id, input.buttons)
+  world.tick()
+  world.character(id)
+}
+
+fn is_on_ground(report: Report) -> Bool { report.footing is not :air or report.events.landed }
+
+// A character steps off the ground without jumping, falls with the button up, and then presses it.
+// That fires just if it's within the grace period, and nothing that the player does fires another
+// before it's back on the ground. `grace_ticks` stands for the character's own.
+pub fn late_press_fires_once_in_play(
+  start: World,
+  id: Int,
+  grace_ticks: Ticks,
+  step_off: Input,
+  fall: [Input],
+  press: Input,
+  later: [Input],
+) -> Bool {
+  proved require start.state_of(id) is some(hero)
+    and hero.footing is not :air
+    and hero.tuning.windows.grace_ticks == grace_ticks
+  require not step_off.buttons.jump and fall.all(input => not input.buttons.jump)
+  require press.buttons.jump
+  claim succeeds and result
+
+  var world = start
+  var report = play(edit world, id, step_off)
+  if report.events.jumped { return true }
+
+  for waited, input in fall {
+    invariant has_grace(world, id, report, max(grace_ticks - waited, 0))
+    invariant world.state_of(id) is some(hero)
+      and not hero.timer.was_held
+      and hero.timer.buffer_left == 0
+
+    if is_on_ground(report) { return true }
+    report = play(edit world, id, input)
+    if report.events.jumped { return false }
+  }
+
+  if is_on_ground(report) { return true }
+  report = play(edit world, id, press)
+  if report.events.jumped != (fall.size < grace_ticks) { return false }
+
+  for input in later {
+    invariant has_grace(world, id, report, 0)
+
+    if is_on_ground(report) { break }
+    report = play(edit world, id, input)
+    if report.events.jumped { return false }
+  }
+
+  true
+}
+
+// Whether this is the character's latest report, and it has `ticks` of grace left.
+spec fn has_grace(world: World, id: Int, report: Report, ticks: Int) -> Bool {
+  world.state_of(id) is some(hero)
+    and hero.footing == report.footing
+    and hero.events == report.events
+    and hero.timer.grace_left == ticks
+}
+
+// In a new character's whole life, a jump fires in just those ticks that are soon enough after both
+// a press and a tick on the ground, neither of which an earlier jump has used.
+pub fn jumps_fire_just_when_due(
+  start: World,
+  x: Coordinate,
+  y: Coordinate,
+  width: Length,
+  height: Length,
+  tuning: Tuning,
+  inputs: [Input],
+) -> Bool {
+  claim succeeds and result
+
+  var world = start
+  id = world.add_character(x, y, width, height, tuning) catch :no_room { return true }
+  var report = world.character(id), was_held = false
+
+  // The last ticks in which the latest press is remembered, and in which a jump is allowed.
+  var wanted_until = -1, allowed_until = -1
+  for tick, input in inputs {
+    invariant has_grace(world, id, report, max(allowed_until + 1 - tick, 0))
+    invariant world.state_of(id) is some(hero)
+      and hero.tuning == tuning
+      and hero.timer.was_held == was_held
+      and hero.timer.buffer_left == max(wanted_until + 1 - tick, 0)
+
+    if input.buttons.jump and not was_held { wanted_until = tick + tuning.windows.buffer_ticks }
+    if is_on_ground(report) { allowed_until = tick + tuning.windows.grace_ticks }
+    was_held = input.buttons.jump
+
+    report = play(edit world, id, input)
+    if report.events.jumped != (tick <= wanted_until and tick <= allowed_until) { return false }
+    if report.events.jumped { (wanted_until, allowed_until) = (-1, -1) }
   }
 
   true

@@ -104,6 +104,25 @@ pub spec fn Character.rode_along(self, before: Character, terrain: Terrain, move
     and not @events.crushed
 }
 
+// Whether a tick that turned `before` into this gave the timer the true facts, and obeyed it. A
+// jump leaves the character rising at full speed, unless a ceiling stops it.
+pub spec fn Character.obeyed_timer(self, before: Character) -> Bool {
+  is_grounded = before.footing is not :air or before.events.landed
+  var timer = before.timer
+  fires = timer.tick(before.tuning.windows, is_grounded, before.buttons.jump)
+  @timer == timer
+    and @tuning == before.tuning
+    and @buttons == before.buttons
+    and @events.jumped == fires
+    and (not fires or @velocity_y <= -@tuning.jump_speed or @events.hit_ceiling)
+}
+
+// Whether it's said to land whenever it has come to stand, and never unless it was off the ground.
+pub spec fn Character.reports_landing(self, before: Character) -> Bool {
+  was_off = before.footing is :air or @events.jumped
+  if @events.landed { was_off and @velocity_y == 0 } else { not was_off or @footing is :air }
+}
+
 // The platforms have just made `moves`, and `scene` has them where they ended.
 pub fn Character.tick(edit self, scene: Scene, moves: [Move]) {
   proved require scene.terrain.is_clear(@box.area())
@@ -115,6 +134,7 @@ pub fn Character.tick(edit self, scene: Scene, moves: [Move]) {
   claim @box.has_size_of(old @box)
   claim scene.terrain.is_clear(@box.area()) and @has_true_footing(scene.terrain, scene.decks)
   claim @rode_along(old self, scene.terrain, moves)
+  claim @obeyed_timer(old self) and @reports_landing(old self)
 
   ride: Move? = if @footing is :platform(id) { moves[id] } else { none }
   carried = carry(scene.terrain, moves, @box, ride)
@@ -128,6 +148,7 @@ fn Character.act(edit self, scene: Scene) {
   proved require scene.terrain.is_clear(@box.area())
   claim @box.has_size_of(old @box)
   claim scene.terrain.is_clear(@box.area()) and @has_true_footing(scene.terrain, scene.decks)
+  claim @obeyed_timer(old self) and @reports_landing(old self)
   claim if (old self).is_idle()
       and old @footing is :platform(id)
       and id < scene.decks.size
