@@ -2,6 +2,9 @@
 
 import ./rect { Coordinate, Direction, Rect }
 import ./scene { Scene }
+import ./slipping {
+  climb_holds, fall_holds, level_holds, rise_holds, scene_holds, scene_holds_joined,
+}
 
 // Where a move ended, and what cut it short.
 pub data Trip {
@@ -21,10 +24,19 @@ pub fn travel(scene: Scene, start: Rect, dx: Coordinate, dy: Coordinate) -> Trip
   }
 
   claim if dy < 0 { not result.hit_floor } else { not result.hit_ceiling }
+  claim scene_holds(scene, start, result.box)
 
   slice_length = scene.terrain.tile_size.ceil_div(4)
   var trip = Trip { box: start }, remaining_x: Int = dx, remaining_y: Int = dy
+  proof level_holds(scene, start, start)
   while remaining_x != 0 or remaining_y != 0 {
+    invariant scene_holds(scene, start, trip.box)
+    invariant if dx < 0 {
+      remaining_x <= 0 and trip.box.left <= start.left
+    } else {
+      remaining_x >= 0 and trip.box.left >= start.left
+    }
+
     invariant if dx == 0 and dy >= 0 and any deck in scene.decks { deck.supports(start) } {
       trip.box == start and remaining_x == 0 and remaining_y >= 0
     }
@@ -39,6 +51,8 @@ pub fn travel(scene: Scene, start: Rect, dx: Coordinate, dy: Coordinate) -> Trip
     (step_x, step_y) = (remaining_x / slices, remaining_y / slices)
     across = walk(scene, trip.box, step_x, hugs_ground: dy >= 0)
     next = rise_or_fall(scene, across, step_y)
+    proof scene_holds_joined(scene, start, trip.box, across)
+    proof scene_holds_joined(scene, start, across, next)
     if across.left != trip.box.left + step_x { trip.hit_wall = true }
     if next.top < across.top + step_y { trip.hit_floor = true }
     if next.top > across.top + step_y { trip.hit_ceiling = true }
@@ -55,7 +69,11 @@ pub fn travel(scene: Scene, start: Rect, dx: Coordinate, dy: Coordinate) -> Trip
 pub fn rise_or_fall(scene: Scene, start: Rect, dy: Int) -> Rect {
   proved require scene.terrain.is_clear(start.area())
   claim scene.terrain.is_clear(result.area()) and result.has_size_of(start)
-  claim min(dy, 0) <= result.top - start.top <= max(dy, 0)
+  claim result.left == start.left and min(dy, 0) <= result.top - start.top <= max(dy, 0)
+  claim scene_holds(scene, start, result) by {
+    if dy < 0 { rise_holds(scene, start, result) } else { fall_holds(scene, start, result) }
+  }
+
   claim if scene.decks.is_empty() and scene.terrain.lets_through(start, 0, dy) {
     result.is_shift_of(start, 0, dy)
   }
@@ -69,13 +87,17 @@ pub fn rise_or_fall(scene: Scene, start: Rect, dy: Int) -> Rect {
 pub fn walk(scene: Scene, start: Rect, dx: Int, hugs_ground: Bool) -> Rect {
   proved require scene.terrain.is_clear(start.area())
   claim scene.terrain.is_clear(result.area()) and result.has_size_of(start)
+  claim min(dx, 0) <= result.left - start.left <= max(dx, 0) and scene_holds(scene, start, result)
   claim if dx == 0 or (not hugs_ground and scene.is_open(start.span(dx, 0))) {
     result.is_shift_of(start, dx, 0)
   }
 
   direction: Direction = if dx < 0 { :left } else { :right }
   var box = start, remaining = dx.abs()
+  proof level_holds(scene, start, start)
   while remaining > 0 {
+    invariant box.left - start.left == if dx < 0 { dx + remaining } else { dx - remaining }
+    invariant scene_holds(scene, start, box)
     invariant scene.terrain.is_clear(box.area()) and 0 <= remaining <= dx.abs()
     invariant if dx == 0 or (not hugs_ground and scene.is_open(start.span(dx, 0))) {
       box.is_shift_of(start, if dx < 0 { dx + remaining } else { dx - remaining }, 0)
@@ -83,6 +105,7 @@ pub fn walk(scene: Scene, start: Rect, dx: Int, hugs_ground: Bool) -> Rect {
 
     length = stride_length(scene, box, direction, remaining)
     next = stride(scene, box, direction, length, hugs_ground)
+    proof scene_holds_joined(scene, start, box, next)
     if (next.left - box.left).abs() < length { return next }
     box = next
     remaining -= length
@@ -123,19 +146,30 @@ fn stride(
   length: Size,
   hugs_ground: Bool,
 ) -> Rect {
-  proved require scene.terrain.is_clear(start.area())
+  proved require scene.terrain.is_clear(start.area()) and direction is :left | :right
   claim scene.terrain.is_clear(result.area()) and result.has_size_of(start)
+  claim has_advanced(start, result, direction, length) and scene_holds(scene, start, result)
   claim if not hugs_ground and scene.is_open(start.path(direction, length)) {
     result == start.moved(direction, length)
   }
 
   level = scene.room(start, direction, length)
   var box = start.moved(direction, level)
-  if level < length { box = climb(scene, box, direction, length - level) }
+  spec at_foot = box
+  proof level_holds(scene, start, at_foot)
+  if level < length {
+    box = climb(scene, box, direction, length - level)
+    proof scene_holds_joined(scene, start, at_foot, box)
+  }
 
   if hugs_ground and scene.room_to_fall(start, 1) == 0 {
     drop = scene.room_to_fall(box, length + 1)
-    if drop <= length { box = box.moved(:down, drop) }
+    if drop <= length {
+      spec aloft = box
+      box = box.moved(:down, drop)
+      proof fall_holds(scene, aloft, box)
+      proof scene_holds_joined(scene, start, aloft, box)
+    }
   }
 
   box
@@ -143,13 +177,21 @@ fn stride(
 
 // Lifts the box, moves it sideways, and lowers it again as far as it can go back.
 fn climb(scene: Scene, start: Rect, direction: Direction, length: Size) -> Rect {
-  proved require scene.terrain.is_clear(start.area())
+  proved require scene.terrain.is_clear(start.area()) and direction is :left | :right
   claim scene.terrain.is_clear(result.area()) and result.has_size_of(start)
+  claim has_advanced(start, result, direction, length) and scene_holds(scene, start, result)
 
   rise = scene.room(start, :up, length)
   lifted = start.moved(:up, rise)
+  proof rise_holds(scene, start, lifted)
   across = lifted.moved(direction, scene.room(lifted, direction, length))
 
   // This isn't a fall, or the box would land on one-way floors that it was only lifted past.
-  across.moved(:down, scene.room(across, :down, rise))
+  end = across.moved(:down, scene.room(across, :down, rise))
+  proof climb_holds(scene, start, lifted, end)
+  end
+}
+
+spec fn has_advanced(from: Rect, to: Rect, direction: Direction, limit: Int) -> Bool {
+  0 <= (if direction is :left { from.left - to.left } else { to.left - from.left }) <= limit
 }

@@ -1,0 +1,82 @@
+// Shows that each kind of sweep passes nothing, and that sweeps can be joined.
+
+part of slipping
+
+pub proof fn level_holds(scene: Scene, from: Rect, to: Rect) {
+  require to.top == from.top and to.bottom == from.bottom
+  claim scene_holds(scene, from, to)
+
+  unfold tiles_hold(scene.terrain, from, to)
+}
+
+pub proof fn fall_holds(scene: Scene, from: Rect, to: Rect) {
+  spec distance = to.top - from.top
+
+  require distance >= 0 and to.is_shift_of(from, 0, distance)
+  require scene.terrain.is_clear(from.path(:down, distance))
+  require not scene.terrain.crosses_one_way(from.area(), distance)
+  require every deck in scene.decks { not deck.catches(from, distance) }
+
+  claim scene_holds(scene, from, to)
+
+  fall_has_no_floor(scene.terrain, from, distance)
+  prove every floor: Rect {
+    not (is_floor(scene.terrain, floor) and falls_through(from, floor, to, floor))
+  } by {
+    prove scene.terrain.is_floor_at(max(from.left, floor.left), floor.top)
+  }
+
+  unfold tiles_hold(scene.terrain, from, to)
+}
+
+pub proof fn rise_holds(scene: Scene, from: Rect, to: Rect) {
+  spec distance = from.top - to.top
+
+  require distance >= 0 and to.is_shift_of(from, 0, -distance)
+  require scene.terrain.is_clear(from.path(:up, distance))
+  require every deck in scene.decks {
+    deck.blocks(from.area()) or not deck.blocks(from.path(:up, distance))
+  }
+
+  claim scene_holds(scene, from, to)
+
+  clear_has_no_solid(scene.terrain, from.path(:up, distance))
+  prove every ceiling: Rect {
+    not (is_ceiling(scene.terrain, ceiling) and rises_through(from, ceiling, to, ceiling))
+  } by {
+    prove scene.terrain.is_solid_at(max(from.left, ceiling.left), ceiling.bottom - 1)
+  }
+
+  unfold tiles_hold(scene.terrain, from, to)
+}
+
+// A box that's lifted, and ends no higher than that and no lower than it began, passes nothing.
+pub proof fn climb_holds(scene: Scene, from: Rect, lifted: Rect, to: Rect) {
+  require scene_holds(scene, from, lifted)
+    and lifted.left == from.left
+    and lifted.right == from.right
+  require lifted.top <= to.top and to.bottom <= from.bottom
+  claim scene_holds(scene, from, to)
+
+  unfold tiles_hold(scene.terrain, from, lifted)
+  unfold tiles_hold(scene.terrain, from, to)
+}
+
+// A box that doesn't turn back can't leave a floor's columns and then come in under it.
+pub proof fn tiles_hold_joined(terrain: Terrain, from: Rect, middle: Rect, to: Rect) {
+  require tiles_hold(terrain, from, middle) and tiles_hold(terrain, middle, to)
+  require is_between(from, middle, to)
+  claim tiles_hold(terrain, from, to)
+
+  unfold tiles_hold(terrain, from, middle)
+  unfold tiles_hold(terrain, middle, to)
+  unfold tiles_hold(terrain, from, to)
+}
+
+pub proof fn scene_holds_joined(scene: Scene, from: Rect, middle: Rect, to: Rect) {
+  require scene_holds(scene, from, middle) and scene_holds(scene, middle, to)
+  require is_between(from, middle, to)
+  claim scene_holds(scene, from, to)
+
+  tiles_hold_joined(scene.terrain, from, middle, to)
+}
