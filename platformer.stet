@@ -156,6 +156,12 @@ export fn World.tick(edit self) {
       and after.rode_along(before, @terrain, (old self).next_moves())
   }
 
+  // Nobody goes through a floor or a ceiling.
+  claim every id, before in old @characters {
+    @characters.get(id) is some(after)
+      and after.passed_nothing(before, @terrain, (old self).next_moves())
+  }
+
   // Jumps fire when the timer says, and every landing is reported.
   claim every id, before in old @characters {
     @characters.get(id) is some(after)
@@ -170,7 +176,15 @@ export fn World.tick(edit self) {
   for edit platform in @platforms { platform.advance() }
   decks = moves.map(move => move.end())
   scene = Scene { terrain: @terrain, decks }
-  for _, edit character in @characters { character.tick(scene, moves) }
+  for _, edit character in @characters {
+    invariant every other, before in old @characters {
+      _rest.has(other)
+        or (@characters.get(other) is some(after) and after.passed_nothing(before, @terrain, moves))
+    }
+
+    character.tick(scene, moves)
+  }
+
   prove decks.size == @platforms.size
   prove every id, platform in @platforms { platform.deck() == decks[id] }
   prove every _, character in @characters { character.has_true_footing(@terrain, decks) }

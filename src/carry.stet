@@ -4,6 +4,7 @@
 import ./platform { Move }
 import ./rect { Area, Rect }
 import ./scene { Deck, Scene }
+import ./slipping { deck_holds, level_holds, tiles_hold, tiles_hold_joined }
 import ./terrain { Terrain }
 import ./travel { rise_or_fall, walk }
 
@@ -21,6 +22,11 @@ spec fn others_avoid(moves: [Move], ride: Move, area: Area) -> Bool {
   }
 }
 
+// Whether no platform that was over or under a box has got to its other side, or into it.
+pub spec fn platforms_hold(moves: [Move], from: Rect, to: Rect) -> Bool {
+  every move in moves { deck_holds(move.deck, move.end().box, from, to) }
+}
+
 // Carries the box on `ride`, which is the move of the platform that it's standing on, and pushes it
 // out of the way of all `moves`. It's crushed if it can't get out of the way.
 pub fn carry(terrain: Terrain, moves: [Move], start: Rect, ride: Move?) -> Carried {
@@ -32,8 +38,12 @@ pub fn carry(terrain: Terrain, moves: [Move], start: Rect, ride: Move?) -> Carri
     result.box.is_shift_of(start, move.dx, move.dy) and not result.is_crushed
   }
 
+  claim tiles_hold(terrain, start, result.box)
+  claim result.is_crushed or platforms_hold(moves, start, result.box)
+
   across = carry_across(terrain, moves, start, ride)
   end = carry_up_or_down(terrain, moves, across.box, ride)
+  proof tiles_hold_joined(terrain, start, across.box, end.box)
   is_inside = moves.any(move => move.deck.kind is :solid and move.end().box.overlaps(end.box))
   Carried { box: end.box, is_crushed: across.is_crushed or end.is_crushed or is_inside }
 }
@@ -65,6 +75,9 @@ fn carry_across(terrain: Terrain, moves: [Move], start: Rect, ride: Move?) -> Ca
     result.box.is_shift_of(start, move.dx, 0) and not result.is_crushed
   }
 
+  claim tiles_hold(terrain, start, result.box)
+  claim every move in moves { deck_holds(move.deck, move.corner().box, start, result.box) }
+
   var leeway = Leeway {}
   for move in moves {
     invariant if ride is some(own)
@@ -86,6 +99,7 @@ fn carry_across(terrain: Terrain, moves: [Move], start: Rect, ride: Move?) -> Ca
 
   dx = leeway.to_walk(ride?.dx else 0)
   if dx == 0 {
+    proof level_holds(Scene { terrain, decks: [] }, start, start)
     return Carried { box: start, is_crushed: not leeway.allows(0) }
   }
 
@@ -93,6 +107,14 @@ fn carry_across(terrain: Terrain, moves: [Move], start: Rect, ride: Move?) -> Ca
   decks =
     moves.filter(move => not stays_behind(move, start, dx)).map(move => as_met(move, start, dx))
   box = walk(Scene { terrain, decks }, start, dx, hugs_ground: ride is none)
+  prove every move in moves { deck_holds(move.deck, move.corner().box, start, box) } by {
+    if not stays_behind(move, start, dx) {
+      spec met = as_met(move, start, dx)
+      prove decks.has(met)
+      prove deck_holds(met, met.box, start, box)
+    }
+  }
+
   Carried { box, is_crushed: moves.any(move => runs_into(move, start, dx, box)) }
 }
 
@@ -127,6 +149,16 @@ fn as_met(move: Move, box: Rect, dx: Int) -> Deck {
   Deck { ..move.deck, box: stretched }
 }
 
+// Whether the shifts up or down that it allows keep the box clear of this platform.
+spec fn Leeway.heeds(self, move: Move, box: Rect) -> Bool {
+  deck = move.deck.box
+  is_in_line = deck.left + move.dx < box.right and box.left < deck.right + move.dx
+  is_floor = is_in_line and deck.top >= box.bottom
+  is_ceiling = is_in_line and move.deck.kind is :solid and deck.bottom <= box.top
+  (not is_floor or box.bottom + @most <= deck.top + move.dy)
+    and (not is_ceiling or box.top + @least >= deck.bottom + move.dy)
+}
+
 fn carry_up_or_down(terrain: Terrain, moves: [Move], start: Rect, ride: Move?) -> Carried {
   proved require terrain.is_clear(start.area())
   claim terrain.is_clear(result.box.area()) and result.box.has_size_of(start)
@@ -139,8 +171,13 @@ fn carry_up_or_down(terrain: Terrain, moves: [Move], start: Rect, ride: Move?) -
     result.box.is_shift_of(start, 0, dy) and not result.is_crushed
   }
 
+  claim result.box.left == start.left and tiles_hold(terrain, start, result.box)
+  claim result.is_crushed
+    or every move in moves { deck_holds(move.corner(), move.end().box, start, result.box) }
+
   var leeway = Leeway {}
-  for move in moves {
+  for at, move in moves {
+    invariant every earlier in moves[..at] { leeway.heeds(earlier, start) }
     invariant if is_free { leeway.allows(dy) }
 
     deck = move.corner().box

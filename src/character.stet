@@ -1,11 +1,12 @@
 // One character's state, and what a tick does to it.
 
-import ./carry { carry, is_unobstructed }
+import ./carry { carry, is_unobstructed, platforms_hold }
 import ./jump { JumpTimer, JumpWindows }
 import ./platform { Move }
 import ./problem { Problem }
 import ./rect { Coordinate, Rect, max_number }
 import ./scene { Deck, Scene }
+import ./slipping { deck_holds, scene_holds, tiles_hold }
 import ./terrain { Terrain }
 import ./travel { travel }
 
@@ -123,21 +124,42 @@ pub spec fn Character.reports_landing(self, before: Character) -> Bool {
   if @events.landed { was_off and @velocity_y == 0 } else { not was_off or @footing is :air }
 }
 
+// Whether a tick that turned `before` into this took it through no floor and no ceiling, unless
+// that was a platform and it's said to be crushed. A tick has two legs, in which it's carried and
+// then moves itself. They're judged apart, since it may be pushed off a ledge and run back under.
+pub spec fn Character.passed_nothing(
+  self,
+  before: Character,
+  terrain: Terrain,
+  moves: [Move],
+) -> Bool {
+  opaque
+  carried = carry(terrain, moves, before.box, before.ride(moves)).box
+  tiles_hold(terrain, before.box, carried)
+    and (@events.crushed or platforms_hold(moves, before.box, carried))
+    and tiles_hold(terrain, carried, @box)
+    and every move in moves { deck_holds(move.end(), move.end().box, carried, @box) }
+}
+
+// The move of the platform that it's standing on.
+fn Character.ride(self, moves: [Move]) -> Move? {
+  if @footing is :platform(id) { moves[id] } else { none }
+}
+
 // The platforms have just made `moves`, and `scene` has them where they ended.
 pub fn Character.tick(edit self, scene: Scene, moves: [Move]) {
   proved require scene.terrain.is_clear(@box.area())
   proved require scene.decks.size == moves.size
-  proved require if @footing is :platform(id) {
-    id < moves.size and moves[id].deck.supports(@box) and scene.decks[id] == moves[id].end()
-  }
+  proved require every id, move in moves { scene.decks[id] == move.end() }
+  proved require if @footing is :platform(id) { id < moves.size and moves[id].deck.supports(@box) }
 
   claim @box.has_size_of(old @box)
   claim scene.terrain.is_clear(@box.area()) and @has_true_footing(scene.terrain, scene.decks)
   claim @rode_along(old self, scene.terrain, moves)
   claim @obeyed_timer(old self) and @reports_landing(old self)
+  claim @passed_nothing(old self, scene.terrain, moves)
 
-  ride: Move? = if @footing is :platform(id) { moves[id] } else { none }
-  carried = carry(scene.terrain, moves, @box, ride)
+  carried = carry(scene.terrain, moves, @box, @ride(moves))
   @box = carried.box
   @act(scene)
   @events.crushed = carried.is_crushed
@@ -149,6 +171,7 @@ fn Character.act(edit self, scene: Scene) {
   claim @box.has_size_of(old @box)
   claim scene.terrain.is_clear(@box.area()) and @has_true_footing(scene.terrain, scene.decks)
   claim @obeyed_timer(old self) and @reports_landing(old self)
+  claim scene_holds(scene, old @box, @box)
   claim if (old self).is_idle()
       and old @footing is :platform(id)
       and id < scene.decks.size
