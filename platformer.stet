@@ -156,7 +156,7 @@ export fn World.tick(edit self) {
       and after.rode_along(before, @terrain, (old self).next_moves())
   }
 
-  // Nobody goes through a floor or a ceiling.
+  // Nobody goes through a floor, a ceiling or a wall.
   claim every id, before in old @characters {
     @characters.get(id) is some(after)
       and after.passed_nothing(before, @terrain, (old self).next_moves())

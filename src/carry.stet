@@ -7,6 +7,7 @@ import ./scene { Deck, Scene }
 import ./slipping { deck_holds, level_holds, tiles_hold, tiles_hold_joined }
 import ./terrain { Terrain }
 import ./travel { rise_or_fall, walk }
+import ./walls { side_holds, tile_walls_hold, tile_walls_still_hold, upright_meets_no_wall }
 
 pub data Carried { box: Rect, is_crushed: Bool }
 
@@ -22,15 +23,27 @@ spec fn others_avoid(moves: [Move], ride: Move, area: Area) -> Bool {
   }
 }
 
-// Whether no platform that was over or under a box has got to its other side, or into it.
+// Whether no platform has got into a box that it should have stopped or pushed, or past it.
 pub spec fn platforms_hold(moves: [Move], from: Rect, to: Rect) -> Bool {
-  every move in moves { deck_holds(move.deck, move.end().box, from, to) }
+  every move in moves {
+    deck_holds(move.deck, move.end().box, from, to)
+      and side_holds(move.deck, move.end().box, from, to, fastest(moves))
+  }
+}
+
+// The most that any platform moves across, and so the most that slopes can lift a carried box.
+pub spec fn fastest(moves: [Move]) -> Int {
+  claim result >= 0 and every move in moves { move.dx.abs() <= result }
+
+  last = moves.last() else return 0
+  max(fastest(moves[..moves.size - 1]), last.dx.abs())
 }
 
 // Carries the box on `ride`, which is the move of the platform that it's standing on, and pushes it
 // out of the way of all `moves`. It's crushed if it can't get out of the way.
 pub fn carry(terrain: Terrain, moves: [Move], start: Rect, ride: Move?) -> Carried {
   proved require terrain.is_clear(start.area())
+  proved require if ride is some(own) { moves.has(own) }
   claim terrain.is_clear(result.box.area()) and result.box.has_size_of(start)
   claim if ride is some(move)
       and move.deck.supports(start)
@@ -39,11 +52,13 @@ pub fn carry(terrain: Terrain, moves: [Move], start: Rect, ride: Move?) -> Carri
   }
 
   claim tiles_hold(terrain, start, result.box)
+  claim tile_walls_hold(terrain, start, result.box, fastest(moves))
   claim result.is_crushed or platforms_hold(moves, start, result.box)
 
   across = carry_across(terrain, moves, start, ride)
   end = carry_up_or_down(terrain, moves, across.box, ride)
   proof tiles_hold_joined(terrain, start, across.box, end.box)
+  proof tile_walls_still_hold(terrain, start, across.box, fastest(moves), end.box, fastest(moves))
   is_inside = moves.any(move => move.deck.kind is :solid and move.end().box.overlaps(end.box))
   Carried { box: end.box, is_crushed: across.is_crushed or end.is_crushed or is_inside }
 }
@@ -68,6 +83,7 @@ fn Leeway.to_walk(self, wanted: Int) -> Int {
 
 fn carry_across(terrain: Terrain, moves: [Move], start: Rect, ride: Move?) -> Carried {
   proved require terrain.is_clear(start.area())
+  proved require if ride is some(own) { moves.has(own) }
   claim terrain.is_clear(result.box.area()) and result.box.has_size_of(start)
   claim if ride is some(move)
       and move.deck.supports(start)
@@ -77,9 +93,20 @@ fn carry_across(terrain: Terrain, moves: [Move], start: Rect, ride: Move?) -> Ca
 
   claim tiles_hold(terrain, start, result.box)
   claim every move in moves { deck_holds(move.deck, move.corner().box, start, result.box) }
+  claim tile_walls_hold(terrain, start, result.box, fastest(moves))
+  claim result.is_crushed or every move in moves {
+    side_holds(move.deck, move.corner().box, start, result.box, fastest(moves))
+  }
 
   var leeway = Leeway {}
-  for move in moves {
+  for at, move in moves {
+    invariant leeway.least <= fastest(moves) and leeway.most >= -fastest(moves)
+    invariant if leeway.allows(0) {
+      every earlier in moves[..at] {
+        side_holds(earlier.deck, earlier.corner().box, start, start, 0)
+      }
+    }
+
     invariant if ride is some(own)
         and own.deck.supports(start)
         and is_unobstructed(terrain, moves, start, own) {
@@ -100,6 +127,7 @@ fn carry_across(terrain: Terrain, moves: [Move], start: Rect, ride: Move?) -> Ca
   dx = leeway.to_walk(ride?.dx else 0)
   if dx == 0 {
     proof level_holds(Scene { terrain, decks: [] }, start, start)
+    proof upright_meets_no_wall(Scene { terrain, decks: [] }, start, start, fastest(moves))
     return Carried { box: start, is_crushed: not leeway.allows(0) }
   }
 
@@ -112,6 +140,19 @@ fn carry_across(terrain: Terrain, moves: [Move], start: Rect, ride: Move?) -> Ca
       spec met = as_met(move, start, dx)
       prove decks.has(met)
       prove deck_holds(met, met.box, start, box)
+    }
+  }
+
+  prove dx.abs() <= fastest(moves)
+  proof tile_walls_still_hold(terrain, start, box, dx.abs(), box, fastest(moves))
+  prove every move in moves {
+    runs_into(move, start, dx, box)
+      or side_holds(move.deck, move.corner().box, start, box, fastest(moves))
+  } by {
+    if not stays_behind(move, start, dx) {
+      spec met = as_met(move, start, dx)
+      prove decks.has(met)
+      prove side_holds(met, met.box, start, box, dx.abs())
     }
   }
 

@@ -1,6 +1,6 @@
 // One character's state, and what a tick does to it.
 
-import ./carry { carry, is_unobstructed, platforms_hold }
+import ./carry { carry, fastest, is_unobstructed, platforms_hold }
 import ./jump { JumpTimer, JumpWindows }
 import ./platform { Move }
 import ./problem { Problem }
@@ -9,6 +9,7 @@ import ./scene { Deck, Scene }
 import ./slipping { deck_holds, scene_holds, tiles_hold }
 import ./terrain { Terrain }
 import ./travel { travel }
+import ./walls { side_holds, tile_walls_hold, tile_walls_still_hold, walls_hold }
 
 // Subpixels per tick. As an acceleration, it's the change in speed in one tick.
 pub type Speed = Int where 0 <= it <= max_number
@@ -124,7 +125,7 @@ pub spec fn Character.reports_landing(self, before: Character) -> Bool {
   if @events.landed { was_off and @velocity_y == 0 } else { not was_off or @footing is :air }
 }
 
-// Whether a tick that turned `before` into this took it through no floor and no ceiling, unless
+// Whether a tick that turned `before` into this took it through no floor, ceiling or wall, unless
 // that was a platform and it's said to be crushed. A tick has two legs, in which it's carried and
 // then moves itself. They're judged apart, since it may be pushed off a ledge and run back under.
 pub spec fn Character.passed_nothing(
@@ -136,9 +137,20 @@ pub spec fn Character.passed_nothing(
   opaque
   carried = carry(terrain, moves, before.box, before.ride(moves)).box
   tiles_hold(terrain, before.box, carried)
+    and tile_walls_hold(terrain, before.box, carried, fastest(moves))
     and (@events.crushed or platforms_hold(moves, before.box, carried))
     and tiles_hold(terrain, carried, @box)
-    and every move in moves { deck_holds(move.end(), move.end().box, carried, @box) }
+    and tile_walls_hold(terrain, carried, @box, before.reach())
+    and every move in moves {
+      deck_holds(move.end(), move.end().box, carried, @box)
+        and side_holds(move.end(), move.end().box, carried, @box, before.reach())
+    }
+}
+
+// The most that its own move can take it up or down in the next tick, slopes included.
+spec fn Character.reach(self) -> Int {
+  max(@velocity_x.abs(), @tuning.run_speed)
+    + max(@velocity_y.abs(), max(@tuning.jump_speed, @tuning.fall_speed))
 }
 
 // The move of the platform that it's standing on.
@@ -171,7 +183,7 @@ fn Character.act(edit self, scene: Scene) {
   claim @box.has_size_of(old @box)
   claim scene.terrain.is_clear(@box.area()) and @has_true_footing(scene.terrain, scene.decks)
   claim @obeyed_timer(old self) and @reports_landing(old self)
-  claim scene_holds(scene, old @box, @box)
+  claim scene_holds(scene, old @box, @box) and walls_hold(scene, old @box, @box, (old self).reach())
   claim if (old self).is_idle()
       and old @footing is :platform(id)
       and id < scene.decks.size
@@ -186,6 +198,14 @@ fn Character.act(edit self, scene: Scene) {
   if jumped { @take_off() } else { @apply_gravity() }
 
   trip = travel(scene, @box, @velocity_x, @velocity_y)
+  proof tile_walls_still_hold(
+    scene.terrain,
+    @box,
+    trip.box,
+    @velocity_x.abs() + @velocity_y.abs(),
+    trip.box,
+    (old self).reach(),
+  )
   @box = trip.box
   if trip.hit_wall { @velocity_x = 0 }
   if trip.hit_ceiling { @velocity_y = 0 }

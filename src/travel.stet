@@ -5,6 +5,9 @@ import ./scene { Scene }
 import ./slipping {
   climb_holds, fall_holds, level_holds, rise_holds, scene_holds, scene_holds_joined,
 }
+import ./walls {
+  sweep_meets_walls, tile_walls_still_hold, upright_meets_no_wall, walls_hold, walls_hold_joined,
+}
 
 // Where a move ended, and what cut it short.
 pub data Trip {
@@ -25,11 +28,16 @@ pub fn travel(scene: Scene, start: Rect, dx: Coordinate, dy: Coordinate) -> Trip
 
   claim if dy < 0 { not result.hit_floor } else { not result.hit_ceiling }
   claim scene_holds(scene, start, result.box)
+  claim walls_hold(scene, start, result.box, dx.abs() + dy.abs())
 
   slice_length = scene.terrain.tile_size.ceil_div(4)
   var trip = Trip { box: start }, remaining_x: Int = dx, remaining_y: Int = dy
   proof level_holds(scene, start, start)
+  proof upright_meets_no_wall(scene, start, start, 0)
   while remaining_x != 0 or remaining_y != 0 {
+    spec spent = dx.abs() + dy.abs() - remaining_x.abs() - remaining_y.abs()
+
+    invariant walls_hold(scene, start, trip.box, spent)
     invariant scene_holds(scene, start, trip.box)
     invariant if dx < 0 {
       remaining_x <= 0 and trip.box.left <= start.left
@@ -53,6 +61,15 @@ pub fn travel(scene: Scene, start: Rect, dx: Coordinate, dy: Coordinate) -> Trip
     next = rise_or_fall(scene, across, step_y)
     proof scene_holds_joined(scene, start, trip.box, across)
     proof scene_holds_joined(scene, start, across, next)
+    spec spent_across = dx.abs() + dy.abs() - remaining_x.abs() - remaining_y.abs() + step_x.abs()
+    proof walls_hold_joined(
+      scene,
+      start,
+      trip.box,
+      across,
+      spent_across - step_x.abs(),
+      step_x.abs(),
+    )
     if across.left != trip.box.left + step_x { trip.hit_wall = true }
     if next.top < across.top + step_y { trip.hit_floor = true }
     if next.top > across.top + step_y { trip.hit_ceiling = true }
@@ -60,6 +77,11 @@ pub fn travel(scene: Scene, start: Rect, dx: Coordinate, dy: Coordinate) -> Trip
     trip.box = next
     remaining_x = if trip.hit_wall { 0 } else { remaining_x - step_x }
     remaining_y = if trip.hit_floor or trip.hit_ceiling { 0 } else { remaining_y - step_y }
+    proof {
+      spec more = dx.abs() + dy.abs() - remaining_x.abs() - remaining_y.abs() - spent_across
+      upright_meets_no_wall(scene, across, next, more)
+      walls_hold_joined(scene, start, across, next, spent_across, more)
+    }
   }
 
   trip
@@ -88,6 +110,7 @@ pub fn walk(scene: Scene, start: Rect, dx: Int, hugs_ground: Bool) -> Rect {
   proved require scene.terrain.is_clear(start.area())
   claim scene.terrain.is_clear(result.area()) and result.has_size_of(start)
   claim min(dx, 0) <= result.left - start.left <= max(dx, 0) and scene_holds(scene, start, result)
+  claim walls_hold(scene, start, result, dx.abs())
   claim if dx == 0 or (not hugs_ground and scene.is_open(start.span(dx, 0))) {
     result.is_shift_of(start, dx, 0)
   }
@@ -95,7 +118,9 @@ pub fn walk(scene: Scene, start: Rect, dx: Int, hugs_ground: Bool) -> Rect {
   direction: Direction = if dx < 0 { :left } else { :right }
   var box = start, remaining = dx.abs()
   proof level_holds(scene, start, start)
+  proof upright_meets_no_wall(scene, start, start, 0)
   while remaining > 0 {
+    invariant walls_hold(scene, start, box, dx.abs() - remaining)
     invariant box.left - start.left == if dx < 0 { dx + remaining } else { dx - remaining }
     invariant scene_holds(scene, start, box)
     invariant scene.terrain.is_clear(box.area()) and 0 <= remaining <= dx.abs()
@@ -106,6 +131,15 @@ pub fn walk(scene: Scene, start: Rect, dx: Int, hugs_ground: Bool) -> Rect {
     length = stride_length(scene, box, direction, remaining)
     next = stride(scene, box, direction, length, hugs_ground)
     proof scene_holds_joined(scene, start, box, next)
+    proof walls_hold_joined(scene, start, box, next, dx.abs() - remaining, length)
+    proof tile_walls_still_hold(
+      scene.terrain,
+      start,
+      next,
+      dx.abs() - remaining + length,
+      next,
+      dx.abs(),
+    )
     if (next.left - box.left).abs() < length { return next }
     box = next
     remaining -= length
@@ -149,6 +183,7 @@ fn stride(
   proved require scene.terrain.is_clear(start.area()) and direction is :left | :right
   claim scene.terrain.is_clear(result.area()) and result.has_size_of(start)
   claim has_advanced(start, result, direction, length) and scene_holds(scene, start, result)
+  claim walls_hold(scene, start, result, length)
   claim if not hugs_ground and scene.is_open(start.path(direction, length)) {
     result == start.moved(direction, length)
   }
@@ -157,9 +192,13 @@ fn stride(
   var box = start.moved(direction, level)
   spec at_foot = box
   proof level_holds(scene, start, at_foot)
+  proof sweep_meets_walls(scene, start, at_foot)
+  proof tile_walls_still_hold(scene.terrain, start, at_foot, 0, at_foot, length)
   if level < length {
     box = climb(scene, box, direction, length - level)
     proof scene_holds_joined(scene, start, at_foot, box)
+    proof walls_hold_joined(scene, start, at_foot, box, 0, length - level)
+    proof tile_walls_still_hold(scene.terrain, start, box, length - level, box, length)
   }
 
   if hugs_ground and scene.room_to_fall(start, 1) == 0 {
@@ -169,6 +208,7 @@ fn stride(
       box = box.moved(:down, drop)
       proof fall_holds(scene, aloft, box)
       proof scene_holds_joined(scene, start, aloft, box)
+      proof tile_walls_still_hold(scene.terrain, start, aloft, length, box, length)
     }
   }
 
@@ -180,6 +220,7 @@ fn climb(scene: Scene, start: Rect, direction: Direction, length: Size) -> Rect 
   proved require scene.terrain.is_clear(start.area()) and direction is :left | :right
   claim scene.terrain.is_clear(result.area()) and result.has_size_of(start)
   claim has_advanced(start, result, direction, length) and scene_holds(scene, start, result)
+  claim walls_hold(scene, start, result, length) and result.top <= start.top
 
   rise = scene.room(start, :up, length)
   lifted = start.moved(:up, rise)
@@ -188,7 +229,14 @@ fn climb(scene: Scene, start: Rect, direction: Direction, length: Size) -> Rect 
 
   // This isn't a fall, or the box would land on one-way floors that it was only lifted past.
   end = across.moved(:down, scene.room(across, :down, rise))
-  proof climb_holds(scene, start, lifted, end)
+  proof {
+    climb_holds(scene, start, lifted, end)
+    upright_meets_no_wall(scene, start, lifted, rise)
+    sweep_meets_walls(scene, lifted, across)
+    walls_hold_joined(scene, start, lifted, across, rise, 0)
+    tile_walls_still_hold(scene.terrain, start, across, rise, end, length)
+  }
+
   end
 }
 
