@@ -4,10 +4,10 @@
 import ./platform { Move }
 import ./rect { Area, Rect }
 import ./scene { Deck, Scene }
-import ./slipping { deck_holds, level_holds, tiles_hold, tiles_hold_joined }
+import ./slipping { deck_holds, tiles_hold }
 import ./terrain { Terrain }
 import ./travel { rise_or_fall, walk }
-import ./walls { side_holds, tile_walls_hold, tile_walls_still_hold, upright_meets_no_wall }
+import ./walls { side_holds, tile_walls_hold }
 
 pub data Carried { box: Rect, is_crushed: Bool }
 
@@ -57,8 +57,6 @@ pub fn carry(terrain: Terrain, moves: [Move], start: Rect, ride: Move?) -> Carri
 
   across = carry_across(terrain, moves, start, ride)
   end = carry_up_or_down(terrain, moves, across.box, ride)
-  proof tiles_hold_joined(terrain, start, across.box, end.box)
-  proof tile_walls_still_hold(terrain, start, across.box, fastest(moves), end.box, fastest(moves))
   is_inside = moves.any(move => move.deck.kind is :solid and move.end().box.overlaps(end.box))
   Carried { box: end.box, is_crushed: across.is_crushed or end.is_crushed or is_inside }
 }
@@ -126,8 +124,6 @@ fn carry_across(terrain: Terrain, moves: [Move], start: Rect, ride: Move?) -> Ca
 
   dx = leeway.to_walk(ride?.dx else 0)
   if dx == 0 {
-    proof level_holds(Scene { terrain, decks: [] }, start, start)
-    proof upright_meets_no_wall(Scene { terrain, decks: [] }, start, start, fastest(moves))
     return Carried { box: start, is_crushed: not leeway.allows(0) }
   }
 
@@ -144,7 +140,6 @@ fn carry_across(terrain: Terrain, moves: [Move], start: Rect, ride: Move?) -> Ca
   }
 
   prove dx.abs() <= fastest(moves)
-  proof tile_walls_still_hold(terrain, start, box, dx.abs(), box, fastest(moves))
   prove every move in moves {
     runs_into(move, start, dx, box)
       or side_holds(move.deck, move.corner().box, start, box, fastest(moves))

@@ -9,7 +9,7 @@ import ./scene { Deck, Scene }
 import ./slipping { deck_holds, scene_holds, tiles_hold }
 import ./terrain { Terrain }
 import ./travel { travel }
-import ./walls { side_holds, tile_walls_hold, tile_walls_still_hold, walls_hold }
+import ./walls { side_holds, tile_walls_hold, walls_hold }
 
 // Subpixels per tick. As an acceleration, it's the change in speed in one tick.
 pub type Speed = Int where 0 <= it <= max_number
@@ -198,14 +198,6 @@ fn Character.act(edit self, scene: Scene) {
   if jumped { @take_off() } else { @apply_gravity() }
 
   trip = travel(scene, @box, @velocity_x, @velocity_y)
-  proof tile_walls_still_hold(
-    scene.terrain,
-    @box,
-    trip.box,
-    @velocity_x.abs() + @velocity_y.abs(),
-    trip.box,
-    (old self).reach(),
-  )
   @box = trip.box
   if trip.hit_wall { @velocity_x = 0 }
   if trip.hit_ceiling { @velocity_y = 0 }

@@ -2,12 +2,8 @@
 
 import ./rect { Coordinate, Direction, Rect }
 import ./scene { Scene }
-import ./slipping {
-  climb_holds, fall_holds, level_holds, rise_holds, scene_holds, scene_holds_joined,
-}
-import ./walls {
-  sweep_meets_walls, tile_walls_still_hold, upright_meets_no_wall, walls_hold, walls_hold_joined,
-}
+import ./slipping { climb_holds, fall_holds, rise_holds, scene_holds }
+import ./walls { sweep_meets_walls, walls_hold }
 
 // Where a move ended, and what cut it short.
 pub data Trip {
@@ -32,8 +28,6 @@ pub fn travel(scene: Scene, start: Rect, dx: Coordinate, dy: Coordinate) -> Trip
 
   slice_length = scene.terrain.tile_size.ceil_div(4)
   var trip = Trip { box: start }, remaining_x: Int = dx, remaining_y: Int = dy
-  proof level_holds(scene, start, start)
-  proof upright_meets_no_wall(scene, start, start, 0)
   while remaining_x != 0 or remaining_y != 0 {
     spec spent = dx.abs() + dy.abs() - remaining_x.abs() - remaining_y.abs()
 
@@ -59,17 +53,6 @@ pub fn travel(scene: Scene, start: Rect, dx: Coordinate, dy: Coordinate) -> Trip
     (step_x, step_y) = (remaining_x / slices, remaining_y / slices)
     across = walk(scene, trip.box, step_x, hugs_ground: dy >= 0)
     next = rise_or_fall(scene, across, step_y)
-    proof scene_holds_joined(scene, start, trip.box, across)
-    proof scene_holds_joined(scene, start, across, next)
-    spec spent_across = dx.abs() + dy.abs() - remaining_x.abs() - remaining_y.abs() + step_x.abs()
-    proof walls_hold_joined(
-      scene,
-      start,
-      trip.box,
-      across,
-      spent_across - step_x.abs(),
-      step_x.abs(),
-    )
     if across.left != trip.box.left + step_x { trip.hit_wall = true }
     if next.top < across.top + step_y { trip.hit_floor = true }
     if next.top > across.top + step_y { trip.hit_ceiling = true }
@@ -77,11 +60,6 @@ pub fn travel(scene: Scene, start: Rect, dx: Coordinate, dy: Coordinate) -> Trip
     trip.box = next
     remaining_x = if trip.hit_wall { 0 } else { remaining_x - step_x }
     remaining_y = if trip.hit_floor or trip.hit_ceiling { 0 } else { remaining_y - step_y }
-    proof {
-      spec more = dx.abs() + dy.abs() - remaining_x.abs() - remaining_y.abs() - spent_across
-      upright_meets_no_wall(scene, across, next, more)
-      walls_hold_joined(scene, start, across, next, spent_across, more)
-    }
   }
 
   trip
@@ -117,8 +95,6 @@ pub fn walk(scene: Scene, start: Rect, dx: Int, hugs_ground: Bool) -> Rect {
 
   direction: Direction = if dx < 0 { :left } else { :right }
   var box = start, remaining = dx.abs()
-  proof level_holds(scene, start, start)
-  proof upright_meets_no_wall(scene, start, start, 0)
   while remaining > 0 {
     invariant walls_hold(scene, start, box, dx.abs() - remaining)
     invariant box.left - start.left == if dx < 0 { dx + remaining } else { dx - remaining }
@@ -130,16 +106,6 @@ pub fn walk(scene: Scene, start: Rect, dx: Int, hugs_ground: Bool) -> Rect {
 
     length = stride_length(scene, box, direction, remaining)
     next = stride(scene, box, direction, length, hugs_ground)
-    proof scene_holds_joined(scene, start, box, next)
-    proof walls_hold_joined(scene, start, box, next, dx.abs() - remaining, length)
-    proof tile_walls_still_hold(
-      scene.terrain,
-      start,
-      next,
-      dx.abs() - remaining + length,
-      next,
-      dx.abs(),
-    )
     if (next.left - box.left).abs() < length { return next }
     box = next
     remaining -= length
@@ -190,16 +156,8 @@ fn stride(
 
   level = scene.room(start, direction, length)
   var box = start.moved(direction, level)
-  spec at_foot = box
-  proof level_holds(scene, start, at_foot)
-  proof sweep_meets_walls(scene, start, at_foot)
-  proof tile_walls_still_hold(scene.terrain, start, at_foot, 0, at_foot, length)
-  if level < length {
-    box = climb(scene, box, direction, length - level)
-    proof scene_holds_joined(scene, start, at_foot, box)
-    proof walls_hold_joined(scene, start, at_foot, box, 0, length - level)
-    proof tile_walls_still_hold(scene.terrain, start, box, length - level, box, length)
-  }
+  proof sweep_meets_walls(scene, start, box)
+  if level < length { box = climb(scene, box, direction, length - level) }
 
   if hugs_ground and scene.room_to_fall(start, 1) == 0 {
     drop = scene.room_to_fall(box, length + 1)
@@ -207,8 +165,6 @@ fn stride(
       spec aloft = box
       box = box.moved(:down, drop)
       proof fall_holds(scene, aloft, box)
-      proof scene_holds_joined(scene, start, aloft, box)
-      proof tile_walls_still_hold(scene.terrain, start, aloft, length, box, length)
     }
   }
 
@@ -231,10 +187,7 @@ fn climb(scene: Scene, start: Rect, direction: Direction, length: Size) -> Rect 
   end = across.moved(:down, scene.room(across, :down, rise))
   proof {
     climb_holds(scene, start, lifted, end)
-    upright_meets_no_wall(scene, start, lifted, rise)
     sweep_meets_walls(scene, lifted, across)
-    walls_hold_joined(scene, start, lifted, across, rise, 0)
-    tile_walls_still_hold(scene.terrain, start, across, rise, end, length)
   }
 
   end

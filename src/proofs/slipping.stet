@@ -2,11 +2,14 @@
 
 part of slipping
 
-pub proof fn level_holds(scene: Scene, from: Rect, to: Rect) {
+// A box that stays level passes no floor and no ceiling.
+pub proof fn level_holds(terrain: Terrain, from: Rect, to: Rect) {
   require to.top == from.top and to.bottom == from.bottom
-  claim scene_holds(scene, from, to)
 
-  unfold tiles_hold(scene.terrain, from, to)
+  about tiles_hold(terrain, from, to)
+  claim tiles_hold(terrain, from, to)
+
+  unfold tiles_hold(terrain, from, to)
 }
 
 pub proof fn fall_holds(scene: Scene, from: Rect, to: Rect) {
@@ -66,17 +69,11 @@ pub proof fn climb_holds(scene: Scene, from: Rect, lifted: Rect, to: Rect) {
 pub proof fn tiles_hold_joined(terrain: Terrain, from: Rect, middle: Rect, to: Rect) {
   require tiles_hold(terrain, from, middle) and tiles_hold(terrain, middle, to)
   require is_between(from, middle, to)
+
+  about tiles_hold(terrain, from, middle), tiles_hold(terrain, middle, to)
   claim tiles_hold(terrain, from, to)
 
   unfold tiles_hold(terrain, from, middle)
   unfold tiles_hold(terrain, middle, to)
   unfold tiles_hold(terrain, from, to)
-}
-
-pub proof fn scene_holds_joined(scene: Scene, from: Rect, middle: Rect, to: Rect) {
-  require scene_holds(scene, from, middle) and scene_holds(scene, middle, to)
-  require is_between(from, middle, to)
-  claim scene_holds(scene, from, to)
-
-  tiles_hold_joined(scene.terrain, from, middle, to)
 }

@@ -23,28 +23,14 @@ pub proof fn sweep_meets_walls(scene: Scene, from: Rect, to: Rect) {
   unfold tile_walls_hold(scene.terrain, from, to, 0)
 }
 
-pub proof fn walls_hold_joined(
-  scene: Scene,
-  from: Rect,
-  middle: Rect,
-  to: Rect,
-  first: Int,
-  second: Int,
-) {
-  require walls_hold(scene, from, middle, first) and walls_hold(scene, middle, to, second)
-  claim walls_hold(scene, from, to, first + second)
-
-  unfold tile_walls_hold(scene.terrain, from, middle, first)
-  unfold tile_walls_hold(scene.terrain, middle, to, second)
-  unfold tile_walls_hold(scene.terrain, from, to, first + second)
-}
-
 // A move straight up or down passes no wall.
-pub proof fn upright_meets_no_wall(scene: Scene, from: Rect, to: Rect, reach: Int) {
-  require to.has_size_of(from) and to.left == from.left and (to.top - from.top).abs() <= reach
-  claim walls_hold(scene, from, to, reach)
+pub proof fn upright_meets_no_wall(terrain: Terrain, from: Rect, to: Rect, reach: Int) {
+  require to.left == from.left and to.right == from.right
 
-  unfold tile_walls_hold(scene.terrain, from, to, reach)
+  about tile_walls_hold(terrain, from, to, reach)
+  claim tile_walls_hold(terrain, from, to, reach)
+
+  unfold tile_walls_hold(terrain, from, to, reach)
 }
 
 // What holds for a reach holds for a longer one, and wherever in the same columns the box ends.
@@ -58,8 +44,31 @@ pub proof fn tile_walls_still_hold(
 ) {
   require tile_walls_hold(terrain, from, to, reach) and reach <= longer
   require other.left == to.left and other.right == to.right
+
+  about tile_walls_hold(terrain, from, to, reach), tile_walls_hold(terrain, from, other, longer)
   claim tile_walls_hold(terrain, from, other, longer)
 
   unfold tile_walls_hold(terrain, from, to, reach)
   unfold tile_walls_hold(terrain, from, other, longer)
+}
+
+// Two moves make one, whose reach is the sum of theirs.
+pub proof fn tile_walls_hold_joined(
+  terrain: Terrain,
+  from: Rect,
+  middle: Rect,
+  to: Rect,
+  first: Int,
+  second: Int,
+) {
+  require tile_walls_hold(terrain, from, middle, first)
+    and tile_walls_hold(terrain, middle, to, second)
+  require middle.has_size_of(from) and (middle.top - from.top).abs() <= first and second >= 0
+
+  about tile_walls_hold(terrain, from, middle, first), tile_walls_hold(terrain, middle, to, second)
+  claim tile_walls_hold(terrain, from, to, first + second)
+
+  unfold tile_walls_hold(terrain, from, middle, first)
+  unfold tile_walls_hold(terrain, middle, to, second)
+  unfold tile_walls_hold(terrain, from, to, first + second)
 }
