@@ -87,9 +87,19 @@ export fn World.platform(self, id: Int) -> Rect fails Problem {
   platform.deck().box
 }
 
-fn World.decks(self) -> List<Deck> { @platforms.map(platform => platform.deck()) }
+fn World.decks(self) -> List<Deck> {
+  claim result.size == @platforms.size
+  claim every id, platform in @platforms { result[id] == platform.deck() }
 
-fn World.next_moves(self) -> List<Move> { @platforms.map(platform => platform.next_move()) }
+  @platforms.map(platform => platform.deck())
+}
+
+fn World.next_moves(self) -> List<Move> {
+  claim result.size == @platforms.size
+  claim every id, platform in @platforms { result[id] == platform.next_move() }
+
+  @platforms.map(platform => platform.next_move())
+}
 
 // Adds a character at rest, and returns an id that's never used for another.
 export fn World.add_character(

@@ -23,6 +23,12 @@ spec fn others_avoid(moves: [Move], ride: Move, area: Area) -> Bool {
   }
 }
 
+spec fn all_avoid(moves: [Move], box: Rect) -> Bool {
+  every move in moves {
+    not move.deck.box.span(move.dx, move.dy).overlaps(box.area())
+  }
+}
+
 // Whether no platform has got into a box that it should have stopped or pushed, or past it.
 pub spec fn platforms_hold(moves: [Move], from: Rect, to: Rect) -> Bool {
   every move in moves {
@@ -51,6 +57,11 @@ pub fn carry(terrain: Terrain, moves: [Move], start: Rect, ride: Move?) -> Carri
     result.box.is_shift_of(start, move.dx, move.dy) and not result.is_crushed
   }
 
+  // A box that isn't riding, and that no platform comes into, is neither moved nor crushed.
+  claim if ride is none and all_avoid(moves, start) {
+    result.box == start and not result.is_crushed
+  }
+
   claim tiles_hold(terrain, start, result.box)
   claim tile_walls_hold(terrain, start, result.box, fastest(moves))
   claim result.is_crushed or platforms_hold(moves, start, result.box)
@@ -58,6 +69,7 @@ pub fn carry(terrain: Terrain, moves: [Move], start: Rect, ride: Move?) -> Carri
   across = carry_across(terrain, moves, start, ride)
   end = carry_up_or_down(terrain, moves, across.box, ride)
   is_inside = moves.any(move => move.deck.kind is :solid and move.end().box.overlaps(end.box))
+  prove if is_inside and end.box == start { not all_avoid(moves, start) }
   Carried { box: end.box, is_crushed: across.is_crushed or end.is_crushed or is_inside }
 }
 
@@ -89,6 +101,10 @@ fn carry_across(terrain: Terrain, moves: [Move], start: Rect, ride: Move?) -> Ca
     result.box.is_shift_of(start, move.dx, 0) and not result.is_crushed
   }
 
+  claim if ride is none and all_avoid(moves, start) {
+    result.box == start and not result.is_crushed
+  }
+
   claim tiles_hold(terrain, start, result.box)
   claim every move in moves { deck_holds(move.deck, move.corner().box, start, result.box) }
   claim tile_walls_hold(terrain, start, result.box, fastest(moves))
@@ -98,6 +114,7 @@ fn carry_across(terrain: Terrain, moves: [Move], start: Rect, ride: Move?) -> Ca
 
   var leeway = Leeway {}
   for at, move in moves {
+    invariant if all_avoid(moves, start) { leeway.allows(0) }
     invariant leeway.least <= fastest(moves) and leeway.most >= -fastest(moves)
     invariant if leeway.allows(0) {
       every earlier in moves[..at] {
@@ -207,12 +224,17 @@ fn carry_up_or_down(terrain: Terrain, moves: [Move], start: Rect, ride: Move?) -
     result.box.is_shift_of(start, 0, dy) and not result.is_crushed
   }
 
+  claim if ride is none and all_avoid(moves, start) {
+    result.box == start and not result.is_crushed
+  }
+
   claim result.box.left == start.left and tiles_hold(terrain, start, result.box)
   claim result.is_crushed
     or every move in moves { deck_holds(move.corner(), move.end().box, start, result.box) }
 
   var leeway = Leeway {}
   for at, move in moves {
+    invariant if all_avoid(moves, start) { leeway.allows(0) }
     invariant every earlier in moves[..at] { leeway.heeds(earlier, start) }
     invariant if is_free { leeway.allows(dy) }
 

@@ -135,15 +135,17 @@ pub spec fn Character.passed_nothing(
   moves: [Move],
 ) -> Bool {
   opaque
-  carried = carry(terrain, moves, before.box, before.ride(moves)).box
-  tiles_hold(terrain, before.box, carried)
-    and tile_walls_hold(terrain, before.box, carried, fastest(moves))
-    and (@events.crushed or platforms_hold(moves, before.box, carried))
-    and tiles_hold(terrain, carried, @box)
-    and tile_walls_hold(terrain, carried, @box, before.reach())
+  carried = carry(terrain, moves, before.box, before.ride(moves))
+  midway = carried.box
+  @events.crushed == carried.is_crushed
+    and tiles_hold(terrain, before.box, midway)
+    and tile_walls_hold(terrain, before.box, midway, fastest(moves))
+    and (@events.crushed or platforms_hold(moves, before.box, midway))
+    and tiles_hold(terrain, midway, @box)
+    and tile_walls_hold(terrain, midway, @box, before.reach())
     and every move in moves {
-      deck_holds(move.end(), move.end().box, carried, @box)
-        and side_holds(move.end(), move.end().box, carried, @box, before.reach())
+      deck_holds(move.end(), move.end().box, midway, @box)
+        and side_holds(move.end(), move.end().box, midway, @box, before.reach())
     }
 }
 

@@ -29,6 +29,12 @@ pub fn Move.corner(self) -> Deck { Deck { ..@deck, box: @deck.box.shifted(@dx, 0
 
 pub fn Move.end(self) -> Deck { Deck { ..@deck, box: @deck.box.shifted(@dx, @dy) } }
 
+// Claims compare a rider's shift with `dx` and `dy`, so those have to be how far the platform goes.
+pub proof fn move_ends_shifted(move: Move) {
+  claim move.end().kind == move.deck.kind
+  claim move.end().box.is_shift_of(move.deck.box, move.dx, move.dy)
+}
+
 pub fn Platform.new(kind: PlatformKind, width: Length, height: Length, path: [Waypoint]) -> Platform
     fails Problem {
   if path.is_empty() { fail :empty_path }
@@ -38,6 +44,8 @@ pub fn Platform.new(kind: PlatformKind, width: Length, height: Length, path: [Wa
 pub fn Platform.deck(self) -> Deck { Deck { box: @box_after(@ticks_on_leg), kind: @kind } }
 
 pub fn Platform.next_move(self) -> Move {
+  claim result.deck == @deck()
+
   deck = @deck()
   end = @box_after(@ticks_on_leg + 1)
   Move { deck, dx: end.left - deck.box.left, dy: end.top - deck.box.top }

@@ -15,6 +15,8 @@ pub data Deck { box: Rect, kind: PlatformKind }
 pub data Scene { terrain: read Terrain, decks: [Deck] }
 
 pub fn Deck.supports(self, box: Rect) -> Bool {
+  claim result == @catches(box, 1)
+
   @box.top == box.bottom and @box.shares_columns(box)
 }
 
