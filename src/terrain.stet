@@ -127,10 +127,6 @@ pub fn Terrain.room(self, box: Rect, direction: Direction, distance: Size) -> Si
   (first_column, end_column) = @lines(swept.left, swept.right)
   var room = reach
   for row in first_row..end_row {
-    invariant every r in 0..row {
-      every c in 0..@columns { not @cell(c, r).hits(box.path(direction, room)) }
-    }
-
     for column in first_column..end_column {
       invariant room <= reach and (room == reach or not @is_clear(box.path(direction, room + 1)))
       invariant every r in 0..row {

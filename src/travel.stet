@@ -96,9 +96,7 @@ pub fn walk(scene: Scene, start: Rect, dx: Int, hugs_ground: Bool) -> Rect {
   direction: Direction = if dx < 0 { :left } else { :right }
   var box = start, remaining = dx.abs()
   while remaining > 0 {
-    invariant walls_hold(scene, start, box, dx.abs() - remaining)
     invariant box.left - start.left == if dx < 0 { dx + remaining } else { dx - remaining }
-    invariant scene_holds(scene, start, box)
     invariant scene.terrain.is_clear(box.area()) and 0 <= remaining <= dx.abs()
     invariant if dx == 0 or (not hugs_ground and scene.is_open(start.span(dx, 0))) {
       box.is_shift_of(start, if dx < 0 { dx + remaining } else { dx - remaining }, 0)

@@ -8,8 +8,6 @@ pub proof fn level_holds(terrain: Terrain, from: Rect, to: Rect) {
 
   about tiles_hold(terrain, from, to)
   claim tiles_hold(terrain, from, to)
-
-  unfold tiles_hold(terrain, from, to)
 }
 
 pub proof fn fall_holds(scene: Scene, from: Rect, to: Rect) {
@@ -23,13 +21,6 @@ pub proof fn fall_holds(scene: Scene, from: Rect, to: Rect) {
   claim scene_holds(scene, from, to)
 
   fall_has_no_floor(scene.terrain, from, distance)
-  prove every floor: Rect {
-    not (is_floor(scene.terrain, floor) and falls_through(from, floor, to, floor))
-  } by {
-    prove scene.terrain.is_floor_at(max(from.left, floor.left), floor.top)
-  }
-
-  unfold tiles_hold(scene.terrain, from, to)
 }
 
 pub proof fn rise_holds(scene: Scene, from: Rect, to: Rect) {
@@ -44,13 +35,6 @@ pub proof fn rise_holds(scene: Scene, from: Rect, to: Rect) {
   claim scene_holds(scene, from, to)
 
   clear_has_no_solid(scene.terrain, from.path(:up, distance))
-  prove every ceiling: Rect {
-    not (is_ceiling(scene.terrain, ceiling) and rises_through(from, ceiling, to, ceiling))
-  } by {
-    prove scene.terrain.is_solid_at(max(from.left, ceiling.left), ceiling.bottom - 1)
-  }
-
-  unfold tiles_hold(scene.terrain, from, to)
 }
 
 // A box that's lifted, and ends no higher than that and no lower than it began, passes nothing.
@@ -60,9 +44,6 @@ pub proof fn climb_holds(scene: Scene, from: Rect, lifted: Rect, to: Rect) {
     and lifted.right == from.right
   require lifted.top <= to.top and to.bottom <= from.bottom
   claim scene_holds(scene, from, to)
-
-  unfold tiles_hold(scene.terrain, from, lifted)
-  unfold tiles_hold(scene.terrain, from, to)
 }
 
 // A box that doesn't turn back can't leave a floor's columns and then come in under it.
@@ -72,8 +53,4 @@ pub proof fn tiles_hold_joined(terrain: Terrain, from: Rect, middle: Rect, to: R
 
   about tiles_hold(terrain, from, middle), tiles_hold(terrain, middle, to)
   claim tiles_hold(terrain, from, to)
-
-  unfold tiles_hold(terrain, from, middle)
-  unfold tiles_hold(terrain, middle, to)
-  unfold tiles_hold(terrain, from, to)
 }

@@ -10,10 +10,6 @@ proof fn cell_has_subpixel(terrain: Terrain, column: Int, row: Int, x: Int, y: I
   claim terrain.tile_at(x, y) == terrain.cell(column, row).tile
   claim terrain.is_solid_at(x, y) == terrain.cell(column, row).is_solid_at(x, y)
   claim (y.floor_mod(terrain.tile_size) == 0) == (y == row * terrain.tile_size)
-
-  prove x / terrain.tile_size == column and y / terrain.tile_size == row
-  prove x.floor_mod(terrain.tile_size) == x - column * terrain.tile_size
-  prove y.floor_mod(terrain.tile_size) == y - row * terrain.tile_size
 }
 
 proof fn clear_misses_cell(terrain: Terrain, area: Area, column: Int, row: Int) {
@@ -28,9 +24,12 @@ proof fn clear_is_not_solid(terrain: Terrain, area: Area, x: Int, y: Int) {
 
   spec column = x / terrain.tile_size
   spec row = y / terrain.tile_size
-  prove 0 <= column < terrain.columns and 0 <= row < terrain.rows
   clear_misses_cell(terrain, area, column, row)
+
+  // The subpixel is in that cell, so it's solid just if the cell says so.
   cell_has_subpixel(terrain, column, row, x, y)
+
+  // If it were solid, the area would hit the cell.
   corners_are_enough(terrain.cell(column, row), area, x, y)
 }
 
@@ -52,8 +51,6 @@ pub proof fn no_solid_is_clear(terrain: Terrain, area: Area) {
   require terrain.has_no_solid(area)
   claim terrain.is_clear(area)
 
-  prove not terrain.is_solid_at(area.left, area.top)
-  prove not terrain.is_solid_at(area.right - 1, area.bottom - 1)
   prove every row in 0..terrain.rows {
     every column in 0..terrain.columns { not terrain.cell(column, row).hits(area) }
   } by {
@@ -81,9 +78,7 @@ proof fn fall_is_not_floor(terrain: Terrain, box: Rect, distance: Int, x: Int, y
   clear_is_not_solid(terrain, box.path(:down, distance), x, y)
   spec column = x / terrain.tile_size
   spec row = y / terrain.tile_size
-  prove 0 <= column < terrain.columns and 0 <= row < terrain.rows
   fall_misses_cell(terrain, box.area(), distance, column, row)
-  cell_has_subpixel(terrain, column, row, x, y)
 }
 
 // A fall that no cell stops takes the feet past no floor.
@@ -105,7 +100,6 @@ proof fn stopped_fall_has_floor(terrain: Terrain, box: Rect) {
 
   if not terrain.supports(box) {
     clear_has_no_solid(terrain, box.area())
-    prove every x in box.left..box.right { not terrain.is_floor_at(x, box.bottom) }
     no_solid_is_clear(terrain, box.path(:down, 1))
     prove every row in 0..terrain.rows {
       every column in 0..terrain.columns { not terrain.cell(column, row).catches(box.area(), 1) }
@@ -113,7 +107,6 @@ proof fn stopped_fall_has_floor(terrain: Terrain, box: Rect) {
       spec cell = terrain.cell(column, row)
       if cell.catches(box.area(), 1) {
         cell_has_subpixel(terrain, column, row, max(box.left, cell.left), box.bottom)
-        prove terrain.is_floor_at(max(box.left, cell.left), box.bottom)
       }
     }
   }

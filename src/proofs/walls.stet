@@ -19,8 +19,6 @@ pub proof fn sweep_meets_walls(scene: Scene, from: Rect, to: Rect) {
     spec x = if dx > 0 { wall.left } else { wall.right - 1 }
     prove scene.terrain.is_solid_at(x, max(from.top, wall.top))
   }
-
-  unfold tile_walls_hold(scene.terrain, from, to, 0)
 }
 
 // A move straight up or down passes no wall.
@@ -29,8 +27,6 @@ pub proof fn upright_meets_no_wall(terrain: Terrain, from: Rect, to: Rect, reach
 
   about tile_walls_hold(terrain, from, to, reach)
   claim tile_walls_hold(terrain, from, to, reach)
-
-  unfold tile_walls_hold(terrain, from, to, reach)
 }
 
 // What holds for a reach holds for a longer one, and wherever in the same columns the box ends.
@@ -47,9 +43,6 @@ pub proof fn tile_walls_still_hold(
 
   about tile_walls_hold(terrain, from, to, reach), tile_walls_hold(terrain, from, other, longer)
   claim tile_walls_hold(terrain, from, other, longer)
-
-  unfold tile_walls_hold(terrain, from, to, reach)
-  unfold tile_walls_hold(terrain, from, other, longer)
 }
 
 // Two moves make one, whose reach is the sum of theirs.
@@ -67,8 +60,4 @@ pub proof fn tile_walls_hold_joined(
 
   about tile_walls_hold(terrain, from, middle, first), tile_walls_hold(terrain, middle, to, second)
   claim tile_walls_hold(terrain, from, to, first + second)
-
-  unfold tile_walls_hold(terrain, from, middle, first)
-  unfold tile_walls_hold(terrain, middle, to, second)
-  unfold tile_walls_hold(terrain, from, to, first + second)
 }
