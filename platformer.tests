@@ -301,3 +301,40 @@ test "a hero is pushed up a platform's step of one subpixel, and crushed against
   expect (report.x, report.y, report.events.crushed)
     == if step == 1 { (13, 5, false) } else { (11, 6, true) }
 }
+
+test "a hero is pushed right over a low platform in one tick, either way" {
+  var world = drawn([".", "#"], 100)
+  sign = each(1, -1)
+  hero = world.add_hero(48, 96)
+  world.add_shuttle(:solid, Rect.at(48 - 4 * sign, 90, 4, 10), 20 * sign, 0)
+  world.add_shuttle(:solid, Rect.at(48 + 8 * sign, 99, 4, 1), 0, 0)
+  report = world.after_tick(hero)
+  expect (report.x, report.y) == (48 + 20 * sign, 96) and report.events == Events {}
+}
+
+test "a hero between two platforms is pushed as far as the second one goes" {
+  var world = drawn(["."], 100)
+  (dx, dy) = each((1, 0), (-1, 0), (0, 1), (0, -1))
+  hero = world.add_character(50, 50, 4, 4, Tuning { ..tuning, gravity: 0 })
+  world.add_shuttle(:solid, Rect.at(50 - 4 * dx, 50 - 4 * dy, 4, 4), 6 * dx, 6 * dy)
+  world.add_shuttle(:solid, Rect.at(50 + 5 * dx, 50 + 5 * dy, 4, 4), 3 * dx, 3 * dy)
+  report = world.after_tick(hero)
+  expect (report.x, report.y) == (50 + 4 * dx, 50 + 4 * dy) and report.events.crushed
+}
+
+test "a roof that outruns a hero doesn't keep it from being pushed uphill" {
+  var world = drawn(["....", "....", ".U##"])
+  hero = world.add_hero(6, 26)
+  world.add_shuttle(:solid, Rect.at(2, 10, 4, 20), 8, 0)
+  world.add_shuttle(:solid, Rect.at(6, 24, 4, 1), 30, 0)
+  report = world.after_tick(hero)
+  expect (report.x, report.y) == (14, 18) and report.events == Events {}
+}
+
+test "buttons stay down when a hero is placed" {
+  var world = drawn(["..."])
+  hero = world.add_hero(0, 6)
+  world.set_buttons(hero, Buttons { right: true })
+  world.place_character(hero, 10, 6)
+  expect world.after_tick(hero).x == 10 + tuning.run_speed
+}
