@@ -30,6 +30,9 @@ pub type World {
   }
   // The map stays as the game gave it.
   claim every method { @terrain == old @terrain }
+  // No id is given twice.
+  claim every id, _ in @characters { id < @next_id }
+  claim every method { @next_id >= old @next_id }
 
 // No subpixel of a character is ever in a solid part of the map.
 pub proof fn nobody_is_in_a_tile(world: World, id: Int) {
@@ -74,6 +77,10 @@ export fn World.add_platform(
   height: Length,
   path: [Waypoint],
 ) -> Int fails Problem {
+  claim if succeeds {
+    result == old @platforms.size and @platforms.size == result + 1
+  }
+
   @platforms.push(Platform.new(kind, width, height, path))
   @platforms.size - 1
 }
@@ -110,6 +117,7 @@ export fn World.add_character(
   height: Length,
   tuning: Tuning,
 ) -> Int fails Problem {
+  claim if succeeds { result == old @next_id and result < @next_id }
   claim if succeeds {
     @characters.get(result) is some(added)
       and added.tuning == tuning
