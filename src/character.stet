@@ -137,7 +137,8 @@ pub spec fn Character.passed_nothing(
   opaque
   carried = carry(terrain, moves, before.box, before.ride(moves))
   midway = carried.box
-  @events.crushed == carried.is_crushed
+  @box.has_size_of(before.box)
+    and @events.crushed == carried.is_crushed
     and tiles_hold(terrain, before.box, midway)
     and tile_walls_hold(terrain, before.box, midway, fastest(moves))
     and (@events.crushed or platforms_hold(moves, before.box, midway))
@@ -151,8 +152,9 @@ pub spec fn Character.passed_nothing(
 
 // The most that its own move can take it up or down in the next tick, slopes included.
 spec fn Character.reach(self) -> Int {
+  falling = min(@velocity_y + @tuning.gravity, @tuning.fall_speed)
   max(@velocity_x.abs(), @tuning.run_speed)
-    + max(@velocity_y.abs(), max(@tuning.jump_speed, @tuning.fall_speed))
+    + max(@velocity_y.abs(), max(@tuning.jump_speed, falling))
 }
 
 // The move of the platform that it's standing on.
