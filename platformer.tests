@@ -338,3 +338,15 @@ test "buttons stay down when a hero is placed" {
   world.place_character(hero, 10, 6)
   expect world.after_tick(hero).x == 10 + tuning.run_speed
 }
+
+test "grazing a ledge, or running straight off a lift that has just come up, is a landing" {
+  var world = drawn(["....", "-...", "...."], 40)
+  world.add_shuttle(:one_way, Rect.at(100, 20, 4, 1), 0, -10)
+  (x, y, velocity_x, velocity_y) = each((29, 26, 21, 20), (100, 10, 9, 0))
+  hero = world.add_hero(x, y)
+  world.set_velocity(hero, velocity_x, velocity_y)
+  report = world.after_tick(hero)
+  expect report.footing is :air and report.events == Events { landed: true }
+  world.set_buttons(hero, Buttons { jump: true })
+  expect world.after_tick(hero).events.jumped
+}

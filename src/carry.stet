@@ -147,7 +147,7 @@ fn carry_across(terrain: Terrain, moves: [Move], start: Rect, ride: Move?) -> Ca
   // The box walks, so that it's pushed up a slope and not crushed against it.
   decks =
     moves.filter(move => not stays_behind(move, start, dx)).map(move => as_met(move, start, dx))
-  box = walk(Scene { terrain, decks }, start, dx, hugs_ground: ride is none)
+  (box, _) = walk(Scene { terrain, decks }, start, dx, hugs_ground: ride is none)
   prove every move in moves { deck_holds(move.deck, move.corner().box, start, box) } by {
     if not stays_behind(move, start, dx) {
       spec met = as_met(move, start, dx)

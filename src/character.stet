@@ -208,7 +208,7 @@ fn Character.act(edit self, scene: Scene) {
 
   was_airborne = @footing is :air or jumped
   @footing = if @velocity_y < 0 { :air } else { find_footing(scene, @box, @footing) }
-  touched_floor = trip.hit_floor or @footing is not :air
+  touched_floor = trip.hit_floor or @footing is not :air or (was_airborne and trip.slid_on_floor)
   if touched_floor { @velocity_y = 0 }
   @events = Events { jumped, landed: was_airborne and touched_floor, hit_ceiling: trip.hit_ceiling }
 }

@@ -93,22 +93,30 @@ pub fn Model.rise_or_fall(self, start: Rect, dy: Int) -> Rect {
   box
 }
 
-// Follows a diagonal in slices of a quarter of a tile. Returns where the box ends, and whether it
-// was stopped across and whether up or down.
-pub fn Model.travel(self, start: Rect, dx: Int, dy: Int) -> (Rect, Bool, Bool) {
+pub data Outcome { box: Rect, is_stopped_x: Bool, is_stopped_y: Bool, touched_floor: Bool }
+
+// Follows a diagonal in slices of a quarter of a tile.
+pub fn Model.travel(self, start: Rect, dx: Int, dy: Int) -> Outcome {
   var box = start, to_go_x = dx, to_go_y = dy, is_stopped_x = false, is_stopped_y = false
+  var touched_floor = dy >= 0 and @is_standing(start)
   while to_go_x != 0 or to_go_y != 0 {
     slices = max(min(to_go_x.abs(), to_go_y.abs()).ceil_div(@size.ceil_div(4)), 1)
     (step_x, step_y) = (to_go_x / slices, to_go_y / slices)
     (to_go_x, to_go_y) = (to_go_x - step_x, to_go_y - step_y)
 
-    across = @walk(box, step_x, dy >= 0)
+    var across = box
+    for _ in 0..step_x.abs() {
+      across = @walk(across, step_x.sign(), dy >= 0)
+      if dy >= 0 and @is_standing(across) { touched_floor = true }
+    }
+
     if across.left - box.left != step_x { (to_go_x, is_stopped_x) = (0, true) }
     box = @rise_or_fall(across, step_y)
+    if dy >= 0 and @is_standing(box) { touched_floor = true }
     if box.top - across.top != step_y { (to_go_y, is_stopped_y) = (0, true) }
   }
 
-  (box, is_stopped_x, is_stopped_y)
+  Outcome { box, is_stopped_x, is_stopped_y, touched_floor }
 }
 
 // Whether a deck and a box that were in line, one over the other, have met or changed places.

@@ -11,6 +11,8 @@ pub data Trip {
   hit_wall: Bool = false,
   hit_floor: Bool = false,
   hit_ceiling: Bool = false,
+  // It wasn't rising, and went sideways with its feet on a floor, which needn't have stopped it.
+  slid_on_floor: Bool = false,
 }
 
 // Moves the box by up to (dx, dy), and lets it slide along whatever it hits. It goes across and
@@ -22,7 +24,7 @@ pub fn travel(scene: Scene, start: Rect, dx: Coordinate, dy: Coordinate) -> Trip
     result.box == start
   }
 
-  claim if dy < 0 { not result.hit_floor } else { not result.hit_ceiling }
+  claim if dy < 0 { not (result.hit_floor or result.slid_on_floor) } else { not result.hit_ceiling }
   claim scene_holds(scene, start, result.box)
   claim walls_hold(scene, start, result.box, dx.abs() + dy.abs())
 
@@ -44,15 +46,16 @@ pub fn travel(scene: Scene, start: Rect, dx: Coordinate, dy: Coordinate) -> Trip
     }
 
     invariant if dy < 0 {
-      remaining_y <= 0 and not trip.hit_floor
+      remaining_y <= 0 and not (trip.hit_floor or trip.slid_on_floor)
     } else {
       remaining_y >= 0 and not trip.hit_ceiling
     }
 
     slices = max(min(remaining_x.abs(), remaining_y.abs()).ceil_div(slice_length), 1)
     (step_x, step_y) = (remaining_x / slices, remaining_y / slices)
-    across = walk(scene, trip.box, step_x, hugs_ground: dy >= 0)
+    (across, hugged) = walk(scene, trip.box, step_x, hugs_ground: dy >= 0)
     next = rise_or_fall(scene, across, step_y)
+    if hugged { trip.slid_on_floor = true }
     if across.left != trip.box.left + step_x { trip.hit_wall = true }
     if next.top < across.top + step_y { trip.hit_floor = true }
     if next.top > across.top + step_y { trip.hit_ceiling = true }
@@ -83,19 +86,23 @@ pub fn rise_or_fall(scene: Scene, start: Rect, dy: Int) -> Rect {
 }
 
 // Moves the box sideways by up to `dx`, climbing slopes on the way. With `hugs_ground`, a box
-// that's standing also follows them downhill.
-pub fn walk(scene: Scene, start: Rect, dx: Int, hugs_ground: Bool) -> Rect {
+// that's standing also follows them downhill. Returns where it ends, and whether it ever hugged.
+pub fn walk(scene: Scene, start: Rect, dx: Int, hugs_ground: Bool) -> (Rect, Bool) {
   proved require scene.terrain.is_clear(start.area())
-  claim scene.terrain.is_clear(result.area()) and result.has_size_of(start)
-  claim min(dx, 0) <= result.left - start.left <= max(dx, 0) and scene_holds(scene, start, result)
-  claim walls_hold(scene, start, result, dx.abs())
+  claim scene.terrain.is_clear(result.0.area()) and result.0.has_size_of(start)
+  claim min(dx, 0) <= result.0.left - start.left <= max(dx, 0)
+    and scene_holds(scene, start, result.0)
+  claim walls_hold(scene, start, result.0, dx.abs())
+  claim hugs_ground or not result.1
   claim if dx == 0 or (not hugs_ground and scene.is_open(start.span(dx, 0))) {
-    result.is_shift_of(start, dx, 0)
+    result.0.is_shift_of(start, dx, 0)
   }
 
   direction: Direction = if dx < 0 { :left } else { :right }
-  var box = start, remaining = dx.abs()
+  var box = start, remaining = dx.abs(), has_hugged = false
   while remaining > 0 {
+    // The strides so far have passed nothing, and have risen or sunk no more than they advanced.
+    invariant scene_holds(scene, start, box) and walls_hold(scene, start, box, dx.abs() - remaining)
     invariant box.left - start.left == if dx < 0 { dx + remaining } else { dx - remaining }
     invariant scene.terrain.is_clear(box.area()) and 0 <= remaining <= dx.abs()
     invariant if dx == 0 or (not hugs_ground and scene.is_open(start.span(dx, 0))) {
@@ -103,13 +110,15 @@ pub fn walk(scene: Scene, start: Rect, dx: Int, hugs_ground: Bool) -> Rect {
     }
 
     length = stride_length(scene, box, direction, remaining)
-    next = stride(scene, box, direction, length, hugs_ground)
-    if (next.left - box.left).abs() < length { return next }
+    hugs = hugs_ground and scene.room_to_fall(box, 1) == 0
+    if hugs { has_hugged = true }
+    next = stride(scene, box, direction, length, hugs)
+    if (next.left - box.left).abs() < length { return (next, has_hugged) }
     box = next
     remaining -= length
   }
 
-  box
+  (box, has_hugged)
 }
 
 // Returns how far the box can go before one of its sides crosses the edge of a tile or a deck, or 1
@@ -157,7 +166,7 @@ fn stride(
   proof sweep_meets_walls(scene, start, box)
   if level < length { box = climb(scene, box, direction, length - level) }
 
-  if hugs_ground and scene.room_to_fall(start, 1) == 0 {
+  if hugs_ground {
     drop = scene.room_to_fall(box, length + 1)
     if drop <= length {
       spec aloft = box

@@ -8,7 +8,7 @@ import /platformer { Report, World }
 import /src/carry { carry }
 import /src/character { Buttons, Events, Footing, Tuning }
 import /src/jump { JumpWindows }
-import /src/model { Model, has_crossed, random_tiles }
+import /src/model { Model, Outcome, has_crossed, random_tiles }
 import /src/platform { Move, Waypoint }
 import /src/rect { Rect }
 import /src/scene { Deck }
@@ -123,15 +123,16 @@ fn Hero.act(edit self, level: Model, tick: Int, buttons: Buttons) {
   was_in_air = @footing is :air or jumped
   @change_speed(buttons, jumped)
 
-  (box, is_stopped_x, is_stopped_y) = level.travel(@box, @velocity_x, @velocity_y)
+  Outcome { box, is_stopped_x, is_stopped_y, touched_floor } =
+    level.travel(@box, @velocity_x, @velocity_y)
   hit_ceiling = is_stopped_y and @velocity_y < 0
   @box = box
   if is_stopped_x { @velocity_x = 0 }
   if is_stopped_y { @velocity_y = 0 }
 
   @footing = if @velocity_y < 0 { :air } else { footing_of(level, box, @footing) }
-  if @footing is not :air { @velocity_y = 0 }
-  landed = was_in_air and (@footing is not :air or (is_stopped_y and not hit_ceiling))
+  landed = was_in_air and (@footing is not :air or touched_floor)
+  if landed or @footing is not :air { @velocity_y = 0 }
   @events = Events { jumped, landed, hit_ceiling }
 }
 
