@@ -41,4 +41,5 @@
   let go. Several early presses give one jump, and holding the button never repeats one.
 - Touching a floor and sliding off it within one tick is a landing, and gives a grace period.
 - `set_velocity` doesn't end the grace period, but a jump never slows a faster launch.
+- `place_character` forgets speed and presses, and keeps the buttons that are down.
 - Holding left and right together is the same as holding neither.

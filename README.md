@@ -42,24 +42,57 @@ With 100 characters and 100 platforms on a map of a million tiles, a tick took a
 characters times platforms, and with the number of tiles that a move spans.
 
 ## What's proved
-- **No character is ever inside a solid tile or a slope,** or outside the map, after any call, at
-  any speed, even when it's crushed. Looking up which tile lies where is only tested.
+These hold for the calls that C makes, in any level and at any speed.
+
+- **No subpixel of a character is ever inside a solid tile or a slope,** or outside the map, after
+  any call, even when it's crushed. That's judged by the array of tiles that the game gave, with a
+  lookup that the movement code doesn't use.
+- **A tick takes nobody through a floor or a ceiling.** A floor is any level run of tiles, down to a
+  lone one-way tile or one subpixel of a slope, or the top of any platform. A tick has two legs: the
+  platforms carry and push a character, and then it makes its own move. If it's over a floor when a
+  leg starts, and in line with that floor when the leg ends, it's still over it. The one exception
+  is that platforms may pass through it in the first leg of a tick that reports `crushed`.
+  - A move that starts or ends beside a floor isn't covered, since it may fairly go round the edge.
+    That such a move meets the floors on its way, as on a long slope, is only tested.
+- **A tick takes nobody through a wall that's too tall to clear,** whether it's of tiles or is a
+  solid platform, with the same exception. Too tall means that it would still be in the way if the
+  character rose or sank by its greatest speeds across and vertically put together, or in the first
+  leg by the fastest platform's speed across. So at top speed this only covers walls of the map's
+  full height. Lower walls are only tested.
+- **A jump pressed within the grace period after leaving a ledge fires exactly once,** and a later
+  one doesn't. A jump fires in just those ticks that are soon enough after both a press and a tick
+  on the ground, neither of which an earlier jump has used. It leaves the character rising at full
+  speed, unless `hit_ceiling` is reported. These laws ([proved.stet](proved.stet)) cover any run of
+  `set_buttons`, `set_velocity` and `tick`. What `place_character` does to a press is only tested.
+- **`footing` is true** after a tick, and after a character is added or placed. What it names is
+  right under the feet, and it's `air` just if nothing is or the character is rising. Which of two
+  floors it names is only tested.
+- **`landed` is reported whenever a character comes to stand,** and never unless it was in the air
+  or jumped. One that slides off again in the same tick also counts as on the ground for a jump,
+  and that it really touched a floor is only tested.
 - **An idle, unobstructed rider moves exactly as far as its platform** in a tick, stays on it and
   isn't crushed. Idle means no button down, no remembered press, and no speed sideways or upward.
   Unobstructed means that no tile or other platform comes into the rectangle that its move spans.
   Riders in closer quarters, as in a cage of platforms, are only tested.
-- **The jump timer fires a press within the grace period exactly once,** and none after it. It fires
-  an early press on landing just if that's still remembered, and never fires a press twice
-  ([proved.stet](proved.stet)). That a tick gives the timer the right facts, and acts on its answer,
-  is only tested.
-- **A straight sweep stops exactly at the first tile in its way,** and passes through no solid
-  platform that it starts outside. A fall passes no one-way floor either. That a whole tick of such
-  sweeps takes nobody through a floor, a wall or a moving platform is only tested.
+- **A character that isn't riding is neither pushed nor crushed** unless it's in the rectangle that
+  some platform's move spans. That a crush left it no way out is only tested.
+- **A straight sweep stops exactly at the first tile in its way,** a report gives the character's
+  real state, and no id is given twice.
+
+The proofs are about calls that return. They don't show that a call ends or can't abort: overflow
+and indexes that the compiler can't rule out are checked at run time. `stet prove` lists a few
+helpers as assumed to return, which they do unless a number overflows 64 bits.
 
 ## What's only tested
-Walking on slopes is compared with a model that moves one subpixel at a time. Random games check
-floors, walls, lifts and the timing of jumps. Speeds, platform paths, pushing, events and the calls
-from C have example tests. Overflow and indexes that the compiler can't rule out are checked at run
-time.
+- **Staying on the ground over slopes and seams.** A runner is sent over random hills, with tiles of
+  one to ten million subpixels ([tests/hills.tests](tests/hills.tests)).
+- **Speeds, short hops, `hit_ceiling`, and just where a move ends.** Every report of small random
+  games is compared with a model that moves one subpixel at a time
+  ([tests/small_games.tests](tests/small_games.tests)). The model divides a diagonal into slices as
+  the library does. It takes the first leg from the library, and leaves off when a hero is inside a
+  platform. Other random games try the largest maps and speeds.
+- **How far platforms push, and that a crush is real.** Random jams on slopes are checked against a
+  search of every shift ([src/carry.tests](src/carry.tests)).
+- **Platform paths** have examples and random laps. **Refusals and the calls from C** have examples.
 
 [NOTES.md](NOTES.md) has the choices that the spec left open.
