@@ -350,3 +350,13 @@ test "grazing a ledge, or running straight off a lift that has just come up, is 
   world.set_buttons(hero, Buttons { jump: true })
   expect world.after_tick(hero).events.jumped
 }
+
+test "a hero that's thrown a long way lands on the floor that lies on its line" {
+  var tiles = List.filled(60 * 90, Tile.empty)
+  tiles[40 * 60 + 24] = each(Tile.solid, Tile.one_way)
+  var world = World.new(tiles, 60, 16)
+  hero = world.add_character(0, 0, 8, 8, Tuning { ..tuning, air_acceleration: 0 })
+  world.set_velocity(hero, 800, 1300)
+  report = world.after_tick(hero)
+  expect report.y + 8 == 40 * 16 and report.events.landed
+}
