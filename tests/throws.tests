@@ -1,0 +1,97 @@
+// Throws a weightless hero through an empty level with one thing in it. What it has to meet is
+// worked out from the straight line of the throw, and not from the library's slices.
+
+import random
+import /platformer { World }
+import /src/character { Tuning }
+import /src/jump { JumpWindows }
+import /src/rect { Rect }
+import /src/tile { Tile }
+
+const side = 100
+
+const weightless = Tuning {
+  run_speed: 0,
+  ground_acceleration: 0,
+  air_acceleration: 0,
+  gravity: 0,
+  fall_speed: 0,
+  jump_speed: 0,
+  released_jump_speed: 0,
+  windows: JumpWindows { grace_ticks: 0, buffer_ticks: 0 },
+}
+
+data Throw { start: Rect, dx: Int, dy: Int }
+
+// Returns a throw in any direction, which stays inside a map of `side` tiles each way.
+fn random_throw(edit rng: random.Rng, tile_size: Int) -> Throw {
+  largest = [min(4, tile_size), tile_size][rng.below(2)]
+  (width, height) = (1 + rng.below(largest), 1 + rng.below(largest))
+  extent = [3, side - 1][rng.below(2)] * tile_size
+  start = Rect.at(rng.below(extent), rng.below(extent), width, height)
+  Throw { start, dx: rng.below(extent) - start.left, dy: rng.below(extent) - start.top }
+}
+
+// Where the straight line has the hero, that many thousandths of the way along.
+fn Throw.box_at(self, thousandths: Int) -> Rect {
+  @start.shifted(@dx * thousandths / 1000, @dy * thousandths / 1000)
+}
+
+// Whether the hero goes the whole way, and nothing happens to it.
+fn Throw.flies_free(self, take world: World) -> Bool {
+  Rect { left, top, right, bottom } = @start
+  hero = world.add_character(left, top, right - left, bottom - top, weightless)
+  world.set_velocity(hero, @dx, @dy)
+  world.tick()
+  report = world.character(hero)
+  (report.x, report.y) == (left + @dx, top + @dy)
+}
+
+fn grown(box: Rect, margin: Int) -> Rect {
+  Rect {
+    left: box.left - margin,
+    top: box.top - margin,
+    right: box.right + margin,
+    bottom: box.bottom + margin,
+  }
+}
+
+// Whether the straight line takes any of the hero into the area.
+fn Throw.line_enters(self, area: Rect) -> Bool {
+  end = @start.shifted(@dx, @dy)
+  span = Rect {
+    left: min(@start.left, end.left),
+    top: min(@start.top, end.top),
+    right: max(@start.right, end.right),
+    bottom: max(@start.bottom, end.bottom),
+  }
+
+  // Which side of the hero's line each pair of corners that could touch is on.
+  sides = [area.left - @start.right, area.right - @start.left].flat_map(x => {
+    [area.top - @start.bottom, area.bottom - @start.top].map(y => (x * @dy - y * @dx).sign())
+  })
+
+  span.overlaps(area) and sides.has(1) and sides.has(-1)
+}
+
+test "a throw meets a tile on its line, and none that's a quarter of a tile off it" (seed: u32) {
+  var rng = random.new(seed)
+  for _ in 0..20 {
+    tile_size = [7, 8, 16, 100, 4096, 10_000_000][rng.below(6)]
+    throw = random_throw(edit rng, tile_size)
+    near = throw.box_at(rng.below(1000))
+    column = (near.left / tile_size + rng.below(3) - 1).clamp(0, side - 1)
+    row = (near.top / tile_size + rng.below(3) - 1).clamp(0, side - 1)
+    square = Rect.at(column * tile_size, row * tile_size, tile_size, tile_size)
+    if square.overlaps(throw.start) { continue }
+
+    var tiles = List.filled(side * side, Tile.empty)
+    tiles[row * side + column] = :solid
+    is_free = throw.flies_free(World.new(tiles, side, tile_size))
+
+    // The extra subpixel is for rounding.
+    slack = tile_size.ceil_div(4) + 1
+    if throw.line_enters(grown(square, -slack)) { expect not is_free }
+    if not throw.line_enters(grown(square, slack)) { expect is_free }
+  }
+}
