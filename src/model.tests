@@ -95,13 +95,24 @@ pub fn Model.rise_or_fall(self, start: Rect, dy: Int) -> Rect {
 
 pub data Outcome { box: Rect, is_stopped_x: Bool, is_stopped_y: Bool, touched_floor: Bool }
 
+// Returns the step that brings a move by (dx, dy) `length` nearer to its end, on its shorter side.
+fn slice(dx: Int, dy: Int, to_go_x: Int, to_go_y: Int, length: Int) -> (Int, Int) {
+  if to_go_x.abs() <= length or to_go_y.abs() <= length { return (to_go_x, to_go_y) }
+  (rest, whole) = if dx.abs() < dy.abs() {
+    (to_go_x.abs(), dx.abs())
+  } else {
+    (to_go_y.abs(), dy.abs())
+  }
+
+  (to_go_x - dx * (rest - length) / whole, to_go_y - dy * (rest - length) / whole)
+}
+
 // Follows a diagonal in slices of a quarter of a tile.
 pub fn Model.travel(self, start: Rect, dx: Int, dy: Int) -> Outcome {
   var box = start, to_go_x = dx, to_go_y = dy, is_stopped_x = false, is_stopped_y = false
   var touched_floor = dy >= 0 and @is_standing(start)
   while to_go_x != 0 or to_go_y != 0 {
-    slices = max(min(to_go_x.abs(), to_go_y.abs()).ceil_div(@size.ceil_div(4)), 1)
-    (step_x, step_y) = (to_go_x / slices, to_go_y / slices)
+    (step_x, step_y) = slice(dx, dy, to_go_x, to_go_y, @size.ceil_div(4))
     (to_go_x, to_go_y) = (to_go_x - step_x, to_go_y - step_y)
 
     var across = box

@@ -1,6 +1,6 @@
 // Moves a box through a scene, up and down its slopes. Every move is made of the scene's sweeps.
 
-import ./rect { Coordinate, Direction, Rect }
+import ./rect { Coordinate, Direction, Length, Rect }
 import ./scene { Scene }
 import ./slipping { climb_holds, fall_holds, rise_holds, scene_holds }
 import ./walls { sweep_meets_walls, walls_hold }
@@ -33,6 +33,7 @@ pub fn travel(scene: Scene, start: Rect, dx: Coordinate, dy: Coordinate) -> Trip
   while remaining_x != 0 or remaining_y != 0 {
     spec spent = dx.abs() + dy.abs() - remaining_x.abs() - remaining_y.abs()
 
+    invariant Course { dx, dy, remaining_x, remaining_y }.is_on_line()
     invariant walls_hold(scene, start, trip.box, spent)
     invariant scene_holds(scene, start, trip.box)
     invariant if dx < 0 {
@@ -51,8 +52,7 @@ pub fn travel(scene: Scene, start: Rect, dx: Coordinate, dy: Coordinate) -> Trip
       remaining_y >= 0 and not trip.hit_ceiling
     }
 
-    slices = max(min(remaining_x.abs(), remaining_y.abs()).ceil_div(slice_length), 1)
-    (step_x, step_y) = (remaining_x / slices, remaining_y / slices)
+    (step_x, step_y) = Course { dx, dy, remaining_x, remaining_y }.slice(slice_length)
     (across, hugged) = walk(scene, trip.box, step_x, hugs_ground: dy >= 0)
     next = rise_or_fall(scene, across, step_y)
     if hugged { trip.slid_on_floor = true }
@@ -67,6 +67,36 @@ pub fn travel(scene: Scene, start: Rect, dx: Coordinate, dy: Coordinate) -> Trip
 
   trip
 }
+
+// A move by (dx, dy), and how much of it is left.
+data Course { dx: Coordinate, dy: Coordinate, remaining_x: Int, remaining_y: Int }
+
+// Returns the next part of the move, which has up to `length` of its shorter side. Its end is
+// worked out from the whole move, so rounding never adds up to a drift.
+fn Course.slice(self, length: Length) -> (Int, Int) {
+  proved require @is_on_line()
+  claim is_part_of(result.0, @remaining_x) and is_part_of(result.1, @remaining_y)
+  claim Course {
+    ..self,
+    remaining_x: @remaining_x - result.0,
+    remaining_y: @remaining_y - result.1,
+  }.is_on_line()
+
+  rest = min(@remaining_x.abs(), @remaining_y.abs()) - length
+  if rest <= 0 { return (@remaining_x, @remaining_y) }
+  whole = min(@dx.abs(), @dy.abs())
+  (@remaining_x - @dx * rest / whole, @remaining_y - @dy * rest / whole)
+}
+
+// Whether what's left has the slope of the whole move, to within a subpixel. That's over once it
+// has been stopped one way.
+spec fn Course.is_on_line(self) -> Bool {
+  (rest, whole) = (min(@remaining_x.abs(), @remaining_y.abs()), min(@dx.abs(), @dy.abs()))
+  rest == 0
+    or (rest <= whole and @remaining_x == @dx * rest / whole and @remaining_y == @dy * rest / whole)
+}
+
+spec fn is_part_of(part: Int, whole: Int) -> Bool { min(whole, 0) <= part <= max(whole, 0) }
 
 // Moves the box up or down by up to `dy`.
 pub fn rise_or_fall(scene: Scene, start: Rect, dy: Int) -> Rect {
