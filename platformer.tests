@@ -360,3 +360,12 @@ test "a hero that's thrown a long way lands on the floor that lies on its line" 
   report = world.after_tick(hero)
   expect report.y + 8 == 40 * 16 and report.events.landed
 }
+
+test "a small hero lands on a platform on its line, however large the tiles are" {
+  var world = drawn(["."], each(200, 1000, max_number))
+  world.add_shuttle(each(PlatformKind.all), Rect.at(40, 50, 20, 2), 0, 0)
+  hero = world.add_character(0, 0, 4, 4, Tuning { ..tuning, air_acceleration: 0 })
+  world.set_velocity(hero, 100, 100)
+  report = world.after_tick(hero)
+  expect report.y + 4 == 50 and report.events.landed
+}
