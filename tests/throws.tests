@@ -5,10 +5,13 @@ import random
 import /platformer { World }
 import /src/character { Tuning }
 import /src/jump { JumpWindows }
+import /src/platform { Waypoint }
 import /src/rect { Rect }
+import /src/scene { PlatformKind }
 import /src/tile { Tile }
 
 const side = 100
+const tile_sizes = [7, 8, 16, 100, 4096, 10_000_000]
 
 const weightless = Tuning {
   run_speed: 0,
@@ -77,7 +80,7 @@ fn Throw.line_enters(self, area: Rect) -> Bool {
 test "a throw meets a tile on its line, and none that's a quarter of a tile off it" (seed: u32) {
   var rng = random.new(seed)
   for _ in 0..20 {
-    tile_size = [7, 8, 16, 100, 4096, 10_000_000][rng.below(6)]
+    tile_size = tile_sizes[rng.below(tile_sizes.size)]
     throw = random_throw(edit rng, tile_size)
     near = throw.box_at(rng.below(1000))
     column = (near.left / tile_size + rng.below(3) - 1).clamp(0, side - 1)
@@ -93,5 +96,39 @@ test "a throw meets a tile on its line, and none that's a quarter of a tile off 
     slack = tile_size.ceil_div(4) + 1
     if throw.line_enters(grown(square, -slack)) { expect not is_free }
     if not throw.line_enters(grown(square, slack)) { expect is_free }
+  }
+}
+
+fn level_with(kind: PlatformKind, deck: Rect, tile_size: Int) -> World {
+  var world = World.new([:empty], 1, side * tile_size)
+  path = [Waypoint { x: deck.left, y: deck.top, ticks: 1 }]
+  _ = world.add_platform(kind, deck.right - deck.left, deck.bottom - deck.top, path)
+  world
+}
+
+test "a throw meets a platform in the way of its middle, and none that's well off it" (seed: u32) {
+  var rng = random.new(seed)
+  for _ in 0..100 {
+    tile_size = tile_sizes[rng.below(tile_sizes.size)]
+    throw = random_throw(edit rng, tile_size)
+    box = throw.box_at(rng.below(1000))
+    (x, y) = ((box.left + box.right) / 2, (box.top + box.bottom) / 2)
+
+    // These two are only a few subpixels wide, which allows for rounding.
+    block = grown(Rect.at(x, y, 1, 1), 1)
+    if not block.overlaps(throw.start) {
+      expect not throw.flies_free(level_with(:solid, block, tile_size))
+    }
+
+    if throw.dy > throw.dx.abs() {
+      floor = Rect.at(x - 2, box.bottom, 5, 1)
+      expect not throw.flies_free(level_with(:one_way, floor, tile_size))
+    }
+
+    size = min(box.right - box.left, box.bottom - box.top)
+    aside = block.shifted(rng.below(8 * size) - 4 * size, rng.below(8 * size) - 4 * size)
+    if not throw.line_enters(grown(aside, size / 2 + 2)) and not aside.overlaps(throw.start) {
+      expect throw.flies_free(level_with(:solid, aside, tile_size))
+    }
   }
 }
