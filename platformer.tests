@@ -369,3 +369,16 @@ test "a small hero lands on a platform on its line, however large the tiles are"
   report = world.after_tick(hero)
   expect report.y + 4 == 50 and report.events.landed
 }
+
+test "a speck crosses the largest map at once, past the corners of platforms or inside one" {
+  var world = drawn(["."], max_number)
+  hero = world.add_character(0, 0, 1, 1, Tuning { ..tuning, air_acceleration: 0 })
+  for at in 1..100 {
+    world.add_shuttle(:solid, Rect.at(at * 10_000_000 + 3, 0, 9, at * 10_000_000), 0, 0)
+  }
+
+  world.add_shuttle(each(PlatformKind.all), Rect.at(0, 0, max_number, max_number), 0, 0)
+  world.set_velocity(hero, max_number, max_number)
+  report = world.after_tick(hero)
+  expect (report.x, report.y) == (max_number - 1, max_number - 1)
+}

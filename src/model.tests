@@ -107,12 +107,31 @@ fn slice(dx: Int, dy: Int, to_go_x: Int, to_go_y: Int, length: Int) -> (Int, Int
   (to_go_x - dx * (rest - length) / whole, to_go_y - dy * (rest - length) / whole)
 }
 
-// Follows a diagonal in slices of a quarter of a tile.
+// Whether a deck that the box isn't in would come into it, on any way of making this step.
+fn Model.nears_deck(self, box: Rect, step: (Int, Int)) -> Bool {
+  for x in min(step.0, 0)..=max(step.0, 0) {
+    for y in min(step.1, 0)..=max(step.1, 0) {
+      moved = box.shifted(x, y)
+      if @decks.any(deck => deck.box.overlaps(moved) and not deck.box.overlaps(box)) { return true }
+    }
+  }
+
+  false
+}
+
+// Follows a diagonal in slices of a quarter of a tile, or of half the box next to a deck.
 pub fn Model.travel(self, start: Rect, dx: Int, dy: Int) -> Outcome {
   var box = start, to_go_x = dx, to_go_y = dy, is_stopped_x = false, is_stopped_y = false
   var touched_floor = dy >= 0 and @is_standing(start)
   while to_go_x != 0 or to_go_y != 0 {
-    (step_x, step_y) = slice(dx, dy, to_go_x, to_go_y, @size.ceil_div(4))
+    var length = @size.ceil_div(4)
+    while length > 1
+        and 2 * length > min(box.width(), box.height())
+        and @nears_deck(box, slice(dx, dy, to_go_x, to_go_y, length)) {
+      length = length.ceil_div(2)
+    }
+
+    (step_x, step_y) = slice(dx, dy, to_go_x, to_go_y, length)
     (to_go_x, to_go_y) = (to_go_x - step_x, to_go_y - step_y)
 
     var across = box

@@ -17,6 +17,10 @@ pub fn Rect.at(x: Int, y: Int, width: Length, height: Length) -> Rect {
   Rect { left: x, top: y, right: x + width, bottom: y + height }
 }
 
+pub fn Rect.width(self) -> Int { @right - @left }
+
+pub fn Rect.height(self) -> Int { @bottom - @top }
+
 pub fn Rect.shares_columns(self, other: Rect) -> Bool {
   @left < other.right and other.left < @right
 }
@@ -39,6 +43,16 @@ pub fn Rect.moved(self, direction: Direction, distance: Size) -> Rect {
     :right => @shifted(distance, 0)
     :up => @shifted(0, -distance)
     :down => @shifted(0, distance)
+  }
+}
+
+// Returns the smallest box that contains both.
+pub fn Rect.joined(self, other: Rect) -> Rect {
+  Rect {
+    left: min(@left, other.left),
+    top: min(@top, other.top),
+    right: max(@right, other.right),
+    bottom: max(@bottom, other.bottom),
   }
 }
 

@@ -16,7 +16,7 @@ pub data Trip {
 }
 
 // Moves the box by up to (dx, dy), and lets it slide along whatever it hits. It goes across and
-// then up or down, in slices that keep it within about a quarter of a tile of the straight line.
+// then up or down, in slices that keep it close to the straight line.
 pub fn travel(scene: Scene, start: Rect, dx: Coordinate, dy: Coordinate) -> Trip {
   proved require scene.terrain.is_clear(start.area())
   claim scene.terrain.is_clear(result.box.area()) and result.box.has_size_of(start)
@@ -28,7 +28,6 @@ pub fn travel(scene: Scene, start: Rect, dx: Coordinate, dy: Coordinate) -> Trip
   claim scene_holds(scene, start, result.box)
   claim walls_hold(scene, start, result.box, dx.abs() + dy.abs())
 
-  slice_length = scene.terrain.tile_size.ceil_div(4)
   var trip = Trip { box: start }, remaining_x: Int = dx, remaining_y: Int = dy
   while remaining_x != 0 or remaining_y != 0 {
     spec spent = dx.abs() + dy.abs() - remaining_x.abs() - remaining_y.abs()
@@ -52,7 +51,8 @@ pub fn travel(scene: Scene, start: Rect, dx: Coordinate, dy: Coordinate) -> Trip
       remaining_y >= 0 and not trip.hit_ceiling
     }
 
-    (step_x, step_y) = Course { dx, dy, remaining_x, remaining_y }.slice(slice_length)
+    course = Course { dx, dy, remaining_x, remaining_y }
+    (step_x, step_y) = course.slice(slice_length(scene, trip.box, course))
     (across, hugged) = walk(scene, trip.box, step_x, hugs_ground: dy >= 0)
     next = rise_or_fall(scene, across, step_y)
     if hugged { trip.slid_on_floor = true }
@@ -70,6 +70,26 @@ pub fn travel(scene: Scene, start: Rect, dx: Coordinate, dy: Coordinate) -> Trip
 
 // A move by (dx, dy), and how much of it is left.
 data Course { dx: Coordinate, dy: Coordinate, remaining_x: Int, remaining_y: Int }
+
+// Returns how far the box may stray from its line in the next slice. That's a quarter of a tile. A
+// platform can be any size, so next to one it's no more than half of the box, or it could go round.
+fn slice_length(scene: Scene, box: Rect, course: Course) -> Length {
+  proved require course.is_on_line()
+
+  half_box = max(min(box.width(), box.height()) / 2, 1)
+  var length: Length = scene.terrain.tile_size.ceil_div(4)
+  while length > half_box {
+    (dx, dy) = course.slice(length)
+    spanned = box.joined(box.shifted(dx, dy))
+    if not scene.decks.any(deck => deck.box.overlaps(spanned) and not deck.box.overlaps(box)) {
+      break
+    }
+
+    length = length.ceil_div(2)
+  }
+
+  length
+}
 
 // Returns the next part of the move, which has up to `length` of its shorter side. Its end is
 // worked out from the whole move, so rounding never adds up to a drift.

@@ -171,10 +171,6 @@ fn random_game(edit rng: random.Rng) -> Game {
   Game { world, level }
 }
 
-fn Rect.width(self) -> Int { @right - @left }
-
-fn Rect.height(self) -> Int { @bottom - @top }
-
 // Plays a tick, and returns how the platforms were seen to move.
 fn Game.tick(edit self) -> List<Move> {
   @world.tick()

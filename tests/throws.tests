@@ -42,12 +42,11 @@ fn Throw.box_at(self, thousandths: Int) -> Rect {
 
 // Whether the hero goes the whole way, and nothing happens to it.
 fn Throw.flies_free(self, take world: World) -> Bool {
-  Rect { left, top, right, bottom } = @start
-  hero = world.add_character(left, top, right - left, bottom - top, weightless)
+  hero = world.add_character(@start.left, @start.top, @start.width(), @start.height(), weightless)
   world.set_velocity(hero, @dx, @dy)
   world.tick()
   report = world.character(hero)
-  (report.x, report.y) == (left + @dx, top + @dy)
+  (report.x, report.y) == (@start.left + @dx, @start.top + @dy)
 }
 
 fn grown(box: Rect, margin: Int) -> Rect {
@@ -102,7 +101,7 @@ test "a throw meets a tile on its line, and none that's a quarter of a tile off 
 fn level_with(kind: PlatformKind, deck: Rect, tile_size: Int) -> World {
   var world = World.new([:empty], 1, side * tile_size)
   path = [Waypoint { x: deck.left, y: deck.top, ticks: 1 }]
-  _ = world.add_platform(kind, deck.right - deck.left, deck.bottom - deck.top, path)
+  _ = world.add_platform(kind, deck.width(), deck.height(), path)
   world
 }
 
@@ -125,7 +124,7 @@ test "a throw meets a platform in the way of its middle, and none that's well of
       expect not throw.flies_free(level_with(:one_way, floor, tile_size))
     }
 
-    size = min(box.right - box.left, box.bottom - box.top)
+    size = min(box.width(), box.height())
     aside = block.shifted(rng.below(8 * size) - 4 * size, rng.below(8 * size) - 4 * size)
     if not throw.line_enters(grown(aside, size / 2 + 2)) and not aside.overlaps(throw.start) {
       expect throw.flies_free(level_with(:solid, aside, tile_size))
