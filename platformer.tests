@@ -382,3 +382,14 @@ test "a speck crosses the largest map at once, past the corners of platforms or 
   report = world.after_tick(hero)
   expect (report.x, report.y) == (max_number - 1, max_number - 1)
 }
+
+test "a hero rides a platform that was added under its feet" {
+  var world = drawn(["."], 1000)
+  hero = world.add_hero(500, 496)
+  world.add_shuttle(each(PlatformKind.all), Rect.at(500, 500, 4, 1), 7, each(-3, 0, 3))
+  for tick in 0..10 {
+    report = world.after_tick(hero)
+    expect report.x == world.platform(0).left and report.y + 4 == world.platform(0).top
+    expect report.footing == :platform(0) and report.events == Events { landed: tick == 0 }
+  }
+}
