@@ -94,16 +94,30 @@ spec fn is_true_footing(
   }
 }
 
+// Whether it's standing on this platform. Its footing needn't say so yet, since the game may have
+// just added the platform, or stopped a rise. Then the oldest one under its feet counts.
+spec fn Character.stands_on(self, id: Int, moves: [Move]) -> Bool {
+  if @footing is not :air { return @footing is :platform(own) and own == id }
+  moves[id].deck.supports(@box) and every older in 0..id { not moves[older].deck.supports(@box) }
+}
+
 // Whether a tick that turned `before` into this kept the rule for riders: if it was idle and
 // unobstructed, it moved just as far as its platform, and is still on it.
 pub spec fn Character.rode_along(self, before: Character, terrain: Terrain, moves: [Move]) -> Bool {
-  :platform(id) = before.footing else return true
-  ride = moves.get(id) else return false
-  if not (before.is_idle() and is_unobstructed(terrain, moves, before.box, ride)) { return true }
-  @box.is_shift_of(before.box, ride.dx, ride.dy)
-    and @footing == before.footing
-    and @is_idle()
-    and not @events.crushed
+  every id, ride in moves {
+    if before.stands_on(id, moves)
+        and before.is_idle()
+        and is_unobstructed(terrain, moves, before.box, ride) {
+      @box.is_shift_of(before.box, ride.dx, ride.dy)
+        and (if before.footing is :air {
+          @footing is :platform(_)
+        } else {
+          @footing == before.footing
+        })
+        and @is_idle()
+        and not @events.crushed
+    }
+  }
 }
 
 // Whether a tick that turned `before` into this gave the timer the true facts, and obeyed it. A
