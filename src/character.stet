@@ -171,9 +171,14 @@ spec fn Character.reach(self) -> Int {
     + max(@velocity_y.abs(), max(@tuning.jump_speed, falling))
 }
 
-// The move of the platform that it's standing on.
+// The move of the platform that it's standing on, or that it has come to rest on since the last
+// tick.
 fn Character.ride(self, moves: [Move]) -> Move? {
-  if @footing is :platform(id) { moves[id] } else { none }
+  match @footing {
+    :platform(id) => moves[id]
+    :air if @velocity_y >= 0 => moves.first_where(move => move.deck.supports(@box))
+    else => none
+  }
 }
 
 // The platforms have just made `moves`, and `scene` has them where they ended.
@@ -202,6 +207,12 @@ fn Character.act(edit self, scene: Scene) {
   claim scene.terrain.is_clear(@box.area()) and @has_true_footing(scene.terrain, scene.decks)
   claim @obeyed_timer(old self) and @reports_landing(old self)
   claim scene_holds(scene, old @box, @box) and walls_hold(scene, old @box, @box, (old self).reach())
+  claim if (old self).is_idle()
+      and old @footing is :air
+      and any deck in scene.decks { deck.supports(old @box) } {
+    @box == old @box and @footing is :platform(_) and @is_idle()
+  }
+
   claim if (old self).is_idle()
       and old @footing is :platform(id)
       and id < scene.decks.size

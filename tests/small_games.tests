@@ -105,7 +105,15 @@ fn reaches(move: Move, start: Rect, end: Rect) -> Bool {
 
 // Returns whether it's crushed.
 fn Hero.be_carried(edit self, level: Model, moves: [Move]) -> Bool {
-  ride: Move? = if @footing is :platform(id) { moves[id] } else { none }
+  // The game may have stopped its rise just as its feet cleared a platform.
+  before = Model { ..level, decks: moves.map(move => move.deck) }
+  footing = if @footing is :air and @velocity_y >= 0 {
+    footing_of(before, @box, :air)
+  } else {
+    @footing
+  }
+
+  ride: Move? = if footing is :platform(id) { moves[id] } else { none }
   carried = carry(level.terrain(), moves, @box, ride)
   expect not level.has_floor_between(@box, carried.box)
   if carried.is_crushed {
