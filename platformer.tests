@@ -393,3 +393,13 @@ test "a hero rides a platform that was added under its feet" {
     expect report.footing == :platform(0) and report.events == Events { landed: tick == 0 }
   }
 }
+
+test "a wall or a slope doesn't lift a crushed hero onto the platform that it's in" {
+  (row, depth, end) = each((".#", 1, (996, 996)), (".a", 300, (1396, 796)))
+  var world = drawn([row], 1000)
+  hero = world.add_hero(996, 996)
+  world.add_shuttle(:solid, Rect.at(0, 1000 - depth, 2000, depth), 0, 0)
+  world.set_velocity(hero, 400 + tuning.ground_acceleration, 0)
+  report = world.after_tick(hero)
+  expect (report.x, report.y) == end and report.footing is :tiles and report.events.crushed
+}
