@@ -56,12 +56,6 @@ fn Move.sweeps(self, box: Rect) -> Bool {
     and box.left < max(start.right, end.right)
 }
 
-// Whether the box starts inside a solid platform. What stops such a box may also lift it onto that
-// platform, so it isn't always next to the obstacle when it ends.
-fn Jam.is_crushed(self) -> Bool {
-  @moves.any(move => move.deck.kind is :solid and move.deck.box.overlaps(@box))
-}
-
 // Whether a tile or a platform keeps the box from going one subpixel further, level or uphill.
 fn Jam.is_blocked(self, box: Rect, sign: Int, pusher: Move? = none) -> Bool {
   @level.walk(box, sign, false) == box or @moves.any(move => {
@@ -91,7 +85,7 @@ test "a box is crushed from the side just when it's caught against something" (s
     Carried { box, is_crushed } = carry_across(jam.level.terrain(), jam.moves, jam.box, jam.ride)
     if is_crushed {
       pushers = jam.moves.filter(move => move.sweeps(box))
-      expect pushers.any(move => jam.is_crushed() or jam.is_blocked(box, move.dx.sign(), move))
+      expect pushers.any(move => jam.is_blocked(box, move.dx.sign(), move))
       continue
     }
 
@@ -116,7 +110,7 @@ test "a box goes across only as far as it's carried or has to be pushed" (seed: 
     box = carry_across(jam.level.terrain(), jam.moves, jam.box, jam.ride).box
     shift = box.left - jam.box.left
     expect min(best, 0) <= shift <= max(best, 0)
-    expect shift == best or jam.is_blocked(box, best.sign()) or jam.is_crushed()
+    expect shift == best or jam.is_blocked(box, best.sign())
   }
 }
 

@@ -36,13 +36,16 @@ fn Model.tile_at(self, x: Int, y: Int) -> Tile {
   @tiles[y / @size * @columns + x / @size]
 }
 
-fn Model.is_solid(self, x: Int, y: Int) -> Bool {
+fn Model.is_solid_tile(self, x: Int, y: Int) -> Bool {
   @size - y.floor_mod(@size) <= thickness(@tile_at(x, y), @size, x.floor_mod(@size))
-    or @decks.any(deck => {
-      deck.kind is :solid
-        and deck.box.left <= x < deck.box.right
-        and deck.box.top <= y < deck.box.bottom
-    })
+}
+
+fn Model.is_solid(self, x: Int, y: Int) -> Bool {
+  @is_solid_tile(x, y) or @decks.any(deck => {
+    deck.kind is :solid
+      and deck.box.left <= x < deck.box.right
+      and deck.box.top <= y < deck.box.bottom
+  })
 }
 
 pub fn Model.is_free(self, box: Rect) -> Bool {
@@ -55,10 +58,18 @@ pub fn Model.is_free(self, box: Rect) -> Bool {
   true
 }
 
+// The level as it's met by a move that starts here, without any solid platform that the box is in.
+fn Model.met_by(self, box: Rect) -> Model {
+  Model {
+    ..self,
+    decks: @decks.filter(deck => deck.kind is :one_way or not deck.box.overlaps(box)),
+  }
+}
+
 pub fn Model.is_standing(self, box: Rect) -> Bool {
   y = box.bottom
   for x in box.left..box.right {
-    if @is_solid(x, y) or (@tile_at(x, y) is :one_way and y % @size == 0) { return true }
+    if @is_solid_tile(x, y) or (@tile_at(x, y) is :one_way and y % @size == 0) { return true }
     if @decks.any(deck => deck.box.top == y and deck.box.left <= x < deck.box.right) { return true }
   }
 
@@ -66,14 +77,15 @@ pub fn Model.is_standing(self, box: Rect) -> Bool {
 }
 
 pub fn Model.walk(self, start: Rect, dx: Int, hugs_ground: Bool) -> Rect {
+  level = @met_by(start)
   var box = start
   for _ in 0..dx.abs() {
     var next = box.shifted(dx.sign(), 0)
-    if not @is_free(next) {
+    if not level.is_free(next) {
       next = next.shifted(0, -1)
-      if not (@is_free(next) and @is_free(box.shifted(0, -1))) { break }
-    } else if hugs_ground and @is_standing(box) and not @is_standing(next) {
-      if @is_standing(next.shifted(0, 1)) { next = next.shifted(0, 1) }
+      if not (level.is_free(next) and level.is_free(box.shifted(0, -1))) { break }
+    } else if hugs_ground and level.is_standing(box) and not level.is_standing(next) {
+      if level.is_standing(next.shifted(0, 1)) { next = next.shifted(0, 1) }
     }
 
     box = next
@@ -85,7 +97,12 @@ pub fn Model.walk(self, start: Rect, dx: Int, hugs_ground: Bool) -> Rect {
 pub fn Model.rise_or_fall(self, start: Rect, dy: Int) -> Rect {
   var box = start
   for _ in 0..dy.abs() {
-    is_stopped = if dy > 0 { @is_standing(box) } else { not @is_free(box.shifted(0, -1)) }
+    is_stopped = if dy > 0 {
+      @is_standing(box)
+    } else {
+      not @met_by(box).is_free(box.shifted(0, -1))
+    }
+
     if is_stopped { break }
     box = box.shifted(0, dy.sign())
   }
@@ -134,10 +151,11 @@ pub fn Model.travel(self, start: Rect, dx: Int, dy: Int) -> Outcome {
     (step_x, step_y) = slice(dx, dy, to_go_x, to_go_y, length)
     (to_go_x, to_go_y) = (to_go_x - step_x, to_go_y - step_y)
 
+    level = @met_by(box)
     var across = box
     for _ in 0..step_x.abs() {
-      across = @walk(across, step_x.sign(), dy >= 0)
-      if dy >= 0 and @is_standing(across) { touched_floor = true }
+      across = level.walk(across, step_x.sign(), dy >= 0)
+      if dy >= 0 and level.is_standing(across) { touched_floor = true }
     }
 
     if across.left - box.left != step_x { (to_go_x, is_stopped_x) = (0, true) }

@@ -61,7 +61,7 @@ test "strides end just where steps of one subpixel do" (seed: u32) {
   for _ in 0..100 {
     var box = model.random_box(edit rng)
     expect scene.fits(box) == model.is_free(box)
-    if not scene.fits(box) { continue }
+    if not terrain.fits(box) { continue }
 
     if rng.below(4) > 0 {
       while not model.is_standing(box) { box = box.shifted(0, 1) }

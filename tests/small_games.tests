@@ -210,16 +210,13 @@ fn Game.play(edit self, edit rng: random.Rng, id: Int, edit hero: Hero) {
     @world.set_buttons(id, buttons)
     moves = @tick()
     is_crushed = hero.be_carried(@level, moves)
-    is_inside = not @level.is_free(hero.box)
-    expect is_crushed or not is_inside
+    expect is_crushed or @level.is_free(hero.box)
 
-    // The model can't move a hero that's inside a platform, so that one's game is over.
     report = @world.character(id)
     box = Rect.at(report.x, report.y, hero.box.width(), hero.box.height())
     expect Model { ..@level, decks: [] }.is_free(box) and report.events.crushed == is_crushed
     expect not @level.has_floor_between(hero.box, box)
     expect not @level.decks.any(deck => has_crossed(deck, hero.box, deck.box, box))
-    if is_inside { return }
 
     hero.act(@level, tick, buttons)
     hero.events.crushed = is_crushed
