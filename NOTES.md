@@ -32,8 +32,7 @@
 - A wall scrapes a rider off its platform, and a floor catches the rider of a sinking one. Neither
   is a crush.
 - `crushed` is reported again in each tick that leaves a solid platform inside the character. That
-  platform doesn't hold the character, which can walk or fall out of it, or be lifted onto it on
-  meeting a wall or a slope.
+  platform doesn't hold the character, which can walk or fall out of it.
 - A slope or a step can take a pushed character out of a platform's way, which is no crush, or into
   the way of one that's following it, which is a crush if the character is then stopped.
 - A platform that keeps pace over or under a carried character is its roof or its floor all the way.

@@ -148,21 +148,25 @@ pub fn walk(scene: Scene, start: Rect, dx: Int, hugs_ground: Bool) -> (Rect, Boo
     result.0.is_shift_of(start, dx, 0)
   }
 
+  // A climb lifts the box and lowers it again, which mustn't leave it on a platform that it's in.
+  decks = scene.decks.filter(deck => deck.kind is :one_way or not deck.box.overlaps(start))
+  met = Scene { terrain: scene.terrain, decks }
+
   direction: Direction = if dx < 0 { :left } else { :right }
   var box = start, remaining = dx.abs(), has_hugged = false
   while remaining > 0 {
     // The strides so far have passed nothing, and have risen or sunk no more than they advanced.
-    invariant scene_holds(scene, start, box) and walls_hold(scene, start, box, dx.abs() - remaining)
+    invariant scene_holds(met, start, box) and walls_hold(met, start, box, dx.abs() - remaining)
     invariant box.left - start.left == if dx < 0 { dx + remaining } else { dx - remaining }
     invariant scene.terrain.is_clear(box.area()) and 0 <= remaining <= dx.abs()
-    invariant if dx == 0 or (not hugs_ground and scene.is_open(start.span(dx, 0))) {
+    invariant if dx == 0 or (not hugs_ground and met.is_open(start.span(dx, 0))) {
       box.is_shift_of(start, if dx < 0 { dx + remaining } else { dx - remaining }, 0)
     }
 
-    length = stride_length(scene, box, direction, remaining)
-    hugs = hugs_ground and scene.room_to_fall(box, 1) == 0
+    length = stride_length(met, box, direction, remaining)
+    hugs = hugs_ground and met.room_to_fall(box, 1) == 0
     if hugs { has_hugged = true }
-    next = stride(scene, box, direction, length, hugs)
+    next = stride(met, box, direction, length, hugs)
     if (next.left - box.left).abs() < length { return (next, has_hugged) }
     box = next
     remaining -= length

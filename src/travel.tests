@@ -1,6 +1,7 @@
 import random
 import ./drawing { tiles_from }
 import ./model { Model, random_tiles }
+import ./scene { Deck }
 import ./terrain { Terrain }
 
 fn drawn(rows: [Str]) -> Terrain { Terrain.new(tiles_from(rows), rows[0].size, 10) }
@@ -72,4 +73,10 @@ test "strides end just where steps of one subpixel do" (seed: u32) {
       expect walk(scene, box, dx, hugs_ground).0 == model.walk(box, dx, hugs_ground)
     }
   }
+}
+
+test "a walker with its head in a platform isn't stopped by it after dipping into a valley" {
+  decks = [Deck { box: Rect.at(0, 0, 20, 13), kind: :solid }]
+  scene = Scene { terrain: drawn(["..", "DU"]), decks }
+  expect walk(scene, Rect.at(5, 11, 4, 4), 6, true).0 == Rect.at(11, 11, 4, 4)
 }
