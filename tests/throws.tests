@@ -11,7 +11,9 @@ import /src/scene { PlatformKind }
 import /src/tile { Tile }
 
 const side = 100
-const tile_sizes = [7, 8, 16, 100, 4096, 10_000_000]
+
+// The largest leaves room for a platform just outside the map, within the range of a coordinate.
+const tile_sizes = [7, 8, 16, 100, 4096, 9_000_000]
 
 const weightless = Tuning {
   run_speed: 0,
