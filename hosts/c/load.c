@@ -1,4 +1,5 @@
-// Runs a large level through the built library, checks that its floor holds, and prints the time.
+// Runs large levels through the built library, checks that a floor holds and that platforms far
+// overhead cost little, and prints the times.
 #include "platformer.h"
 
 #include <time.h>
@@ -73,7 +74,46 @@ static void run(const char *name, int64_t speed, int ticks) {
   platformer_drop_World(&world);
 }
 
+// Returns the milliseconds that a tick takes, with heroes running under a tower of platforms. Those
+// start at `left`, which may be off the map.
+static double time_tower(int64_t left) {
+  enum { WIDTH = 20, STOREYS = 2000, RUNNERS = 20, TICKS = 200 };
+  static const platformer_Tile empty[WIDTH * (STOREYS + 4)];
+  platformer_WorldOrProblem made =
+      platformer_World_new((platformer_TileSlice){empty, WIDTH * (STOREYS + 4)}, WIDTH, TILE);
+  CHECK(made.kind == platformer_WorldOrProblem_ok);
+  platformer_World world = made.ok;
+
+  for (int storey = 0; storey < STOREYS; storey++) {
+    platformer_Waypoint stop = {
+        .x = left + random_below(16 * TILE), .y = storey * TILE, .ticks = 1};
+    platformer_IntOrProblem added = platformer_World_add_platform(
+        &world, storey % 2, 3 * TILE, TILE / 4, (platformer_WaypointSlice){&stop, 1});
+    CHECK(added.kind == platformer_IntOrProblem_ok);
+  }
+
+  platformer_Tuning tuning = {.run_speed = TILE / 16, .ground_acceleration = TILE};
+  for (int at = 0; at < RUNNERS; at++) {
+    platformer_IntOrProblem added = platformer_World_add_character(
+        &world, at * TILE / 4, (STOREYS + 3) * TILE, TILE / 2, TILE, &tuning);
+    CHECK(added.kind == platformer_IntOrProblem_ok);
+    platformer_NothingOrProblem set =
+        platformer_World_set_buttons(&world, added.ok, &(platformer_Buttons){.right = true});
+    CHECK(set.kind == platformer_NothingOrProblem_ok);
+  }
+
+  clock_t start = clock();
+  for (int tick = 0; tick < TICKS; tick++) platformer_World_tick(&world);
+  double taken = 1000.0 * (clock() - start) / CLOCKS_PER_SEC / TICKS;
+  platformer_drop_World(&world);
+  return taken;
+}
+
 int main(void) {
   run("ordinary speed", TILE / 3, 3600);
   run("top speed", platformer_max_number, 300);
+
+  double under = time_tower(0), beside = time_tower(100 * TILE);
+  printf("under a tower: %.3f ms a tick, and beside it: %.3f\n", under, beside);
+  CHECK(under < 5 * beside);
 }
