@@ -80,3 +80,17 @@ test "a walker with its head in a platform isn't stopped by it after dipping int
   scene = Scene { terrain: drawn(["..", "DU"]), decks }
   expect walk(scene, Rect.at(5, 11, 4, 4), 6, true).0 == Rect.at(11, 11, 4, 4)
 }
+
+// Each stride looks at every deck, so if every deck could cost a stride, time would be quadratic.
+test "a stride is no shorter for decks that are over a tile above or below the box" (seed: u32) {
+  var rng = random.new(seed)
+  size = 1 + rng.below(100)
+  model = Model { tiles: random_tiles(edit rng, 100, one_in: 2), columns: 10, size }
+  (terrain, box) = (model.terrain(), model.random_box(edit rng))
+  decks = List.filled_by(rng.below(50), _ => model.random_deck(edit rng))
+  near =
+    decks.filter(deck => deck.box.bottom >= box.top - size and deck.box.top <= box.bottom + size)
+  (direction, limit) = (each(Direction.left, Direction.right), 1 + rng.below(10 * size))
+  expect stride_length(Scene { terrain, decks }, box, direction, limit)
+    == stride_length(Scene { terrain, decks: near }, box, direction, limit)
+}
