@@ -175,9 +175,9 @@ pub fn walk(scene: Scene, start: Rect, dx: Int, hugs_ground: Bool) -> (Rect, Boo
   (box, has_hugged)
 }
 
-// Returns how far the box can go before one of its sides crosses the edge of a tile or a deck, or 1
-// if it's about to. Over such a stretch the ceiling is level, and the floor has no step and no
-// crest, so one stride ends just where many strides of one subpixel would.
+// Returns how far the box can go before one of its sides crosses the edge of a tile or a nearby
+// deck, or 1 if it's about to. Over such a stretch the ceiling is level, and the floor has no step
+// and no crest, so one stride ends just where many strides of one subpixel would.
 fn stride_length(scene: Scene, box: Rect, direction: Direction, limit: Size) -> Size {
   require limit >= 1
   claim 1 <= result <= limit
@@ -185,10 +185,16 @@ fn stride_length(scene: Scene, box: Rect, direction: Direction, limit: Size) -> 
   // With x measured in the direction of travel, one calculation serves for left and right.
   sign = if direction is :left { -1 } else { 1 }
   (back, front) = if direction is :left { (-box.right, -box.left) } else { (box.left, box.right) }
+  sides = [back + 1, front]
   var length = limit
-  for side in [back + 1, front] {
+  for side in sides {
     length = min(length, (-side).floor_mod(scene.terrain.tile_size))
-    for deck in scene.decks {
+  }
+
+  for deck in scene.decks {
+    // A stride rises or sinks by no more than its length, so it can't touch a deck beyond that.
+    if deck.box.bottom < box.top - length or deck.box.top > box.bottom + length { continue }
+    for side in sides {
       for edge in [sign * deck.box.left, sign * deck.box.right] {
         if edge >= side { length = min(length, edge - side) }
       }
