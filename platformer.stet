@@ -48,6 +48,12 @@ pub proof fn nobody_is_in_a_tile(world: World, id: Int) {
 // Lets the laws in proved.stet speak of what C can't see.
 pub spec fn World.state_of(self, id: Int) -> Character? { @characters.get(id) }
 
+// Whether a call about one character has left all the others, and the platforms, as they were.
+spec fn World.changed_only(self, id: Int, before: World) -> Bool {
+  @platforms == before.platforms
+    and every other: Int { other == id or @state_of(other) == before.state_of(other) }
+}
+
 // A character as the latest tick left it.
 pub data Report {
   x: Int,
@@ -80,6 +86,8 @@ export fn World.add_platform(
   claim if succeeds {
     result == old @platforms.size and @platforms.size == result + 1
   }
+
+  claim @characters == old @characters and @platforms[..old @platforms.size] == old @platforms
 
   @platforms.push(Platform.new(kind, width, height, path))
   @platforms.size - 1
@@ -117,6 +125,7 @@ export fn World.add_character(
   height: Length,
   tuning: Tuning,
 ) -> Int fails Problem {
+  claim @changed_only(old @next_id, old self)
   claim if succeeds { result == old @next_id and result < @next_id }
   claim if succeeds {
     @characters.get(result) is some(added)
@@ -136,11 +145,14 @@ export fn World.add_character(
 }
 
 export fn World.remove_character(edit self, id: Int) fails Problem {
+  claim @changed_only(id, old self) and not @characters.has(id)
+
   _ = @characters.swap_remove(id) else fail :unknown_character
 }
 
 // Puts a character at rest in a new place, as for a door or a new life.
 export fn World.place_character(edit self, id: Int, x: Coordinate, y: Coordinate) fails Problem {
+  claim @changed_only(id, old self)
   claim if succeeds {
     @characters.get(id) is some(placed)
       and placed.box.left == x
@@ -155,12 +167,16 @@ export fn World.place_character(edit self, id: Int, x: Coordinate, y: Coordinate
 
 // Replaces a character's velocity, as for a spring or a blow.
 export fn World.set_velocity(edit self, id: Int, x: Coordinate, y: Coordinate) fails Problem {
+  claim @changed_only(id, old self)
+
   edit character = @characters.get(id) else fail :unknown_character
   character.launch(x, y)
 }
 
 // Says which of a character's buttons are down, from the next tick until they're set again.
 export fn World.set_buttons(edit self, id: Int, buttons: Buttons) fails Problem {
+  claim @changed_only(id, old self)
+
   edit character = @characters.get(id) else fail :unknown_character
   character.buttons = buttons
 }

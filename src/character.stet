@@ -174,6 +174,10 @@ spec fn Character.reach(self) -> Int {
 // The move of the platform that it's standing on, or that it has come to rest on since the last
 // tick.
 fn Character.ride(self, moves: [Move]) -> Move? {
+  claim if result is some(move) {
+    @footing is :platform(_) or (@footing is :air and move.deck.supports(@box))
+  }
+
   match @footing {
     :platform(id) => moves[id]
     :air if @velocity_y >= 0 => moves.first_where(move => move.deck.supports(@box))
