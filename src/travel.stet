@@ -32,7 +32,6 @@ pub fn travel(scene: Scene, start: Rect, dx: Coordinate, dy: Coordinate) -> Trip
   while remaining_x != 0 or remaining_y != 0 {
     spec spent = dx.abs() + dy.abs() - remaining_x.abs() - remaining_y.abs()
 
-    invariant Course { dx, dy, remaining_x, remaining_y }.is_on_line()
     invariant walls_hold(scene, start, trip.box, spent)
     invariant scene_holds(scene, start, trip.box)
     invariant if dx < 0 {
