@@ -109,11 +109,21 @@ static double time_tower(int64_t left) {
   return taken;
 }
 
+// One run can be slowed by whatever else the machine is doing.
+static double best_of_three(int64_t left) {
+  double best = time_tower(left);
+  for (int again = 0; again < 2; again++) {
+    double taken = time_tower(left);
+    if (taken < best) best = taken;
+  }
+  return best;
+}
+
 int main(void) {
   run("ordinary speed", TILE / 3, 3600);
   run("top speed", platformer_max_number, 300);
 
-  double under = time_tower(0), beside = time_tower(100 * TILE);
+  double under = best_of_three(0), beside = best_of_three(100 * TILE);
   printf("under a tower: %.3f ms a tick, and beside it: %.3f\n", under, beside);
   CHECK(under < 5 * beside);
 }
