@@ -9,6 +9,8 @@ that come slightly early or late. The game keeps its drawing and sound.
     cc -O2 -iquote dist/c hosts/c/demo.c dist/c/libplatformer.a -pthread -o dist/demo
     dist/demo
 
+To ship it, write `release` in place of `build`, which also proves the claims and runs the tests.
+
 [hosts/c/demo.c](hosts/c/demo.c) is a whole caller to start from. It plays a short level, and prints
 [each event and the hero's route](hosts/c/demo.expected).
 
@@ -37,7 +39,7 @@ changes nothing. **A number outside the range that the header gives, or an unkno
 aborts the program,** unless the call is inside `platformer_TRY`. No number may be beyond a billion
 either way, and sizes and a waypoint's ticks start at 1.
 
-With 100 characters and 100 platforms on a map of a million tiles, a tick took about 0.25 ms, or
+With 100 characters and 100 platforms on a map of a million tiles, a tick took about 0.3 ms, or
 1 ms at a billion subpixels per tick ([hosts/c/load.c](hosts/c/load.c)). The time grows with
 characters times platforms, and with the number of tiles that a move spans.
 
@@ -63,7 +65,8 @@ These hold for the calls that C makes, in any level and at any speed.
   one doesn't. A jump fires in just those ticks that are soon enough after both a press and a tick
   on the ground, neither of which an earlier jump has used. It leaves the character rising at full
   speed, unless `hit_ceiling` is reported. These laws ([proved.stet](proved.stet)) cover any run of
-  `set_buttons`, `set_velocity` and `tick`. What `place_character` does to a press is only tested.
+  ticks, each after a `set_buttons` and perhaps a `set_velocity`. What `place_character` does to a
+  press is only tested.
 - **`footing` is true** after a tick, and after a character is added or placed. What it names is
   right under the feet, and it's `air` just if nothing is or the character is rising. Which of two
   floors it names is only tested.
@@ -71,11 +74,14 @@ These hold for the calls that C makes, in any level and at any speed.
   or jumped. One that slides off again in the same tick also counts as on the ground for a jump,
   and that it really touched a floor is only tested.
 - **An idle, unobstructed rider moves exactly as far as its platform** in a tick, stays on it and
-  isn't crushed. Idle means no button down, no remembered press, and no speed sideways or upward.
+  isn't crushed. That includes a platform that was just added under a character in the air.
+  Idle means no button down, no remembered press, and no speed sideways or upward.
   Unobstructed means that no tile or other platform comes into the rectangle that its move spans.
   Riders in closer quarters, as in a cage of platforms, are only tested.
 - **A character that isn't riding is neither pushed nor crushed** unless it's in the rectangle that
   some platform's move spans. That a crush left it no way out is only tested.
+- **A call about one character changes no other,** and no platform. Adding a platform changes no
+  character.
 - **A straight sweep stops exactly at the first tile in its way,** a report gives the character's
   real state, and no id is given twice.
 
@@ -89,8 +95,10 @@ helpers as assumed to return, which they do unless a number overflows 64 bits.
 - **Speeds, short hops, `hit_ceiling`, and just where a move ends.** Every report of small random
   games is compared with a model that moves one subpixel at a time
   ([tests/small_games.tests](tests/small_games.tests)). The model divides a diagonal into slices as
-  the library does. It takes the first leg from the library, and leaves off when a hero is inside a
-  platform. Other random games try the largest maps and speeds.
+  the library does, and takes the first leg from the library. Other random games try the largest
+  maps and speeds.
+- **That a diagonal move meets what's on its line.** Random throws at a tile or a platform are
+  judged by plain geometry ([tests/throws.tests](tests/throws.tests)).
 - **How far platforms push, and that a crush is real.** Random jams on slopes are checked against a
   search of every shift ([src/carry.tests](src/carry.tests)).
 - **Platform paths** have examples and random laps. **Refusals and the calls from C** have examples.
