@@ -1,24 +1,7 @@
 # Notes
 
 ## Open questions
-- **What lies outside the map?** The spec doesn't say. It's solid on all four sides, so nobody can
-  leave. For a bottomless pit, add rows below the screen and watch the character's `y`.
-- **What becomes of a crushed character?** That's left to the game. The tiles win: the character
-  stays out of them, the platform moves through it, and `crushed` is reported.
-- **Can a one-way platform crush?** Here it does, when it lifts a rider into a ceiling. Otherwise
-  the rider would slip through a floor and the game wouldn't be told.
-- **How fast is "any speed"?** Up to a billion subpixels per tick, which crosses the largest map in
-  one tick. That bound on every number keeps the arithmetic exact in 64 bits. A number
-  beyond it aborts the game, outside `platformer_TRY`. Should it be refused with a `Problem`?
-- **Should a platform sweep its true diagonal?** It goes across and then up or down, which keeps
-  platforms that travel together from squeezing a rider. But it can miss or clip a character by up
-  to one tick's travel, so a very fast one goes round a character that's on its line.
-- **Should a platform's step of one subpixel be a slope to everyone?** A runner or a pushed
-  character climbs it. But it scrapes off a rider that's carried into it, and if it's moving, it
-  pushes a character that's standing in its way, and can crush it.
-- **Does a game need a separate call for a spring?** `set_velocity` with the `y` that a jump already
-  has counts as a sideways shove, so letting go of the button still cuts the rise short. A spring of
-  exactly that speed is cut short too.
+None.
 
 ## Rules that must always hold
 1. A character never ends a tick inside a solid tile or a slope, at any speed.
@@ -30,14 +13,20 @@
 6. A runner stays on the ground up and down slopes, and never snags on a seam between tiles.
 
 ## Other rules
+- Outside the map is solid on all four sides, so nobody can leave. For a bottomless pit, add rows
+  below the screen and watch the character's `y`.
+- Numbers stop at a billion, so "any speed" is up to a billion subpixels per tick. A number beyond
+  that aborts the game, outside `platformer_TRY`.
 - In a tick, all platforms move across and then up or down, carrying and pushing as they go. Then
-  each character makes its own move.
+  each character makes its own move. So a diagonal platform can miss or clip a character by up to
+  one tick's travel, and a very fast one can go round a character that's on its line.
 - A character's diagonal move goes across and then up or down in slices, so it can round a corner
   that its line would clip. It stays within a quarter of a tile of that line, and next to a platform
   within half its own size, give or take a subpixel.
 - Platforms pass through tiles and each other, and characters pass through each other.
 - A box rests on a slope by its corner. Slopes don't change running speed, and nobody slides down.
-- A step of one subpixel counts as a slope, and anything higher is a wall.
+- A step of one subpixel counts as a slope, and anything higher is a wall. But a platform's step of
+  one subpixel scrapes off a rider that's carried into it, and a moving one pushes and can crush.
 - A character that stands on two things stays with the one that it was on first. If it lands on
   both at once, a platform wins over tiles, and an older platform over a newer.
 - A character in the air that has a platform added right under its feet rides it from the next
@@ -46,6 +35,9 @@
   with `set_velocity`.
 - A wall scrapes a rider off its platform, and a floor catches the rider of a sinking one. Neither
   is a crush.
+- A crush is only reported, and the rest is left to the game. The character stays out of the tiles,
+  and the platform moves through it.
+- A one-way platform can crush, when it lifts a rider into a ceiling.
 - `crushed` is reported again in each tick that leaves a solid platform inside the character. That
   platform doesn't hold the character, which can walk or fall out of it.
 - A slope or a step can take a pushed character out of a platform's way, which is no crush, or into

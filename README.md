@@ -43,6 +43,12 @@ With 100 characters and 100 platforms on a map of a million tiles, a tick took a
 1 ms at a billion subpixels per tick ([hosts/c/load.c](hosts/c/load.c)). The time grows with
 characters times platforms, and with the number of tiles that a move spans.
 
+## Limits for level designers
+- **A very fast diagonal platform can miss a character on its line,** since in each tick a platform
+  sweeps across and then up or down.
+- **Platforms that are meant to meet should be level.** A platform's step of one subpixel scrapes
+  off a rider that's carried into it, and a moving one pushes a character and can crush it.
+
 ## What's proved
 These hold for the calls that C makes, in any level and at any speed.
 
