@@ -7,10 +7,12 @@ None.
 1. A character never ends a tick inside a solid tile or a slope, at any speed.
 2. Nobody slips through a floor or a wall, however thin it is. A platform only passes through a
    character if the game is told of a crush, or if it's one-way and isn't met from above.
-3. A jump pressed within the grace period after leaving a ledge fires exactly once.
+3. A jump pressed within the grace period after leaving a ledge fires exactly once, whatever
+   launches and shoves come between the ticks.
 4. A jump pressed just before landing fires on landing, and no press ever fires twice.
 5. An idle, unobstructed rider moves exactly as far as its platform.
 6. A runner stays on the ground up and down slopes, and never snags on a seam between tiles.
+7. A sideways shove changes only that character's speed across.
 
 ## Other rules
 - Outside the map is solid on all four sides, so nobody can leave. For a bottomless pit, add rows

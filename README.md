@@ -27,6 +27,7 @@ dist/c/platformer.h documents every type and function. These all begin with `pla
 | | `character` | read a position, a velocity, what it stands on, and the events `jumped`, `landed`, `hit_ceiling` and `crushed` |
 | | `platform` | read where a platform is |
 | Now and then | `set_velocity`, `place_character`, `remove_character` | make springs, doors and deaths |
+| | `set_velocity_x` | shove a character sideways, and leave its jump or launch as it is |
 
 Free the level with `platformer_drop_World`, and use it from one thread at a time.
 
@@ -71,8 +72,8 @@ These hold for the calls that C makes, in any level and at any speed.
   one doesn't. A jump fires in just those ticks that are soon enough after both a press and a tick
   on the ground, neither of which an earlier jump has used. It leaves the character rising at full
   speed, unless `hit_ceiling` is reported. These laws ([proved.stet](proved.stet)) cover any run of
-  ticks, each after a `set_buttons` and perhaps a `set_velocity`. What `place_character` does to a
-  press is only tested.
+  ticks, each after a `set_buttons` and any number of `set_velocity` and `set_velocity_x` calls.
+  What `place_character` does to a press is only tested.
 - **`footing` is true** after a tick, and after a character is added or placed. What it names is
   right under the feet, and it's `air` just if nothing is or the character is rising. Which of two
   floors it names is only tested.
@@ -86,6 +87,8 @@ These hold for the calls that C makes, in any level and at any speed.
   Riders in closer quarters, as in a cage of platforms, are only tested.
 - **A character that isn't riding is neither pushed nor crushed** unless it's in the rectangle that
   some platform's move spans. That a crush left it no way out is only tested.
+- **A sideways shove changes only that character's speed across,** and is refused just for an
+  unknown id.
 - **A call about one character changes no other,** and no platform. Adding a platform changes no
   character.
 - **A straight sweep stops exactly at the first tile in its way,** a report gives the character's

@@ -173,6 +173,20 @@ export fn World.set_velocity(edit self, id: Int, x: Coordinate, y: Coordinate) f
   character.launch(x, y)
 }
 
+// Replaces a character's speed across, as for a sideways shove, and changes nothing else. A jump
+// can still be cut short, and a launch stays a launch.
+export fn World.set_velocity_x(edit self, id: Int, x: Coordinate) fails Problem {
+  claim @changed_only(id, old self) and @next_id == old @next_id
+  claim if (old self).state_of(id) is some(before) {
+    succeeds and @state_of(id) == Character { ..before, velocity_x: x }
+  } else {
+    fails :unknown_character and self == old self
+  }
+
+  edit character = @characters.get(id) else fail :unknown_character
+  character.velocity_x = x
+}
+
 // Says which of a character's buttons are down, from the next tick until they're set again.
 export fn World.set_buttons(edit self, id: Int, buttons: Buttons) fails Problem {
   claim @changed_only(id, old self)

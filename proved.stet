@@ -84,8 +84,10 @@ pub fn no_press_fires_twice(windows: JumpWindows, frames: [Frame]) -> Bool {
 
 // The laws below make the calls that C makes, in any level, and go by the reports that C gets.
 
+pub type Impulse = launch(Coordinate, Coordinate) | shove(Coordinate)
+
 // What a game does to a character before a tick.
-pub data Input { buttons: Buttons, launch: (Coordinate, Coordinate)? }
+pub data Input { buttons: Buttons, impulses: List<Impulse> = [] }
 
 fn play(edit world: World, id: Int, input: Input) -> Report {
   claim if (old world).state_of(id) is some(before) {
@@ -96,7 +98,21 @@ fn play(edit world: World, id: Int, input: Input) -> Report {
       and result.events == after.events
   }
 
-  if input.launch is some((x, y)) { world.set_velocity(id, x, y) }
+  for impulse in input.impulses {
+    invariant if (old world).state_of(id) is some(before) {
+      world.state_of(id) is some(now)
+        and now.tuning == before.tuning
+        and now.timer == before.timer
+        and now.footing == before.footing
+        and now.events == before.events
+    }
+
+    match impulse {
+      :launch(x, y) => world.set_velocity(id, x, y)
+      :shove(x) => world.set_velocity_x(id, x)
+    }
+  }
+
   world.set_buttons(id, input.buttons)
   world.tick()
   world.character(id)

@@ -15,8 +15,8 @@ test "a hero can walk off a ledge and stay in the air past its grace period" {
     windows: JumpWindows { grace_ticks: 3, buffer_ticks: 3 },
   })
 
-  run = Input { buttons: Buttons { right: true }, launch: none }
-  press = Input { buttons: Buttons { right: true, jump: true }, launch: none }
+  run = Input { buttons: Buttons { right: true } }
+  press = Input { buttons: Buttons { right: true, jump: true } }
   (fall, later) = (List.filled(each(0..6), run), [run, press, run, press])
   expect late_press_fires_once_in_play(world, hero, 3, run, fall, press, later)
   for input in [run] + fall + [press] + later {

@@ -126,6 +126,10 @@ test "nobody gets through a floor or a wall, and jumps fire just when they shoul
       game.world.set_velocity(id, x, y)
     }
 
+    if rng.below(12) == 0 {
+      game.world.set_velocity_x(id, random_speed(edit rng, game.tile_size) * (rng.below(3) - 1))
+    }
+
     buttons = Buttons { left: rng.below(3) == 0, right: rng.below(3) == 0, jump: rng.below(5) == 0 }
     before = game.world.character(id)
     side_before = game.side_of_lift(before)

@@ -206,6 +206,11 @@ fn Game.play(edit self, edit rng: random.Rng, id: Int, edit hero: Hero) {
       (hero.velocity_x, hero.velocity_y) = (x, y)
     }
 
+    if rng.below(8) == 0 {
+      hero.velocity_x = random_speed(edit rng, @level) * (rng.below(3) - 1)
+      @world.set_velocity_x(id, hero.velocity_x)
+    }
+
     buttons = Buttons { left: rng.below(3) == 0, right: rng.below(3) == 0, jump: rng.below(3) == 0 }
     @world.set_buttons(id, buttons)
     moves = @tick()

@@ -85,6 +85,31 @@ static void test_lift_carries_and_then_crushes(void) {
   platformer_drop_World(&world);
 }
 
+static void test_shove_keeps_the_short_hop(void) {
+  platformer_World world = new_room();
+  int64_t hero = add_hero(&world, 0, LEDGE_TOP - HERO);
+  CHECK(play(&world, hero, (platformer_Buttons){.jump = true}).events.jumped);
+  CHECK(platformer_World_set_velocity_x(&world, hero, 300).kind == platformer_NothingOrProblem_ok);
+  platformer_Report report = play(&world, hero, (platformer_Buttons){0});
+  CHECK(report.velocity_x == 300 - tuning.air_acceleration);
+  CHECK(report.velocity_y == -tuning.released_jump_speed);
+  platformer_drop_World(&world);
+}
+
+static void test_bad_shove_is_refused(void) {
+  static platformer_World world;
+  static int64_t hero;
+  world = new_room();
+  hero = add_hero(&world, 0, 0);
+  platformer_NothingOrProblem shoved = platformer_World_set_velocity_x(&world, hero + 1, 0);
+  CHECK(shoved.kind == platformer_NothingOrProblem_failed);
+  CHECK(shoved.failed == platformer_Problem_unknown_character);
+  CHECK(platformer_TRY(NULL, platformer_World_set_velocity_x(&world, hero,
+                                                             platformer_max_number + 1)) !=
+        platformer_RETURNED);
+  platformer_drop_World(&world);
+}
+
 static void test_bad_input_is_refused(void) {
   platformer_World world = new_room();
   platformer_ReportOrProblem report = platformer_World_character(&world, -1);
@@ -101,6 +126,8 @@ int main(void) {
   test_thin_floor_holds_at_top_speed();
   test_late_jump_fires_once();
   test_lift_carries_and_then_crushes();
+  test_shove_keeps_the_short_hop();
+  test_bad_shove_is_refused();
   test_bad_input_is_refused();
   puts("The C tests passed.");
 }

@@ -1,0 +1,59 @@
+// What the jump button does around launches and shoves, with a real game's numbers.
+
+import /platformer { Report, World }
+import /src/character { Buttons, Tuning }
+import /src/jump { JumpWindows }
+import /src/tile { Tile }
+
+const tuning = Tuning {
+  run_speed: 512,
+  ground_acceleration: 48,
+  air_acceleration: 32,
+  gravity: 64,
+  fall_speed: 1536,
+  jump_speed: 1280,
+  released_jump_speed: 512,
+  windows: JumpWindows { grace_ticks: 6, buffer_ticks: 6 },
+}
+
+const start_y = 29_184
+
+// A hero that starts on the floor of an empty map, and its report after each tick so far.
+data Game { world: World, hero: Int, reports: List<Report> = [] }
+
+fn Game.new() -> Game {
+  var world = World.new(List.filled(8 * 8, Tile.empty), 8, 4096)
+  hero = world.add_character(4096, start_y, 2560, 3584, tuning)
+  Game { world, hero }
+}
+
+// Plays a tick for each letter, with jump down for a J, and returns `velocity_y` after each.
+fn Game.play(edit self, keys: Str) -> List<Int> {
+  for key in keys.bytes {
+    @world.set_buttons(@hero, Buttons { jump: key == 'J' })
+    @world.tick()
+    @reports.push(@world.character(@hero))
+  }
+
+  @reports.last_items(keys.size).map(report => report.velocity_y)
+}
+
+// Plays on with one key until the hero is back on the floor, and returns how high it got.
+fn Game.finish(edit self, key: Str = ".") -> Int {
+  _ = @play(key.repeat(60))
+  expect @world.character(@hero).y == start_y
+  @reports.map(report => start_y - report.y).max() else panic("ticks were played")
+}
+
+// Whether `jumped` was reported in just this tick, counting from 1.
+fn Game.jumped_only_in(self, tick: Int) -> Bool {
+  @reports[tick - 1].events.jumped and @reports.count(report => report.events.jumped) == 1
+}
+
+test "a jump can still be cut short after a shove" {
+  var game = Game.new()
+  _ = game.play("J")
+  game.world.set_velocity_x(game.hero, 300)
+  expect game.play(".") == [-512] and game.world.character(game.hero).velocity_x == 268
+  expect game.finish() == 3584 and game.jumped_only_in(1)
+}
