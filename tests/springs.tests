@@ -57,3 +57,11 @@ test "a jump can still be cut short after a shove" {
   expect game.play(".") == [-512] and game.world.character(game.hero).velocity_x == 268
   expect game.finish() == 3584 and game.jumped_only_in(1)
 }
+
+test "a bounce at just the jump's speed isn't cut short" {
+  var game = Game.new()
+  expect game.play("J") == [-1280]
+  game.world.set_velocity(game.hero, 0, -1280)
+  expect game.play("..") == [-1216, -1152]
+  expect game.finish() == 13_440 and game.jumped_only_in(1)
+}
