@@ -202,7 +202,7 @@ fn Game.play(edit self, edit rng: random.Rng, id: Int, edit hero: Hero) {
         -random_speed(edit rng, @level),
       ][rng.below(3)]
       @world.set_velocity(id, x, y)
-      if y != hero.velocity_y { hero.can_cut_jump = false }
+      hero.can_cut_jump = false
       (hero.velocity_x, hero.velocity_y) = (x, y)
     }
 

@@ -1,5 +1,6 @@
 // What the jump button does around launches and shoves, with a real game's numbers.
 
+import random
 import /platformer { Report, World }
 import /src/character { Buttons, Tuning }
 import /src/jump { JumpWindows }
@@ -64,4 +65,18 @@ test "a bounce at just the jump's speed isn't cut short" {
   game.world.set_velocity(game.hero, 0, -1280)
   expect game.play("..") == [-1216, -1152]
   expect game.finish() == 13_440 and game.jumped_only_in(1)
+}
+
+test "letting go never slows a launch that came after the jump" (seed: u32) {
+  var rng = random.new(seed), game = Game.new()
+  game.world.set_velocity(game.hero, 0, -rng.below(2) * rng.below(1400))
+  _ = game.play(".".repeat(rng.below(4)) + "J".repeat(1 + rng.below(4)))
+
+  present = game.world.character(game.hero).velocity_y
+  launch = [present - 1, present, present + 1, -rng.below(1400)][rng.below(4)]
+  game.world.set_velocity(game.hero, rng.below(2) * 300, launch)
+  for at, velocity_y in game.play("J".repeat(rng.below(8)) + ".".repeat(22)) {
+    alone = launch + (at + 1) * tuning.gravity
+    if alone < 0 { expect velocity_y == alone }
+  }
 }
