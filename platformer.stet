@@ -165,7 +165,8 @@ export fn World.place_character(edit self, id: Int, x: Coordinate, y: Coordinate
   character.place(Scene { terrain: @terrain, decks }, x, y)
 }
 
-// Replaces a character's velocity, as for a spring or a blow.
+// Launches a character by replacing its velocity, as for a spring or a blow. Whatever the numbers,
+// that takes over from any jump, and letting go of the button doesn't cut it short.
 export fn World.set_velocity(edit self, id: Int, x: Coordinate, y: Coordinate) fails Problem {
   claim @changed_only(id, old self)
 

@@ -236,15 +236,19 @@ test "on landing, a platform wins over tiles, and an older platform over a newer
   expect report.footing == :platform(1) and report.events.landed
 }
 
-test "a sideways shove keeps the short hop, and an upward one takes it away" {
+test "a sideways shove keeps the short hop, and any launch takes it away" {
   var world = drawn(["."], 100)
   hero = world.add_character(50, 96, 4, 4, Tuning { ..tuning, released_jump_speed: 1 })
   world.set_buttons(hero, Buttons { jump: true })
   expect world.after_tick(hero).velocity_y == -5
 
-  (shove_y, velocity_y) = each((-5, -1), (-6, -5))
-  world.set_velocity(hero, 9, shove_y)
   world.set_buttons(hero, Buttons {})
+  var shoved = copy world
+  shoved.set_velocity_x(hero, 9)
+  expect shoved.after_tick(hero).velocity_y == -1
+
+  (launch_y, velocity_y) = each((-5, -4), (-6, -5))
+  world.set_velocity(hero, 9, launch_y)
   expect world.after_tick(hero).velocity_y == velocity_y
 }
 

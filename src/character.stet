@@ -265,8 +265,7 @@ fn Character.apply_gravity(edit self) {
 }
 
 pub fn Character.launch(edit self, velocity_x: Coordinate, velocity_y: Coordinate) {
-  // A game that only changes the sideways speed hasn't taken over the jump.
-  if velocity_y != @velocity_y { @is_jumping = false }
+  @is_jumping = false
   (@velocity_x, @velocity_y) = (velocity_x, velocity_y)
 }
 
