@@ -80,3 +80,32 @@ test "letting go never slows a launch that came after the jump" (seed: u32) {
     if alone < 0 { expect velocity_y == alone }
   }
 }
+
+test "a tap during a launch falls back to the launch's speed, or a released jump's if it's faster" {
+  (launch, tick, velocities, rise) = each(
+    (-1380, 4, [-1280, -1060, -996], 14_352),
+    (-1000, 1, [-1280, -872, -808], 7664),
+    (-300, 1, [-1280, -512, -448], 3584),
+  )
+  var game = Game.new()
+  game.world.set_velocity(game.hero, 0, launch)
+  for before in 1..tick { expect game.play(".") == [launch + before * 64] }
+  expect game.play("J..") == velocities
+  expect game.finish() == rise and game.jumped_only_in(tick)
+}
+
+test "a jump that's held during a launch keeps its full speed" {
+  var game = Game.new()
+  game.world.set_velocity(game.hero, 0, -1380)
+  expect game.play("...JJJ") == [-1316, -1252, -1188, -1280, -1216, -1152]
+  expect game.finish("J") == 17_196 and game.jumped_only_in(4)
+}
+
+test "a launch stays a launch after a shove" {
+  var game = Game.new()
+  game.world.set_velocity(game.hero, 0, -1380)
+  _ = game.play("...J")
+  game.world.set_velocity_x(game.hero, 300)
+  expect game.play(".") == [-1060] and game.world.character(game.hero).velocity_x == 268
+  expect game.finish() == 14_352 and game.jumped_only_in(4)
+}
