@@ -89,6 +89,8 @@ pub type Impulse = launch(Coordinate, Coordinate) | shove(Coordinate)
 // What a game does to a character before a tick.
 pub data Input { buttons: Buttons, impulses: List<Impulse> = [] }
 
+fn Input.launches(self) -> Bool { @impulses.any(impulse => impulse is :launch(_, _)) }
+
 fn play(edit world: World, id: Int, input: Input) -> Report {
   claim if (old world).state_of(id) is some(before) {
     succeeds
@@ -210,6 +212,43 @@ pub fn jumps_fire_just_when_due(
     report = play(edit world, id, input)
     if report.events.jumped != (tick <= wanted_until and tick <= allowed_until) { return false }
     if report.events.jumped { (wanted_until, allowed_until) = (-1, -1) }
+  }
+
+  true
+}
+
+// A character with any past is launched. Until that's spent, or it meets a ceiling or is launched
+// again, no button or shove leaves it rising more slowly than the launch alone would have.
+pub fn no_button_spoils_a_launch(
+  start: World,
+  id: Int,
+  tuning: Tuning,
+  x: Coordinate,
+  y: Coordinate,
+  inputs: [Input],
+) -> Bool {
+  proved require start.state_of(id) is some(hero) and hero.tuning == tuning
+  claim succeeds and result
+
+  var world = start
+  world.set_velocity(id, x, y)
+
+  var alone: Int = y, has_jumped = false
+  for input in inputs {
+    alone += tuning.gravity
+    if alone >= 0 or input.launches() { break }
+    report = play(edit world, id, input)
+    if report.events.hit_ceiling { break }
+    if report.velocity_y > alone { return false }
+
+    // Only a new jump can make it faster, and letting go cuts that jump short.
+    if report.events.jumped {
+      has_jumped = true
+    } else if not has_jumped {
+      if report.velocity_y != alone { return false }
+    } else if not input.buttons.jump {
+      if report.velocity_y < min(alone, -tuning.released_jump_speed) { return false }
+    }
   }
 
   true

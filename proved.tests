@@ -23,3 +23,23 @@ test "a hero can walk off a ledge and stay in the air past its grace period" {
     expect not is_on_ground(play(edit world, hero, input))
   }
 }
+
+// The launch's story ends early at a ceiling, so this plays it in the open, with a jump that fires.
+test "a launched hero can jump and let go while it's still rising" {
+  tuning = Tuning {
+    run_speed: 1,
+    ground_acceleration: 1,
+    air_acceleration: 1,
+    gravity: 1,
+    fall_speed: 2,
+    jump_speed: 9,
+    released_jump_speed: 3,
+    windows: JumpWindows { grace_ticks: 3, buffer_ticks: 3 },
+  }
+
+  var world = World.new(tiles_from(["."]), 1, 100)
+  hero = world.add_character(0, 96, 4, 4, tuning)
+  (wait, press) = (Input { buttons: Buttons {} }, Input { buttons: Buttons { jump: true } })
+  inputs = List.filled(each(0..4), wait) + [press, Input { ..wait, impulses: [:shove(5)] }, wait]
+  expect no_button_spoils_a_launch(world, hero, tuning, 0, -each(7..14), inputs)
+}

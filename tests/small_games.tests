@@ -22,6 +22,8 @@ data Hero {
   velocity_y: Int = 0,
   events: Events = Events {},
   can_cut_jump: Bool = false,
+  // The `y` of the launch that still counts, and the first tick after it.
+  launch: (Int, Int)? = none,
   was_held: Bool = false,
   // The latest ticks since the last jump that had a press, and that began on the ground.
   pressed_at: Int? = none,
@@ -63,7 +65,7 @@ fn Hero.jumps(edit self, tick: Int, is_held: Bool) -> Bool {
   is_wanted and is_allowed
 }
 
-fn Hero.change_speed(edit self, buttons: Buttons, jumped: Bool) {
+fn Hero.change_speed(edit self, tick: Int, buttons: Buttons, jumped: Bool) {
   target = if buttons.left == buttons.right { 0 } else if buttons.left { -1 } else { 1 }
   for _ in 0..if @footing is :air {
     @tuning.air_acceleration
@@ -74,7 +76,7 @@ fn Hero.change_speed(edit self, buttons: Buttons, jumped: Bool) {
   }
 
   if jumped {
-    @can_cut_jump = @velocity_y > -@tuning.jump_speed
+    @can_cut_jump = true
     @velocity_y = min(@velocity_y, -@tuning.jump_speed)
     return
   }
@@ -84,7 +86,9 @@ fn Hero.change_speed(edit self, buttons: Buttons, jumped: Bool) {
   }
 
   if @can_cut_jump and not buttons.jump {
-    @velocity_y = max(@velocity_y, -@tuning.released_jump_speed)
+    var limit: Int = -@tuning.released_jump_speed
+    if @launch is some((y, first)) { limit = min(limit, y + (tick + 1 - first) * @tuning.gravity) }
+    @velocity_y = max(@velocity_y, limit)
   }
 }
 
@@ -129,7 +133,7 @@ fn Hero.be_carried(edit self, level: Model, moves: [Move]) -> Bool {
 fn Hero.act(edit self, level: Model, tick: Int, buttons: Buttons) {
   jumped = @jumps(tick, buttons.jump)
   was_in_air = @footing is :air or jumped
-  @change_speed(buttons, jumped)
+  @change_speed(tick, buttons, jumped)
 
   Outcome { box, is_stopped_x, is_stopped_y, touched_floor } =
     level.travel(@box, @velocity_x, @velocity_y)
@@ -141,6 +145,7 @@ fn Hero.act(edit self, level: Model, tick: Int, buttons: Buttons) {
   @footing = if @velocity_y < 0 { :air } else { footing_of(level, box, @footing) }
   landed = was_in_air and (@footing is not :air or touched_floor)
   if landed or @footing is not :air { @velocity_y = 0 }
+  if @velocity_y >= 0 { @launch = none }
   @events = Events { jumped, landed, hit_ceiling }
 }
 
@@ -203,6 +208,7 @@ fn Game.play(edit self, edit rng: random.Rng, id: Int, edit hero: Hero) {
       ][rng.below(3)]
       @world.set_velocity(id, x, y)
       hero.can_cut_jump = false
+      hero.launch = (y, tick)
       (hero.velocity_x, hero.velocity_y) = (x, y)
     }
 
