@@ -13,6 +13,7 @@ None.
 5. An idle, unobstructed rider moves exactly as far as its platform.
 6. A runner stays on the ground up and down slopes, and never snags on a seam between tiles.
 7. A sideways shove changes only that character's speed across.
+8. Letting go of jump never leaves a character rising more slowly than its launch alone would have.
 
 ## Other rules
 - Outside the map is solid on all four sides, so nobody can leave. For a bottomless pit, add rows
@@ -48,6 +49,7 @@ None.
 - An early press fires in the tick after the one that reports `landed`, even if the button has been
   let go. Several early presses give one jump, and holding the button never repeats one.
 - Touching a floor and sliding off it within one tick is a landing, and gives a grace period.
-- `set_velocity` doesn't end the grace period, but a jump never slows a faster launch.
+- `set_velocity` doesn't end the grace period, but a jump never slows a faster launch. It spares
+  that launch one tick of gravity, which letting go takes back.
 - `place_character` forgets speed and presses, and keeps the buttons that are down.
 - Holding left and right together is the same as holding neither.

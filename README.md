@@ -35,6 +35,12 @@ x grows to the right and y downward, a position is a box's top left corner, and 
 subpixels per tick. Slopes rise by one tile in one, or one in two. The same calls always give the
 same results.
 
+Every `set_velocity` is a launch, whatever its numbers. It takes over from any jump, and letting go
+of the button doesn't cut it short. A jump can still fire during an upward launch, within the grace
+period. Letting go then slows the rise to `released_jump_speed`, or to the speed that the launch
+alone would have by then, whichever is faster, and never speeds it up. A launch no longer counts
+once the character has stopped rising, as at a ceiling, or is placed or launched again.
+
 A call that's refused, as for an unknown id or a character placed in a wall, returns a `Problem` and
 changes nothing. **A number outside the range that the header gives, or an unknown kind of tile,
 aborts the program,** unless the call is inside `platformer_TRY`. No number may be beyond a billion
@@ -74,7 +80,13 @@ These hold for the calls that C makes, in any level and at any speed.
   speed, unless `hit_ceiling` is reported. These laws ([proved.stet](proved.stet)) cover any run of
   ticks, each after a `set_buttons` and any number of `set_velocity` and `set_velocity_x` calls.
   What `place_character` does to a press is only tested.
-- **`footing` is true** after a tick, and after a character is added or placed. What it names is
+- **No button or shove leaves a character rising more slowly than its launch alone would have,**
+  whatever came before the launch. Without a new jump it has exactly that speed. In any later tick
+  with the button up, such a jump is no faster than the greater of that speed and
+  `released_jump_speed`. This covers the ticks until the launch is spent or replaced, or
+  `hit_ceiling` is reported. That a launch stops counting at a ceiling or when the character is
+  placed is only tested, and so is the exact speed of a jump during a launch.
+ after a tick, and after a character is added or placed. What it names is
   right under the feet, and it's `air` just if nothing is or the character is rising. Which of two
   floors it names is only tested.
 - **`landed` is reported whenever a character comes to stand,** and never unless it was in the air

@@ -218,6 +218,11 @@ export fn World.tick(edit self) {
       and after.reports_landing(before)
   }
 
+  // No button spoils a launch.
+  claim every id, before in old @characters {
+    @characters.get(id) is some(after) and after.kept_launch(before)
+  }
+
   // Each character is said to be in the air just if it's rising, or has nothing under its feet.
   claim every _, character in @characters { character.has_true_footing(@terrain, @decks()) }
 

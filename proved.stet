@@ -89,24 +89,28 @@ pub type Impulse = launch(Coordinate, Coordinate) | shove(Coordinate)
 // What a game does to a character before a tick.
 pub data Input { buttons: Buttons, impulses: List<Impulse> = [] }
 
-fn Input.launches(self) -> Bool { @impulses.any(impulse => impulse is :launch(_, _)) }
+fn has_launch(impulses: [Impulse]) -> Bool { impulses.any(impulse => impulse is :launch(_, _)) }
 
 fn play(edit world: World, id: Int, input: Input) -> Report {
   claim if (old world).state_of(id) is some(before) {
     succeeds
       and world.state_of(id) is some(after)
       and after.obeyed_timer(Character { ..before, buttons: input.buttons })
+      and (has_launch(input.impulses) or after.kept_launch(before))
+      and result.velocity_y == after.velocity_y
       and result.footing == after.footing
       and result.events == after.events
   }
 
-  for impulse in input.impulses {
+  for at, impulse in input.impulses {
     invariant if (old world).state_of(id) is some(before) {
       world.state_of(id) is some(now)
         and now.tuning == before.tuning
         and now.timer == before.timer
         and now.footing == before.footing
         and now.events == before.events
+        and (has_launch(input.impulses[..at])
+          or (now.velocity_y == before.velocity_y and now.launch_speed == before.launch_speed))
     }
 
     match impulse {
@@ -235,8 +239,14 @@ pub fn no_button_spoils_a_launch(
 
   var alone: Int = y, has_jumped = false
   for input in inputs {
+    invariant world.state_of(id) is some(hero)
+      and hero.tuning == tuning
+      and hero.launch_speed == max(-alone, 0)
+      and hero.velocity_y <= alone
+      and (has_jumped or hero.velocity_y == alone)
+
     alone += tuning.gravity
-    if alone >= 0 or input.launches() { break }
+    if alone >= 0 or has_launch(input.impulses) { break }
     report = play(edit world, id, input)
     if report.events.hit_ceiling { break }
     if report.velocity_y > alone { return false }

@@ -24,7 +24,8 @@ pub data Tuning {
   // Gravity doesn't speed up a fall beyond this.
   fall_speed: Speed,
   jump_speed: Speed,
-  // Letting go of the button slows a jump to this. Make it `jump_speed` for jumps of one height.
+  // Letting go of the button slows a jump to this, or to what's left of a launch if that's faster.
+  // Make it `jump_speed` for jumps of one height.
   released_jump_speed: Speed,
   windows: JumpWindows,
 }
@@ -54,8 +55,8 @@ pub data Character {
   velocity_y: Coordinate = 0,
   buttons: Buttons = Buttons {},
   timer: JumpTimer = JumpTimer {},
-  // Its upward speed comes from a jump, and not from the game, so the button can cut it short.
-  is_jumping: Bool = false,
+  // How fast it would be rising from the game's latest launch alone, or 0 once that's over.
+  launch_speed: Speed = 0,
   events: Events = Events {},
 }
 
@@ -133,6 +134,20 @@ pub spec fn Character.obeyed_timer(self, before: Character) -> Bool {
     and (not fires or @velocity_y <= -@tuning.jump_speed or @events.hit_ceiling)
 }
 
+// Whether a tick that turned `before` into this kept up a launch that had more than a tick left to
+// run, unless a ceiling stopped it. Only a jump adds to that speed, and letting go cuts it short.
+pub spec fn Character.kept_launch(self, before: Character) -> Bool {
+  gravity = before.tuning.gravity
+  if gravity < before.launch_speed <= -before.velocity_y and not @events.hit_ceiling {
+    @launch_speed == before.launch_speed - gravity
+      and @velocity_y <= -@launch_speed
+      and (@events.jumped or @velocity_y >= before.velocity_y + gravity)
+      and (@events.jumped
+        or @buttons.jump
+        or -@velocity_y <= max(@launch_speed, @tuning.released_jump_speed))
+  }
+}
+
 // Whether it's said to land whenever it has come to stand, and never unless it was off the ground.
 pub spec fn Character.reports_landing(self, before: Character) -> Bool {
   was_off = before.footing is :air or @events.jumped
@@ -195,7 +210,7 @@ pub fn Character.tick(edit self, scene: Scene, moves: [Move]) {
   claim @box.has_size_of(old @box)
   claim scene.terrain.is_clear(@box.area()) and @has_true_footing(scene.terrain, scene.decks)
   claim @rode_along(old self, scene.terrain, moves)
-  claim @obeyed_timer(old self) and @reports_landing(old self)
+  claim @obeyed_timer(old self) and @reports_landing(old self) and @kept_launch(old self)
   claim @passed_nothing(old self, scene.terrain, moves)
 
   carried = carry(scene.terrain, moves, @box, @ride(moves))
@@ -209,7 +224,7 @@ fn Character.act(edit self, scene: Scene) {
   proved require scene.terrain.is_clear(@box.area())
   claim @box.has_size_of(old @box)
   claim scene.terrain.is_clear(@box.area()) and @has_true_footing(scene.terrain, scene.decks)
-  claim @obeyed_timer(old self) and @reports_landing(old self)
+  claim @obeyed_timer(old self) and @reports_landing(old self) and @kept_launch(old self)
   claim scene_holds(scene, old @box, @box) and walls_hold(scene, old @box, @box, (old self).reach())
   claim if (old self).is_idle()
       and old @footing is :air
@@ -228,12 +243,15 @@ fn Character.act(edit self, scene: Scene) {
   is_grounded = @footing is not :air or @events.landed
   jumped = @timer.tick(@tuning.windows, is_grounded, @buttons.jump)
   @steer()
+
+  // Gravity would have slowed the launch even in the tick of a jump.
+  @launch_speed = max(@launch_speed - @tuning.gravity, 0)
   if jumped { @take_off() } else { @apply_gravity() }
 
   trip = travel(scene, @box, @velocity_x, @velocity_y)
   @box = trip.box
   if trip.hit_wall { @velocity_x = 0 }
-  if trip.hit_ceiling { @velocity_y = 0 }
+  if trip.hit_ceiling { (@velocity_y, @launch_speed) = (0, 0) }
 
   was_airborne = @footing is :air or jumped
   @footing = if @velocity_y < 0 { :air } else { find_footing(scene, @box, @footing) }
@@ -249,24 +267,22 @@ fn Character.steer(edit self) {
 }
 
 // A jump never slows down a character that the game has launched faster.
-fn Character.take_off(edit self) {
-  @is_jumping = @velocity_y > -@tuning.jump_speed
-  if @is_jumping { @velocity_y = -@tuning.jump_speed }
-}
+fn Character.take_off(edit self) { @velocity_y = min(@velocity_y, -@tuning.jump_speed) }
 
 fn Character.apply_gravity(edit self) {
   if @velocity_y < @tuning.fall_speed {
     @velocity_y = min(@velocity_y + @tuning.gravity, @tuning.fall_speed)
   }
 
-  if @is_jumping and not @buttons.jump {
-    @velocity_y = max(@velocity_y, -@tuning.released_jump_speed)
+  // Letting go only takes away speed that a jump has added.
+  if not @buttons.jump {
+    @velocity_y = max(@velocity_y, -max(@tuning.released_jump_speed, @launch_speed))
   }
 }
 
 pub fn Character.launch(edit self, velocity_x: Coordinate, velocity_y: Coordinate) {
-  @is_jumping = false
   (@velocity_x, @velocity_y) = (velocity_x, velocity_y)
+  @launch_speed = max(-velocity_y, 0)
 }
 
 // Starts again at rest in another place. A button that's still down doesn't count as a new press.

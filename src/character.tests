@@ -53,7 +53,8 @@ test "letting go cuts a jump short, but not a launch" {
   var game = open_room()
   expect game.play("J......").map(hero => 40 - hero.box.bottom) == [8, 10, 10, 8, 4, 0, 0]
   game.hero.launch(0, -12)
-  expect game.play("J..").map(hero => hero.velocity_y) == [-12, -10, -8]
+  (keys, velocities) = each(("...", [-10, -8, -6]), ("J..", [-12, -8, -6]))
+  expect game.play(keys).map(hero => hero.velocity_y) == velocities
 }
 
 test "a ceiling ends a jump, and is reported once" {

@@ -4,6 +4,7 @@ import random
 import /platformer { Report, World }
 import /src/character { Buttons, Tuning }
 import /src/jump { JumpWindows }
+import /src/rect { max_number }
 import /src/tile { Tile }
 
 const tuning = Tuning {
@@ -19,11 +20,14 @@ const tuning = Tuning {
 
 const start_y = 29_184
 
-// A hero that starts on the floor of an empty map, and its report after each tick so far.
+// A hero that starts on the floor, and its report after each tick so far.
 data Game { world: World, hero: Int, reports: List<Report> = [] }
 
-fn Game.new() -> Game {
-  var world = World.new(List.filled(8 * 8, Tile.empty), 8, 4096)
+// The map is empty, except perhaps for one tile a little way over the hero.
+fn Game.new(overhead: Tile = :empty) -> Game {
+  var tiles = List.filled(8 * 8, Tile.empty)
+  tiles[5 * 8 + 1] = overhead
+  var world = World.new(tiles, 8, 4096)
   hero = world.add_character(4096, start_y, 2560, 3584, tuning)
   Game { world, hero }
 }
@@ -108,4 +112,45 @@ test "a launch stays a launch after a shove" {
   game.world.set_velocity_x(game.hero, 300)
   expect game.play(".") == [-1060] and game.world.character(game.hero).velocity_x == 268
   expect game.finish() == 14_352 and game.jumped_only_in(4)
+}
+
+test "a tap during a launch that's faster than a jump falls back to the launch's speed too" {
+  (keys, velocities) = each(("J..", [-1380, -1252, -1188]), ("JJJ", [-1380, -1316, -1252]))
+  var game = Game.new()
+  game.world.set_velocity(game.hero, 0, -1380)
+  expect game.play(keys) == velocities
+}
+
+test "a launch no longer counts after a ceiling" {
+  var game = Game.new(overhead: :solid)
+  game.world.set_velocity(game.hero, 0, -9000)
+  expect game.play(".") == [0]
+
+  // It's out from under the tile while it still has a grace period.
+  game.world.set_velocity_x(game.hero, 5000)
+  expect game.play(".J.") == [64, -1280, -512]
+}
+
+test "a launch no longer counts once the hero is placed or launched again" {
+  var game = Game.new()
+  game.world.set_velocity(game.hero, 0, -9000)
+  _ = game.play(".")
+  if each(true, false) {
+    game.world.place_character(game.hero, 4096, start_y)
+  } else {
+    game.world.set_velocity(game.hero, 0, each(-300, 0, 300))
+  }
+
+  expect game.play("J.") == [-1280, -512]
+}
+
+test "a tap spoils no launch, at the largest speeds" {
+  var world = World.new([Tile.empty], 1, max_number)
+  fastest = Tuning { ..tuning, jump_speed: max_number / 2, air_acceleration: 0 }
+  var game = Game { hero: world.add_character(0, max_number - 1, 1, 1, fastest), world }
+  game.world.set_velocity(game.hero, -max_number, -max_number / 3)
+  game.world.set_velocity_x(game.hero, max_number)
+  expect game.play("J.") == [-max_number / 2, -max_number / 3 + 2 * 64]
+  game.world.set_velocity(game.hero, 0, -max_number)
+  expect game.play(".") == [0] and game.world.character(game.hero).x == max_number - 1
 }
