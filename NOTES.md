@@ -35,7 +35,7 @@ None.
 - A character in the air that has a platform added right under its feet rides it from the next
   tick, which reports `landed`. So does one whose rise is stopped there by `set_velocity`.
 - A character doesn't keep a platform's speed when it jumps or walks off. The game can add that
-  with `set_velocity`.
+  with `set_velocity_x`, or with `set_velocity`, after which the jump can't be cut short.
 - A wall scrapes a rider off its platform, and a floor catches the rider of a sinking one. Neither
   is a crush.
 - A crush is only reported, and the rest is left to the game. The character stays out of the tiles,
