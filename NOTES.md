@@ -4,16 +4,22 @@
 None.
 
 ## Rules that must always hold
-1. A character never ends a tick inside a solid tile or a slope, at any speed.
-2. Nobody slips through a floor or a wall, however thin it is. A platform only passes through a
-   character if the game is told of a crush, or if it's one-way and isn't met from above.
+1. A character is never inside a solid tile or a slope, at any speed, judged by the map as the game
+   has changed it.
+2. Nobody slips through a floor or a wall of that map, however thin it is. A platform only passes
+   through a character if the game is told of a crush, or if it's one-way and isn't met from above.
 3. A jump pressed within the grace period after leaving a ledge fires exactly once, whatever
-   launches and shoves come between the ticks.
+   launches, shoves and changes to the level come between the ticks.
 4. A jump pressed just before landing fires on landing, and no press ever fires twice.
-5. An idle, unobstructed rider moves exactly as far as its platform.
+5. A platform moves only in ticks, and its idle, unobstructed rider moves exactly as far, through
+   every pause and redirection.
 6. A runner stays on the ground up and down slopes, and never snags on a seam between tiles.
 7. A sideways shove changes only that character's speed across.
 8. Letting go of jump never leaves a character rising more slowly than its launch alone would have.
+9. Tiles change only as the game asked, and all or nothing.
+10. Losing a floor never costs the player a jump, or gives two.
+11. No change to the level moves a character, or alters its velocity, events, presses or launch.
+12. No id is given twice, and removing a platform leaves the others their ids and their order of age.
 
 ## Other rules
 - Outside the map is solid on all four sides, so nobody can leave. For a bottomless pit, add rows
@@ -33,7 +39,13 @@ None.
 - A character that stands on two things stays with the one that it was on first. If it lands on
   both at once, a platform wins over tiles, and an older platform over a newer.
 - A character in the air that has a platform added right under its feet rides it from the next
-  tick, which reports `landed`. So does one whose rise is stopped there by `set_velocity`.
+  tick, which reports `landed`. So does one whose rise is stopped there by `set_velocity`. A tile
+  that's put there is the same: the footing stays `air` until the next tick.
+- The tiles are one floor. A character that's on them stays on them through a change that leaves any
+  tile right under its feet, even a different one, and even if a platform is there too.
+- The tick after a floor is lost only counts as on the ground for jumps. The character steers as in
+  the air, and if a floor was put back under it, that tick reports `landed`.
+- A character that was launched since the last tick is still standing, and so can lose its floor.
 - A character doesn't keep a platform's speed when it jumps or walks off. The game can add that
   with `set_velocity_x`, or with `set_velocity`, after which the jump can't be cut short.
 - A wall scrapes a rider off its platform, and a floor catches the rider of a sinking one. Neither
@@ -51,5 +63,5 @@ None.
 - Touching a floor and sliding off it within one tick is a landing, and gives a grace period.
 - `set_velocity` doesn't end the grace period, but a jump never slows a faster launch. It spares
   that launch one tick of gravity, which letting go takes back.
-- `place_character` forgets speed and presses, and keeps the buttons that are down.
+- `place_character` forgets speed, presses and a lost floor, and keeps the buttons that are down.
 - Holding left and right together is the same as holding neither.
