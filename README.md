@@ -86,7 +86,7 @@ These hold for the calls that C makes, in any level and at any speed.
   `released_jump_speed`. This covers the ticks until the launch is spent or replaced, or
   `hit_ceiling` is reported. That a launch stops counting at a ceiling or when the character is
   placed is only tested, and so is the exact speed of a jump during a launch.
- after a tick, and after a character is added or placed. What it names is
+- **`footing` is true** after a tick, and after a character is added or placed. What it names is
   right under the feet, and it's `air` just if nothing is or the character is rising. Which of two
   floors it names is only tested.
 - **`landed` is reported whenever a character comes to stand,** and never unless it was in the air
