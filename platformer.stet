@@ -74,6 +74,17 @@ export fn World.new(tiles: [Tile], columns: Length, tile_size: Length) -> World 
   World { terrain: Terrain.new(tiles, columns, tile_size) }
 }
 
+// Returns the tile in a column and a row, which count from 0.
+export fn World.tile(self, column: Coordinate, row: Coordinate) -> Tile fails Problem {
+  claim if @terrain.tile_in(column, row) is some(tile) {
+    succeeds and result == tile
+  } else {
+    fails :outside_map
+  }
+
+  @terrain.tile(column, row)
+}
+
 // Adds a platform at the start of a path that it follows forever. With one waypoint it stands
 // still, and with two it goes back and forth. Returns its id, counting from 0.
 export fn World.add_platform(

@@ -12,3 +12,5 @@ pub type Problem =
   | empty_path
   // No platform has that id.
   | unknown_platform
+  // A tile that was asked for, or part of a rectangle of them, isn't in the map.
+  | outside_map

@@ -38,6 +38,26 @@ pub spec fn Terrain.is_map_of(self, tiles: [Tile], columns: Int, tile_size: Int)
   @tiles == tiles and @columns == columns and @tile_size == tile_size
 }
 
+// The tile in a column and a row, or none if that's outside the map.
+pub spec fn Terrain.tile_in(self, column: Int, row: Int) -> Tile? {
+  if 0 <= column < @columns and 0 <= row < @rows {
+    @tiles.get(row * @columns + column)
+  } else {
+    none
+  }
+}
+
+pub fn Terrain.tile(self, column: Int, row: Int) -> Tile fails Problem {
+  claim if @tile_in(column, row) is some(tile) {
+    succeeds and result == tile
+  } else {
+    fails :outside_map
+  }
+
+  if not (0 <= column < @columns and 0 <= row < @rows) { fail :outside_map }
+  @cell(column, row).tile
+}
+
 // The tile that has the subpixel at (x, y). Claims look it up here, and the code never does.
 spec fn Terrain.tile_at(self, x: Int, y: Int) -> Tile {
   if not (0 <= x < @width and 0 <= y < @height) { return :solid }
