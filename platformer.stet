@@ -7,7 +7,7 @@ import ./src/platform { Move, Platform, Waypoint }
 import ./src/problem { Problem }
 import ./src/rect { Coordinate, Length, Rect }
 import ./src/scene { Deck, PlatformKind, Scene }
-import ./src/terrain { Terrain, clear_has_no_solid, is_good_map }
+import ./src/terrain { Patch, Terrain, clear_has_no_solid, is_good_map }
 import ./src/tile { Tile }
 
 // A level and all that moves in it.
@@ -28,8 +28,8 @@ pub type World {
   claim every _, character in @characters {
     if character.footing is :tiles { @terrain.supports(character.box) }
   }
-  // The map stays as the game gave it.
-  claim every method { @terrain == old @terrain }
+  // The map stays as the game gave it, until the game changes it.
+  claim every method except [replace_tiles] { @terrain == old @terrain }
   // No id is given twice.
   claim every id, _ in @characters { id < @next_id }
   claim every method { @next_id >= old @next_id }
@@ -85,6 +85,29 @@ export fn World.tile(self, column: Coordinate, row: Coordinate) -> Tile fails Pr
   @terrain.tile(column, row)
 }
 
+// Replaces a rectangle of tiles that's `columns` wide, and has its top left corner at `column` and
+// `row`. The new rows come one after another, from the top. They may touch a character, but if any
+// would be inside one, nothing changes.
+export fn World.replace_tiles(
+  edit self,
+  column: Coordinate,
+  row: Coordinate,
+  columns: Length,
+  tiles: [Tile],
+) fails Problem {
+  patch = Patch.new(column, row, columns, tiles)
+  if not @terrain.contains(patch) { fail :outside_map }
+  if @characters.any((_, character) => @terrain.would_bury(patch, character.box)) { fail :no_room }
+
+  @terrain.apply(patch)
+  for _, edit character in @characters {
+    if character.footing is :tiles and not @terrain.is_under(character.box) {
+      decks = decks_of(@platforms)
+      character.lose_floor(Scene { terrain: @terrain, decks })
+    }
+  }
+}
+
 // Adds a platform at the start of a path that it follows forever. With one waypoint it stands
 // still, and with two it goes back and forth. Returns its id, counting from 0.
 export fn World.add_platform(
@@ -113,11 +136,11 @@ export fn World.platform(self, id: Int) -> Rect fails Problem {
   platform.deck().box
 }
 
-fn World.decks(self) -> List<Deck> {
-  claim result.size == @platforms.size
-  claim every id, platform in @platforms { result[id] == platform.deck() }
+fn decks_of(platforms: [Platform]) -> List<Deck> {
+  claim result.size == platforms.size
+  claim every id, platform in platforms { result[id] == platform.deck() }
 
-  @platforms.map(platform => platform.deck())
+  platforms.map(platform => platform.deck())
 }
 
 fn World.next_moves(self) -> List<Move> {
@@ -143,10 +166,10 @@ export fn World.add_character(
       and added.tuning == tuning
       and added.timer == JumpTimer {}
       and added.box == Rect.at(x, y, width, height)
-      and added.has_true_footing(@terrain, @decks())
+      and added.has_true_footing(@terrain, decks_of(@platforms))
   }
 
-  decks = @decks()
+  decks = decks_of(@platforms)
   scene = Scene { terrain: @terrain, decks }
   character = Character.new(scene, Rect.at(x, y, width, height), tuning)
   id = @next_id
@@ -168,10 +191,10 @@ export fn World.place_character(edit self, id: Int, x: Coordinate, y: Coordinate
     @characters.get(id) is some(placed)
       and placed.box.left == x
       and placed.box.top == y
-      and placed.has_true_footing(@terrain, @decks())
+      and placed.has_true_footing(@terrain, decks_of(@platforms))
   }
 
-  decks = @decks()
+  decks = decks_of(@platforms)
   edit character = @characters.get(id) else fail :unknown_character
   character.place(Scene { terrain: @terrain, decks }, x, y)
 }
@@ -235,7 +258,9 @@ export fn World.tick(edit self) {
   }
 
   // Each character is said to be in the air just if it's rising, or has nothing under its feet.
-  claim every _, character in @characters { character.has_true_footing(@terrain, @decks()) }
+  claim every _, character in @characters {
+    character.has_true_footing(@terrain, decks_of(@platforms))
+  }
 
   moves = @next_moves()
   for edit platform in @platforms { platform.advance() }

@@ -58,6 +58,8 @@ pub data Character {
   // How fast it would be rising from the game's latest launch alone, or 0 once that's over.
   launch_speed: Speed = 0,
   events: Events = Events {},
+  // The game has taken its floor away since the latest tick, and left it in the air.
+  has_lost_floor: Bool = false,
 }
 
 pub fn Character.new(scene: Scene, box: Rect, tuning: Tuning) -> Character fails Problem {
@@ -124,10 +126,11 @@ pub spec fn Character.rode_along(self, before: Character, terrain: Terrain, move
 // Whether a tick that turned `before` into this gave the timer the true facts, and obeyed it. A
 // jump leaves the character rising at full speed, unless a ceiling stops it.
 pub spec fn Character.obeyed_timer(self, before: Character) -> Bool {
-  is_grounded = before.footing is not :air or before.events.landed
+  is_grounded = before.footing is not :air or before.events.landed or before.has_lost_floor
   var timer = before.timer
   fires = timer.tick(before.tuning.windows, is_grounded, before.buttons.jump)
   @timer == timer
+    and not @has_lost_floor
     and @tuning == before.tuning
     and @buttons == before.buttons
     and @events.jumped == fires
@@ -239,8 +242,10 @@ fn Character.act(edit self, scene: Scene) {
     @box == old @box and @footing == old @footing and @is_idle()
   }
 
-  // One that touched down and slid off again within a tick still gets its grace period.
-  is_grounded = @footing is not :air or @events.landed
+  // One that touched down and slid off again within a tick still gets its grace period, and so does
+  // one that the player last saw standing.
+  is_grounded = @footing is not :air or @events.landed or @has_lost_floor
+  @has_lost_floor = false
   jumped = @timer.tick(@tuning.windows, is_grounded, @buttons.jump)
   @steer()
 
@@ -283,6 +288,14 @@ fn Character.apply_gravity(edit self) {
 pub fn Character.launch(edit self, velocity_x: Coordinate, velocity_y: Coordinate) {
   (@velocity_x, @velocity_y) = (velocity_x, velocity_y)
   @launch_speed = max(-velocity_y, 0)
+}
+
+// The game has taken away what it stood on, so it's on whatever else is under its feet.
+pub fn Character.lose_floor(edit self, scene: Scene) {
+  proved require scene.terrain.is_clear(@box.area())
+
+  @footing = find_footing(scene, @box, :air)
+  if @footing is :air { @has_lost_floor = true }
 }
 
 // Starts again at rest in another place. A button that's still down doesn't count as a new press.

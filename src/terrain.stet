@@ -1,9 +1,9 @@
 // The tile map, and sweeps of a box across it.
 
-part proofs/terrain
+part patch, proofs/terrain
 
 import ./problem { Problem }
-import ./rect { Area, Direction, Length, Rect, max_number }
+import ./rect { Area, Coordinate, Direction, Length, Rect, max_number }
 import ./tile { Cell, Tile, corners_are_enough }
 
 pub type Terrain {

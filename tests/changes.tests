@@ -1,14 +1,60 @@
 // Changes to a level while it's played.
 
-import /platformer { World }
+import /platformer { Report, World }
+import /src/character { Buttons, Events, Tuning }
+import /src/jump { JumpWindows }
+import /src/platform { Waypoint }
 import /src/rect { max_number }
 import /src/tile { Tile }
+
+const tuning = Tuning {
+  run_speed: 2,
+  ground_acceleration: 2,
+  air_acceleration: 2,
+  gravity: 1,
+  fall_speed: 6,
+  jump_speed: 8,
+  released_jump_speed: 3,
+  windows: JumpWindows { grace_ticks: 3, buffer_ticks: 3 },
+}
+
+// The id of the first character that's added.
+const hero = 0
 
 // The map is 10 by 10 tiles of 16. It's empty, except perhaps for a block at (2, 5).
 fn new_level(block: Tile = :empty) -> World {
   var tiles = List.filled(10 * 10, Tile.empty)
   tiles[5 * 10 + 2] = block
   World.new(tiles, 10, 16)
+}
+
+fn World.add_hero(edit self, x: Int, y: Int) { _ = @add_character(x, y, 10, 14, tuning) }
+
+fn path_of(stops: [(Int, Int, Int)]) -> List<Waypoint> {
+  stops.map(((x, y, ticks)) => Waypoint { x, y, ticks })
+}
+
+fn World.add_slab(edit self, stops: [(Int, Int, Int)]) -> Int {
+  @add_platform(:solid, 32, 8, path_of(stops))
+}
+
+fn World.set_block(edit self, tile: Tile) { @replace_tiles(2, 5, 1, [tile]) }
+
+// Plays a tick for each letter, with jump down for a J, and returns the hero's report after each.
+fn World.play(edit self, keys: Str) -> List<Report> {
+  var reports = List<Report>()
+  for key in keys.bytes {
+    @set_buttons(hero, Buttons { jump: key == 'J' })
+    @tick()
+    reports.push(@character(hero))
+  }
+
+  reports
+}
+
+// The ticks in which the hero jumped, counting from 1.
+fn jump_ticks(reports: [Report]) -> List<Int> {
+  List.filled_by(reports.size, at => at + 1).filter(tick => reports[tick - 1].events.jumped)
 }
 
 test "a tile is read by its column and row" {
@@ -21,4 +67,154 @@ test "a tile is read by its column and row" {
 test "a tile outside the map can't be read" {
   (column, row) = each((10, 0), (0, -1), (-1, 1), (0, 10), (max_number, max_number))
   expect new_level().tile(column, row) fails :outside_map
+}
+
+test "a rectangle is replaced row after row, and no other tile is" {
+  var world = new_level(:solid)
+  world.replace_tiles(7, 8, 3, [:solid, :one_way, :slope_up, :slope_down, :empty, :gentle_up_low])
+  for at in 0..100 {
+    expect world.tile(at % 10, at / 10) == match at {
+      52 | 87 => Tile.solid
+      88 => :one_way
+      89 => :slope_up
+      97 => :slope_down
+      99 => :gentle_up_low
+      else => :empty
+    }
+  }
+}
+
+test "a gate may touch a hero, but not close on it" {
+  (x, tile) = (each(38, 39), each(Tile.solid, Tile.one_way))
+  var world = new_level()
+  world.add_hero(x, 146)
+  before = copy world
+  if x == 39 and tile is :solid {
+    expect world.replace_tiles(3, 7, 1, [tile; 3]) fails :no_room
+    expect world == before
+    for row in 7..10 { expect world.tile(3, row) == :empty }
+  } else {
+    world.replace_tiles(3, 7, 1, [tile; 3])
+    expect world.character(hero) == before.character(hero)
+    for row in 7..10 { expect world.tile(3, row) == tile }
+  }
+}
+
+test "a bad shape is refused first, then a rectangle outside the map, and then no room" {
+  var world = new_level()
+  if each(false, true) { world.add_hero(146, 0) }
+  before = copy world
+  expect world.replace_tiles(9, 0, 2, [:solid; 3]) fails :bad_map_shape
+  expect world.replace_tiles(9, 0, 2, []) fails :bad_map_shape
+  for (column, row) in [(9, 0), (-1, 0), (0, -1), (0, 10), (max_number, -max_number)] {
+    expect world.replace_tiles(column, row, 2, [:solid; 2]) fails :outside_map
+  }
+
+  expect world.replace_tiles(9, 0, 1, [:solid; 11]) fails :outside_map
+  expect world == before and world.tile(9, 0) == :empty
+}
+
+test "a platform is never in the way of a tile" {
+  var world = new_level()
+  _ = world.add_slab([(32, 80, 1)])
+  world.set_block(:solid)
+  expect world.tile(2, 5) == :solid
+}
+
+test "only a slope's solid part needs room, and a hero lands on it in the next tick" {
+  var world = new_level()
+  world.add_hero(26, 143)
+  expect world.replace_tiles(2, 9, 1, [:slope_up]) fails :no_room
+  world.place_character(hero, 26, 142)
+  world.replace_tiles(2, 9, 1, [:slope_up])
+  before = world.character(hero)
+  expect (before.x, before.y) == (26, 142) and before.footing is :air
+  expect world.play(".") == [Report { ..before, footing: :tiles, events: Events { landed: true } }]
+}
+
+// The hero was added on the block, which has just been emptied.
+fn crumbled() -> World {
+  var world = new_level(:solid)
+  world.add_hero(35, 66)
+  world.set_block(:empty)
+  world
+}
+
+test "a hero whose block crumbles is at once in the air, and falls" {
+  var world = crumbled()
+  expect world.character(hero)
+    == Report { x: 35, y: 66, velocity_x: 0, velocity_y: 0, footing: :air, events: Events {} }
+  expect world.play("....").map(report => report.y) == [67, 69, 72, 76]
+}
+
+test "the grace period follows the tick after a floor is lost" {
+  var world = crumbled()
+  in_time = world.play("..." + "J".repeat(40))
+  expect jump_ticks(in_time) == [4] and in_time[3].y == 64
+
+  world = crumbled()
+  too_late = world.play("...." + "J".repeat(40))
+  expect jump_ticks(too_late).is_empty()
+  expect too_late.find_where(report => report.events.landed) == 16 - 1
+}
+
+test "an early press fires even if the floor crumbles as the hero lands" {
+  var world = new_level(:solid)
+  world.add_hero(35, 60)
+  before = world.play(".J.")
+  expect before[2].y == 66 and before[2].events == Events { landed: true }
+  world.set_block(:empty)
+  expect world.character(hero) == Report { ..before[2], footing: :air }
+  after = world.play(".".repeat(40))
+  expect jump_ticks(before + after) == [4] and after[0].y == 58
+}
+
+test "further changes neither take away a lost floor's jump nor add one" {
+  var world = crumbled()
+  for _ in 0..each(0..3) {
+    world.set_block(:solid)
+    expect world.character(hero).footing is :air
+    world.set_block(:empty)
+  }
+
+  world.set_block(each(Tile.empty, Tile.solid))
+  expect jump_ticks(world.play("J.J.J")) == [1]
+}
+
+test "a floor that comes and goes under a hero in the air gives no jump" {
+  var world = new_level()
+  world.add_hero(35, 66)
+  world.set_block(:solid)
+  world.set_block(:empty)
+  expect jump_ticks(world.play("J.J.J")).is_empty()
+}
+
+test "placing a hero cancels a lost floor's jump, unless that's refused" {
+  var world = crumbled()
+  expect world.place_character(hero, -1, 66) fails :no_room
+  is_placed = each(false, true)
+  if is_placed { world.place_character(hero, 35, 66) }
+  expect world.play("J")[0].events.jumped == not is_placed
+}
+
+test "a hero stays on the tiles while any is under it, and then takes the oldest platform" {
+  var world = new_level(:solid)
+  world.add_hero(42, 66)
+  for x in [0, 32, 32] { _ = world.add_slab([(x, 80, 1)]) }
+  before = world.character(hero)
+  world.replace_tiles(2, 5, 2, [:empty, :one_way])
+  expect world.character(hero) == before and before.footing is :tiles
+  world.replace_tiles(3, 5, 1, [:empty])
+  expect world.character(hero) == Report { ..before, footing: :platform(1) }
+  expect world.play(".") == [Report { ..before, footing: :platform(1) }]
+}
+
+test "a launch is the same whether or not the floor crumbles under it" {
+  var world = new_level(:solid)
+  world.add_hero(35, 66)
+  world.set_velocity(hero, 0, -7)
+  var kept = copy world
+  world.set_block(:empty)
+  keys = each(".....", "J....", "...J.", "....J")
+  expect world.play(keys) == kept.play(keys)
 }
