@@ -1,11 +1,12 @@
 // Moves a platform game's characters over tiles and moving platforms, in whole subpixels. x grows
 // to the right and y grows downward, and a box's position is its top left corner.
 
-import ./src/character { Buttons, Character, Events, Footing, Tuning }
+import ./src/character { Buttons, Character, Events, Footing, Support, Tuning }
 import ./src/jump { JumpTimer }
 import ./src/platform { Move, Platform, Waypoint }
 import ./src/problem { Problem }
 import ./src/rect { Coordinate, Length, Rect }
+import ./src/roster { Roster }
 import ./src/scene { Deck, PlatformKind, Scene }
 import ./src/terrain { Patch, Terrain, clear_has_no_solid, is_good_map }
 import ./src/tile { Tile }
@@ -13,16 +14,19 @@ import ./src/tile { Tile }
 // A level and all that moves in it.
 pub type World {
   terrain: Terrain,
+  // The oldest comes first, and `roster` has their ids in the same order.
   platforms: List<Platform> = [],
+  roster: Roster = Roster.new(),
   characters: Map<Int, Character> = Map(),
   next_id: Int = 0,
 }
+  claim @roster.ids.size == @platforms.size
   // No character is ever inside a solid tile or a slope, or outside the map.
   claim every _, character in @characters { @terrain.is_clear(character.box.area()) }
   // A character that's said to be on a platform, or on tiles, is standing there.
   claim every _, character in @characters {
-    if character.footing is :platform(id) {
-      id < @platforms.size and @platforms[id].deck().supports(character.box)
+    if character.footing is :platform(at) {
+      at < @platforms.size and @platforms[at].deck().supports(character.box)
     }
   }
   claim every _, character in @characters {
@@ -32,7 +36,9 @@ pub type World {
   claim every method except [replace_tiles] { @terrain == old @terrain }
   // No id is given twice.
   claim every id, _ in @characters { id < @next_id }
-  claim every method { @next_id >= old @next_id }
+  claim every method {
+    @next_id >= old @next_id and @roster.next_id >= old @roster.next_id
+  }
 
 // No subpixel of a character is ever in a solid part of the map.
 pub proof fn nobody_is_in_a_tile(world: World, id: Int) {
@@ -51,6 +57,7 @@ pub spec fn World.state_of(self, id: Int) -> Character? { @characters.get(id) }
 // Whether a call about one character has left all the others, and the platforms, as they were.
 spec fn World.changed_only(self, id: Int, before: World) -> Bool {
   @platforms == before.platforms
+    and @roster.ids == before.roster.ids
     and every other: Int { other == id or @state_of(other) == before.state_of(other) }
 }
 
@@ -109,7 +116,8 @@ export fn World.replace_tiles(
 }
 
 // Adds a platform at the start of a path that it follows forever. With one waypoint it stands
-// still, and with two it goes back and forth. Returns its id, counting from 0.
+// still, and with two it goes back and forth. Returns its id, which counts from 0 and is never
+// used for another.
 export fn World.add_platform(
   edit self,
   kind: PlatformKind,
@@ -118,34 +126,46 @@ export fn World.add_platform(
   path: [Waypoint],
 ) -> Int fails Problem {
   claim if succeeds {
-    result == old @platforms.size and @platforms.size == result + 1
+    result == old @roster.next_id and @roster.ids == old @roster.ids + [result]
   }
 
   claim @characters == old @characters and @platforms[..old @platforms.size] == old @platforms
 
   @platforms.push(Platform.new(kind, width, height, path))
-  @platforms.size - 1
+  @roster.add()
+}
+
+// Removes a platform. Whoever stood on it is on whatever else is under their feet, or in the air.
+export fn World.remove_platform(edit self, id: Int) fails Problem {
+  at = @roster.position(id) else fail :unknown_platform
+  @platforms.remove(at)
+  @roster.remove_at(at)
+  decks = decks_of(@platforms)
+  scene = Scene { terrain: @terrain, decks }
+  for _, edit character in @characters { character.forget_platform(scene, at) }
 }
 
 // Returns where a platform is now.
 export fn World.platform(self, id: Int) -> Rect fails Problem {
-  claim succeeds == (0 <= id < @platforms.size)
-  claim if succeeds { result == @platforms[id].deck().box }
+  claim succeeds == any other in @roster.ids { other == id }
+  claim every at, other in @roster.ids {
+    if other == id { succeeds and result == @platforms[at].deck().box }
+  }
 
-  platform = @platforms.get(id) else fail :unknown_platform
-  platform.deck().box
+  at = @roster.position(id) else fail :unknown_platform
+  @platforms[at].deck().box
 }
 
 fn decks_of(platforms: [Platform]) -> List<Deck> {
   claim result.size == platforms.size
-  claim every id, platform in platforms { result[id] == platform.deck() }
+  claim every at, platform in platforms { result[at] == platform.deck() }
 
   platforms.map(platform => platform.deck())
 }
 
 fn World.next_moves(self) -> List<Move> {
   claim result.size == @platforms.size
-  claim every id, platform in @platforms { result[id] == platform.next_move() }
+  claim every at, platform in @platforms { result[at] == platform.next_move() }
 
   @platforms.map(platform => platform.next_move())
 }
@@ -233,7 +253,7 @@ export fn World.set_buttons(edit self, id: Int, buttons: Buttons) fails Problem 
 // Moves the platforms, and then the characters. Characters don't collide with each other.
 export fn World.tick(edit self) {
   // An idle, unobstructed rider moves exactly as far as its platform.
-  claim every id, before in old @platforms { @platforms[id].deck() == before.next_move().end() }
+  claim every at, before in old @platforms { @platforms[at].deck() == before.next_move().end() }
   claim every id, before in old @characters {
     @characters.get(id) is some(after)
       and after.rode_along(before, @terrain, (old self).next_moves())
@@ -276,7 +296,7 @@ export fn World.tick(edit self) {
   }
 
   prove decks.size == @platforms.size
-  prove every id, platform in @platforms { platform.deck() == decks[id] }
+  prove every at, platform in @platforms { platform.deck() == decks[at] }
   prove every _, character in @characters { character.has_true_footing(@terrain, decks) }
 }
 
@@ -288,7 +308,7 @@ export fn World.character(self, id: Int) -> Report fails Problem {
       and result.y == actual.box.top
       and result.velocity_x == actual.velocity_x
       and result.velocity_y == actual.velocity_y
-      and result.footing == actual.footing
+      and result.footing == @footing_for(actual.footing)
       and result.events == actual.events
   }
 
@@ -298,7 +318,15 @@ export fn World.character(self, id: Int) -> Report fails Problem {
     y: character.box.top,
     velocity_x: character.velocity_x,
     velocity_y: character.velocity_y,
-    footing: character.footing,
+    footing: @footing_for(character.footing),
     events: character.events,
+  }
+}
+
+fn World.footing_for(self, support: Support) -> Footing {
+  match support {
+    :air => :air
+    :tiles => :tiles
+    :platform(at) => :platform(@roster.ids[at])
   }
 }

@@ -98,7 +98,7 @@ fn play(edit world: World, id: Int, input: Input) -> Report {
       and after.obeyed_timer(Character { ..before, buttons: input.buttons })
       and (has_launch(input.impulses) or after.kept_launch(before))
       and result.velocity_y == after.velocity_y
-      and result.footing == after.footing
+      and (result.footing is :air) == (after.footing is :air)
       and result.events == after.events
   }
 
@@ -178,7 +178,7 @@ pub fn late_press_fires_once_in_play(
 // Whether this is the character's latest report, and it has `ticks` of grace left.
 spec fn has_grace(world: World, id: Int, report: Report, ticks: Int) -> Bool {
   world.state_of(id) is some(hero)
-    and hero.footing == report.footing
+    and (hero.footing is :air) == (report.footing is :air)
     and hero.events == report.events
     and hero.timer.grace_left == ticks
 }

@@ -36,6 +36,9 @@ pub data Buttons { left: Bool = false, right: Bool = false, jump: Bool = false }
 // What a character is standing on. A platform is named by its id.
 pub type Footing = air | tiles | platform(Size)
 
+// The same, with a platform named by its position among those in the level, oldest first.
+pub type Support = air | tiles | platform(Size)
+
 // What happened to a character in the latest tick.
 pub data Events {
   jumped: Bool = false,
@@ -50,7 +53,7 @@ pub data Events {
 pub data Character {
   box: Rect,
   tuning: Tuning,
-  footing: Footing,
+  footing: Support,
   velocity_x: Coordinate = 0,
   velocity_y: Coordinate = 0,
   buttons: Buttons = Buttons {},
@@ -84,14 +87,14 @@ pub spec fn Character.has_true_footing(self, terrain: Terrain, decks: [Deck]) ->
 }
 
 spec fn is_true_footing(
-  footing: Footing,
+  footing: Support,
   box: Rect,
   terrain: Terrain,
   decks: [Deck],
   is_rising: Bool,
 ) -> Bool {
   match footing {
-    :platform(id) => not is_rising and id < decks.size and decks[id].supports(box)
+    :platform(at) => not is_rising and at < decks.size and decks[at].supports(box)
     :tiles => not is_rising and terrain.supports(box)
     :air => is_rising or not (terrain.supports(box) or any deck in decks { deck.supports(box) })
   }
@@ -99,16 +102,16 @@ spec fn is_true_footing(
 
 // Whether it's standing on this platform. Its footing needn't say so yet, since the game may have
 // just added the platform, or stopped a rise. Then the oldest one under its feet counts.
-spec fn Character.stands_on(self, id: Int, moves: [Move]) -> Bool {
-  if @footing is not :air { return @footing is :platform(own) and own == id }
-  moves[id].deck.supports(@box) and every older in 0..id { not moves[older].deck.supports(@box) }
+spec fn Character.stands_on(self, at: Int, moves: [Move]) -> Bool {
+  if @footing is not :air { return @footing is :platform(own) and own == at }
+  moves[at].deck.supports(@box) and every older in 0..at { not moves[older].deck.supports(@box) }
 }
 
 // Whether a tick that turned `before` into this kept the rule for riders: if it was idle and
 // unobstructed, it moved just as far as its platform, and is still on it.
 pub spec fn Character.rode_along(self, before: Character, terrain: Terrain, moves: [Move]) -> Bool {
-  every id, ride in moves {
-    if before.stands_on(id, moves)
+  every at, ride in moves {
+    if before.stands_on(at, moves)
         and before.is_idle()
         and is_unobstructed(terrain, moves, before.box, ride) {
       @box.is_shift_of(before.box, ride.dx, ride.dy)
@@ -197,7 +200,7 @@ fn Character.ride(self, moves: [Move]) -> Move? {
   }
 
   match @footing {
-    :platform(id) => moves[id]
+    :platform(at) => moves[at]
     :air if @velocity_y >= 0 => moves.first_where(move => move.deck.supports(@box))
     else => none
   }
@@ -207,8 +210,8 @@ fn Character.ride(self, moves: [Move]) -> Move? {
 pub fn Character.tick(edit self, scene: Scene, moves: [Move]) {
   proved require scene.terrain.is_clear(@box.area())
   proved require scene.decks.size == moves.size
-  proved require every id, move in moves { scene.decks[id] == move.end() }
-  proved require if @footing is :platform(id) { id < moves.size and moves[id].deck.supports(@box) }
+  proved require every at, move in moves { scene.decks[at] == move.end() }
+  proved require if @footing is :platform(at) { at < moves.size and moves[at].deck.supports(@box) }
 
   claim @box.has_size_of(old @box)
   claim scene.terrain.is_clear(@box.area()) and @has_true_footing(scene.terrain, scene.decks)
@@ -236,9 +239,9 @@ fn Character.act(edit self, scene: Scene) {
   }
 
   claim if (old self).is_idle()
-      and old @footing is :platform(id)
-      and id < scene.decks.size
-      and scene.decks[id].supports(old @box) {
+      and old @footing is :platform(at)
+      and at < scene.decks.size
+      and scene.decks[at].supports(old @box) {
     @box == old @box and @footing == old @footing and @is_idle()
   }
 
@@ -298,6 +301,15 @@ pub fn Character.lose_floor(edit self, scene: Scene) {
   if @footing is :air { @has_lost_floor = true }
 }
 
+// The game has removed the platform at this position, and `scene` has those that are left.
+pub fn Character.forget_platform(edit self, scene: Scene, removed: Size) {
+  proved require scene.terrain.is_clear(@box.area())
+
+  :platform(at) = @footing else return
+  if at == removed { @lose_floor(scene) }
+  if at > removed { @footing = :platform(at - 1) }
+}
+
 // Starts again at rest in another place. A button that's still down doesn't count as a new press.
 pub fn Character.place(edit self, scene: Scene, x: Coordinate, y: Coordinate) fails Problem {
   claim @box.has_size_of(old @box)
@@ -316,14 +328,14 @@ pub fn Character.place(edit self, scene: Scene, x: Coordinate, y: Coordinate) fa
 
 // A character keeps its footing for as long as that holds it up, so a platform that passes by can't
 // take it off a ledge or another platform.
-fn find_footing(scene: Scene, box: Rect, previous: Footing) -> Footing {
+fn find_footing(scene: Scene, box: Rect, previous: Support) -> Support {
   proved require scene.terrain.is_clear(box.area())
   claim is_true_footing(result, box, scene.terrain, scene.decks, false)
 
-  if previous is :platform(id) and scene.decks[id].supports(box) { return previous }
+  if previous is :platform(at) and scene.decks[at].supports(box) { return previous }
   is_on_tiles = scene.terrain.is_under(box)
   if previous is :tiles and is_on_tiles { return previous }
 
-  if scene.decks.find_where(deck => deck.supports(box)) is some(id) { return :platform(id) }
+  if scene.decks.find_where(deck => deck.supports(box)) is some(at) { return :platform(at) }
   if is_on_tiles { :tiles } else { :air }
 }

@@ -10,7 +10,7 @@ pub type Problem =
   | unknown_character
   // A platform's path has no waypoints.
   | empty_path
-  // No platform has that id.
+  // No platform has that id, or it has been removed.
   | unknown_platform
   // A tile that was asked for, or part of a rectangle of them, isn't in the map.
   | outside_map

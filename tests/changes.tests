@@ -218,3 +218,50 @@ test "a launch is the same whether or not the floor crumbles under it" {
   keys = each(".....", "J....", "...J.", "....J")
   expect world.play(keys) == kept.play(keys)
 }
+
+test "a hero whose platform is removed is on the next oldest, and then on the tiles" {
+  var world = new_level(:solid)
+  for id in 0..2 { expect world.add_slab([(32, 80, 1)]) == id }
+  world.add_hero(35, 66)
+  before = world.character(hero)
+  expect before.footing == :platform(0) and before.events == Events {}
+  world.remove_platform(0)
+  expect world.character(hero) == Report { ..before, footing: :platform(1) }
+  world.remove_platform(1)
+  expect world.character(hero) == Report { ..before, footing: :tiles }
+  expect world.play(".") == [Report { ..before, footing: :tiles }]
+
+  expect world.platform(1) fails :unknown_platform
+  expect world.remove_platform(1) fails :unknown_platform
+  expect world.add_slab([(32, 80, 1)]) == 2
+}
+
+test "a rider keeps its platform and that platform's id when any other is removed" {
+  var world = new_level()
+  for id in 0..5 {
+    _ = world.add_slab([(16, 20 + 30 * id, 10), (26 + 10 * id, 20 + 30 * id, 10)])
+  }
+
+  world.add_hero(20, 66)
+  var kept = copy world
+  removed = each([0, 1], [3, 0], [4, 3])
+  for id in removed {
+    world.remove_platform(id)
+    expect world.character(hero).footing == :platform(2)
+    expect world.play("...") == kept.play("...")
+  }
+
+  for id in 0..5 {
+    if not removed.has(id) { expect world.platform(id) == kept.platform(id) }
+  }
+}
+
+test "a removed platform leaves the same grace period as a crumbled block" {
+  var world = new_level(), other = crumbled()
+  slab = world.add_slab([(32, 80, 1)])
+  world.add_hero(35, 66)
+  world.remove_platform(slab)
+  expect world.character(hero) == other.character(hero)
+  keys = ".".repeat(each(0..6)) + "J.J.J"
+  expect world.play(keys) == other.play(keys)
+}
