@@ -145,6 +145,18 @@ export fn World.remove_platform(edit self, id: Int) fails Problem {
   for _, edit character in @characters { character.forget_platform(scene, at) }
 }
 
+// Stops a platform where it is, until it's resumed. It still supports and blocks.
+export fn World.pause_platform(edit self, id: Int) fails Problem {
+  at = @roster.position(id) else fail :unknown_platform
+  @platforms[at].is_paused = true
+}
+
+// Lets a paused platform go on from the same point of its path.
+export fn World.resume_platform(edit self, id: Int) fails Problem {
+  at = @roster.position(id) else fail :unknown_platform
+  @platforms[at].is_paused = false
+}
+
 // Returns where a platform is now.
 export fn World.platform(self, id: Int) -> Rect fails Problem {
   claim succeeds == any other in @roster.ids { other == id }

@@ -19,6 +19,7 @@ pub type Platform {
   path: List<Waypoint>,
   leg: Size = 0,
   ticks_on_leg: Size = 0,
+  pub is_paused: Bool = false,
 } where leg < path.size and ticks_on_leg < path[leg].ticks
 
 // What a platform does in one tick. `deck` is where it starts.
@@ -47,6 +48,7 @@ pub fn Platform.next_move(self) -> Move {
   claim result.deck == @deck()
 
   deck = @deck()
+  if @is_paused { return Move { deck, dx: 0, dy: 0 } }
   end = @box_after(@ticks_on_leg + 1)
   Move { deck, dx: end.left - deck.box.left, dy: end.top - deck.box.top }
 }
@@ -54,6 +56,7 @@ pub fn Platform.next_move(self) -> Move {
 pub fn Platform.advance(edit self) {
   claim @deck() == (old self).next_move().end()
 
+  if @is_paused { return }
   if @ticks_on_leg + 1 < @path[@leg].ticks {
     @ticks_on_leg += 1
   } else {

@@ -233,6 +233,8 @@ test "a hero whose platform is removed is on the next oldest, and then on the ti
 
   expect world.platform(1) fails :unknown_platform
   expect world.remove_platform(1) fails :unknown_platform
+  expect world.pause_platform(1) fails :unknown_platform
+  expect world.resume_platform(1) fails :unknown_platform
   expect world.add_slab([(32, 80, 1)]) == 2
 }
 
@@ -264,4 +266,47 @@ test "a removed platform leaves the same grace period as a crumbled block" {
   expect world.character(hero) == other.character(hero)
   keys = ".".repeat(each(0..6)) + "J.J.J"
   expect world.play(keys) == other.play(keys)
+}
+
+const ferry = 0
+
+// Plays some ticks, in which the hero has to stay on the ferry, and returns where that was.
+fn World.ride(edit self, ticks: Int) -> List<(Int, Int)> {
+  var places = List<(Int, Int)>()
+  for _ in 0..ticks {
+    report = @play(".")[0]
+    deck = @platform(ferry)
+    expect (report.x, report.y) == (deck.left + 4, deck.top - 14)
+    expect report.footing == :platform(ferry) and report.events == Events {}
+    places.push((deck.left, deck.top))
+  }
+
+  places
+}
+
+// The hero has been riding the ferry for four ticks.
+fn under_way() -> World {
+  var world = new_level()
+  _ = world.add_slab([(16, 100, 30), (116, 100, 30)])
+  world.add_hero(20, 86)
+  expect world.ride(4)[3] == (29, 100)
+  world
+}
+
+test "a paused ferry waits with its rider, and goes on from the same point" {
+  var world = under_way()
+  for _ in 0..each(1, 2) { world.pause_platform(ferry) }
+  expect world.ride(5) == List.filled(5, (29, 100))
+  for _ in 0..each(1, 2) { world.resume_platform(ferry) }
+  expect world.ride(3) == [(32, 100), (36, 100), (39, 100)]
+}
+
+test "a paused platform still blocks" {
+  var world = new_level()
+  slab = world.add_slab([(50, 150, 10), (100, 150, 10)])
+  world.pause_platform(slab)
+  world.add_hero(30, 146)
+  world.set_buttons(hero, Buttons { right: true })
+  for _ in 0..10 { world.tick() }
+  expect world.character(hero).x == 40
 }
