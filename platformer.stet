@@ -157,6 +157,14 @@ export fn World.resume_platform(edit self, id: Int) fails Problem {
   @platforms[at].is_paused = false
 }
 
+// Sends a platform straight from where it is to the first waypoint of a new path, in `ticks` ticks.
+// It then follows that path forever. A paused one stays paused.
+export fn World.redirect_platform(edit self, id: Int, ticks: Length, path: [Waypoint])
+    fails Problem {
+  at = @roster.position(id) else fail :unknown_platform
+  @platforms[at].redirect(ticks, path)
+}
+
 // Returns where a platform is now.
 export fn World.platform(self, id: Int) -> Rect fails Problem {
   claim succeeds == any other in @roster.ids { other == id }

@@ -17,10 +17,12 @@ pub type Platform {
   width: Length,
   height: Length,
   path: List<Waypoint>,
+  // Where each lap starts. A waypoint before that is where it was when it was redirected.
+  lap_start: Size = 0,
   leg: Size = 0,
   ticks_on_leg: Size = 0,
   pub is_paused: Bool = false,
-} where leg < path.size and ticks_on_leg < path[leg].ticks
+} where lap_start < path.size and leg < path.size and ticks_on_leg < path[leg].ticks
 
 // What a platform does in one tick. `deck` is where it starts.
 pub data Move { deck: Deck, dx: Int, dy: Int }
@@ -61,15 +63,27 @@ pub fn Platform.advance(edit self) {
     @ticks_on_leg += 1
   } else {
     @ticks_on_leg = 0
-    @leg = (@leg + 1) % @path.size
+    @leg = @next_leg()
   }
+}
+
+// Heads from where it is to the start of a new path, which it reaches in `ticks`.
+pub fn Platform.redirect(edit self, ticks: Length, path: [Waypoint]) fails Problem {
+  if path.is_empty() { fail :empty_path }
+  box = @deck().box
+  here = Waypoint { x: box.left, y: box.top, ticks }
+  self = Platform { ..self, path: [here] + path, lap_start: 1, leg: 0, ticks_on_leg: 0 }
+}
+
+fn Platform.next_leg(self) -> Size {
+  if @leg + 1 < @path.size { @leg + 1 } else { @lap_start }
 }
 
 // Returns where the platform is after `ticks` on its present leg. That's worked out afresh from the
 // waypoints, so rounding never adds up to a drift.
 fn Platform.box_after(self, ticks: Size) -> Rect {
   start = @path[@leg]
-  end = @path[(@leg + 1) % @path.size]
+  end = @path[@next_leg()]
   x = start.x + (end.x - start.x) * ticks / start.ticks
   y = start.y + (end.y - start.y) * ticks / start.ticks
   Rect.at(x, y, @width, @height)

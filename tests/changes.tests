@@ -235,6 +235,7 @@ test "a hero whose platform is removed is on the next oldest, and then on the ti
   expect world.remove_platform(1) fails :unknown_platform
   expect world.pause_platform(1) fails :unknown_platform
   expect world.resume_platform(1) fails :unknown_platform
+  expect world.redirect_platform(1, 1, path_of([(0, 0, 1)])) fails :unknown_platform
   expect world.add_slab([(32, 80, 1)]) == 2
 }
 
@@ -309,4 +310,48 @@ test "a paused platform still blocks" {
   world.set_buttons(hero, Buttons { right: true })
   for _ in 0..10 { world.tick() }
   expect world.character(hero).x == 40
+}
+
+test "a redirected ferry takes its rider to the new path, once any pause is over" {
+  var world = under_way()
+  is_paused = each(false, true)
+  if is_paused { world.pause_platform(ferry) }
+  world.redirect_platform(ferry, 4, path_of([(19, 90, 2), (19, 80, 2)]))
+  expect (world.platform(ferry).left, world.platform(ferry).top) == (29, 100)
+  if is_paused {
+    expect world.ride(5) == List.filled(5, (29, 100))
+    world.resume_platform(ferry)
+  }
+
+  expect world.ride(4) == [(27, 98), (24, 95), (22, 93), (19, 90)]
+  expect world.ride(5) == [(19, 85), (19, 80), (19, 85), (19, 90), (19, 85)]
+}
+
+test "a platform can be redirected again on its way, and stays at a lone waypoint" {
+  var world = under_way()
+  world.redirect_platform(ferry, 4, path_of([(19, 90, 2), (19, 80, 2)]))
+  expect world.ride(2)[1] == (24, 95)
+  world.redirect_platform(ferry, 2, path_of([(30, 99, each(1, 3))]))
+  expect world.ride(9) == [(27, 97)] + List.filled(8, (30, 99))
+}
+
+test "redirecting refuses an unknown id before an empty path, and then changes nothing" {
+  var world = under_way()
+  before = copy world
+  expect world.redirect_platform(each(-1, 1), 4, []) fails :unknown_platform
+  expect world.redirect_platform(ferry, 4, []) fails :empty_path
+  expect world == before
+}
+
+test "a door crushes a hero, whose report says so until the tick after the door is removed" {
+  var world = new_level()
+  door = world.add_slab([(32, 100, 1)])
+  world.add_hero(35, 146)
+  calm = world.character(hero)
+  crushed = Report { ..calm, events: Events { crushed: true } }
+  world.redirect_platform(door, 2, path_of([(32, 150, 1)]))
+  expect world.play("...") == [calm, crushed, crushed]
+  world.remove_platform(door)
+  expect world.character(hero) == crushed
+  expect world.play(".") == [calm] and calm.events == Events {}
 }
