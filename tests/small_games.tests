@@ -1,7 +1,8 @@
 // Plays random games that are small enough to follow a subpixel at a time, among narrow platforms,
 // lone one-way tiles and slopes. Every report has to match what a plain model works out, and the
 // model never asks the library what a hero stands on or runs into. It does ask where the platforms
-// carry the hero, and checks that answer for a slip or a false crush.
+// carry the hero, and checks that answer for a slip or a false crush. Some games change the level
+// between ticks.
 
 import random
 import /platformer { Report, World }
@@ -25,6 +26,8 @@ data Hero {
   // The `y` of the launch that still counts, and the first tick after it.
   launch: (Int, Int)? = none,
   was_held: Bool = false,
+  // Whether the player last saw it on the ground, whatever has changed since.
+  was_seen_standing: Bool,
   // The latest ticks since the last jump that had a press, and that began on the ground.
   pressed_at: Int? = none,
   grounded_at: Int? = none,
@@ -57,7 +60,7 @@ fn footing_of(level: Model, box: Rect, previous: Footing) -> Footing {
 
 fn Hero.jumps(edit self, tick: Int, is_held: Bool) -> Bool {
   if is_held and not @was_held { @pressed_at = tick }
-  if @footing is not :air or @events.landed { @grounded_at = tick }
+  if @was_seen_standing { @grounded_at = tick }
   @was_held = is_held
   is_wanted = @pressed_at is some(at) and tick - at <= @tuning.windows.buffer_ticks
   is_allowed = @grounded_at is some(at) and tick - at <= @tuning.windows.grace_ticks
@@ -147,9 +150,34 @@ fn Hero.act(edit self, level: Model, tick: Int, buttons: Buttons) {
   if landed or @footing is not :air { @velocity_y = 0 }
   if @velocity_y >= 0 { @launch = none }
   @events = Events { jumped, landed, hit_ceiling }
+  @was_seen_standing = landed or @footing is not :air
 }
 
-data Game { world: World, level: Model }
+// Where a platform will be after each of the next ticks, and then in each lap after those.
+data Route {
+  ahead: List<(Int, Int)> = [],
+  lap: List<(Int, Int)>,
+  is_paused: Bool = false,
+  // The model keeps a removed platform, far outside the map, so that ids stay positions.
+  is_removed: Bool = false,
+}
+
+fn leg_between(from: Waypoint, to: Waypoint) -> List<(Int, Int)> {
+  List.filled_by(
+    from.ticks,
+    at => (
+      from.x + (to.x - from.x) * (at + 1) / from.ticks,
+      from.y + (to.y - from.y) * (at + 1) / from.ticks,
+    ),
+  )
+}
+
+fn lap_of(path: [Waypoint]) -> List<(Int, Int)> {
+  List.filled_by(path.size, at => leg_between(path[at], path[(at + 1) % path.size])).flatten()
+}
+
+// `sizes` has the width and height of each character.
+data Game { world: World, level: Model, routes: List<Route> = [], sizes: List<(Int, Int)> = [] }
 
 // Most speeds are less than a tile, and some cross the map.
 fn random_speed(edit rng: random.Rng, level: Model) -> Int {
@@ -171,25 +199,136 @@ fn random_tuning(edit rng: random.Rng, level: Model) -> Tuning {
 
 fn random_game(edit rng: random.Rng) -> Game {
   (columns, rows, size) = (4 + rng.below(5), 4 + rng.below(5), 1 + rng.below(9))
-  var level = Model { tiles: random_tiles(edit rng, columns * rows, one_in: 3), columns, size }
-  var world = World.new(level.tiles, columns, size)
-  for _ in 0..rng.below(6) {
-    deck = level.random_deck(edit rng)
-    stops = [deck.box] + List.filled_by(rng.below(3), _ => level.random_box(edit rng))
-    path = stops.map(stop => Waypoint { x: stop.left, y: stop.top, ticks: 1 + rng.below(20) })
-    _ = world.add_platform(deck.kind, deck.box.width(), deck.box.height(), path)
-    level.decks.push(deck)
-  }
-
-  Game { world, level }
+  level = Model { tiles: random_tiles(edit rng, columns * rows, one_in: 3), columns, size }
+  var game = Game { world: World.new(level.tiles, columns, size), level }
+  for _ in 0..rng.below(6) { game.add_platform(edit rng, level.random_deck(edit rng)) }
+  game
 }
 
-// Plays a tick, and returns how the platforms were seen to move.
+fn random_path(edit rng: random.Rng, level: Model, start: Rect) -> List<Waypoint> {
+  stops = [start] + List.filled_by(rng.below(3), _ => level.random_box(edit rng))
+  stops.map(stop => Waypoint { x: stop.left, y: stop.top, ticks: 1 + rng.below(20) })
+}
+
+fn Game.add_platform(edit self, edit rng: random.Rng, deck: Deck) {
+  path = random_path(edit rng, @level, deck.box)
+  expect @world.add_platform(deck.kind, deck.box.width(), deck.box.height(), path) == @routes.size
+  @level.decks.push(deck)
+  @routes.push(Route { lap: lap_of(path) })
+}
+
+fn Game.box_of(self, id: Int) -> Rect {
+  report = @world.character(id)
+  Rect.at(report.x, report.y, @sizes[id].0, @sizes[id].1)
+}
+
+// Replaces some tiles at or near the feet of `box`.
+fn Game.change_tiles(edit self, edit rng: random.Rng, box: Rect) {
+  (column, row) = (box.left / @level.size - rng.below(2), box.bottom / @level.size - rng.below(2))
+  (columns, rows) = (1 + rng.below(3), 1 + rng.below(2))
+  tiles = random_tiles(edit rng, columns * rows, one_in: 1 + rng.below(4))
+  size = @level.size
+  if not Rect.at(0, 0, @level.width(), @level.height())
+      .contains(Rect.at(column * size, row * size, columns * size, rows * size)) {
+    expect @world.replace_tiles(column, row, columns, tiles) fails :outside_map
+    return
+  }
+
+  var changed = Model { ..@level, decks: [] }
+  for at, tile in tiles {
+    changed.tiles[(row + at / columns) * @level.columns + column + at % columns] = tile
+  }
+
+  if List.filled_by(@sizes.size, id => @box_of(id)).all(other => changed.is_free(other)) {
+    @world.replace_tiles(column, row, columns, tiles)
+    @level.tiles = changed.tiles
+  } else {
+    expect @world.replace_tiles(column, row, columns, tiles) fails :no_room
+  }
+}
+
+fn Game.change_platform(edit self, edit rng: random.Rng, id: Int) {
+  if id == @routes.size or @routes[id].is_removed {
+    expect @world.remove_platform(id) fails :unknown_platform
+    return
+  }
+
+  match rng.below(4) {
+    0 => {
+      @world.remove_platform(id)
+      @routes[id].is_removed = true
+      @level.decks[id].box = Rect.at(-1000, -1000, 1, 1)
+    }
+    1 => {
+      @world.pause_platform(id)
+      @routes[id].is_paused = true
+    }
+    2 => {
+      @world.resume_platform(id)
+      @routes[id].is_paused = false
+    }
+    else => {
+      box = @level.decks[id].box
+      here = Waypoint { x: box.left, y: box.top, ticks: 1 + rng.below(10) }
+      path = random_path(edit rng, @level, @level.random_box(edit rng))
+      @world.redirect_platform(id, here.ticks, path)
+      @routes[id] = Route { ..@routes[id], ahead: leg_between(here, path[0]), lap: lap_of(path) }
+    }
+  }
+}
+
+// Makes one change, mostly under the hero, and checks all that the game can then read.
+fn Game.change(edit self, edit rng: random.Rng, edit hero: Hero) {
+  reports = List.filled_by(@sizes.size, id => @world.character(id))
+  match rng.below(6) {
+    0 | 1 => @change_tiles(edit rng, hero.box)
+    2 => {
+      deck = @level.random_deck(edit rng)
+      box = deck.box.shifted(hero.box.left - deck.box.left, hero.box.bottom - deck.box.top)
+      @add_platform(edit rng, Deck { ..deck, box })
+    }
+    3 => @change_platform(edit rng, rng.below(@routes.size + 1))
+    else => if hero.footing is :platform(id) { @change_platform(edit rng, id) }
+  }
+
+  if hero.footing is not :air { hero.footing = footing_of(@level, hero.box, hero.footing) }
+  for id, before in reports {
+    footing: Footing = if before.footing is :air {
+      :air
+    } else {
+      footing_of(@level, @box_of(id), before.footing)
+    }
+
+    expect @world.character(id) == Report { ..before, footing }
+  }
+
+  for at, tile in @level.tiles {
+    expect @world.tile(at % @level.columns, at / @level.columns) == tile
+  }
+
+  for id, route in @routes {
+    if route.is_removed {
+      expect @world.platform(id) fails :unknown_platform
+    } else {
+      expect @world.platform(id) == @level.decks[id].box
+    }
+  }
+}
+
+// Plays a tick, and returns how the platforms moved.
 fn Game.tick(edit self) -> List<Move> {
   @world.tick()
   var moves = List<Move>()
   for id, edit deck in @level.decks {
-    end = @world.platform(id)
+    edit route = @routes[id]
+    var end = deck.box
+    if not (route.is_paused or route.is_removed) {
+      if route.ahead.is_empty() { route.ahead = route.lap }
+      (x, y) = route.ahead.remove(0)
+      end = Rect.at(x, y, end.width(), end.height())
+    }
+
+    expect route.is_removed or @world.platform(id) == end
     moves.push(Move { deck, dx: end.left - deck.box.left, dy: end.top - deck.box.top })
     deck = Deck { ..deck, box: end }
   }
@@ -197,7 +336,7 @@ fn Game.tick(edit self) -> List<Move> {
   moves
 }
 
-fn Game.play(edit self, edit rng: random.Rng, id: Int, edit hero: Hero) {
+fn Game.play(edit self, edit rng: random.Rng, id: Int, edit hero: Hero, is_changing: Bool) {
   for tick in 0..25 {
     if rng.below(8) == 0 {
       x = random_speed(edit rng, @level) * (rng.below(3) - 1)
@@ -215,6 +354,10 @@ fn Game.play(edit self, edit rng: random.Rng, id: Int, edit hero: Hero) {
     if rng.below(8) == 0 {
       hero.velocity_x = random_speed(edit rng, @level) * (rng.below(3) - 1)
       @world.set_velocity_x(id, hero.velocity_x)
+    }
+
+    if is_changing and rng.below(3) == 0 {
+      for _ in 0..=rng.below(3) { @change(edit rng, edit hero) }
     }
 
     buttons = Buttons { left: rng.below(3) == 0, right: rng.below(3) == 0, jump: rng.below(3) == 0 }
@@ -235,7 +378,7 @@ fn Game.play(edit self, edit rng: random.Rng, id: Int, edit hero: Hero) {
   }
 }
 
-test "every report of a small game matches a model that moves by single subpixels" (seed: u32) {
+fn play_game(seed: u32, is_changing: Bool) {
   var rng = random.new(seed)
   var game = random_game(edit rng)
   for _ in 0..12 {
@@ -251,8 +394,18 @@ test "every report of a small game matches a model that moves by single subpixel
       continue
     }
 
-    var hero = Hero { box, tuning, footing: footing_of(game.level, box, :air) }
+    game.sizes.push((box.width(), box.height()))
+    footing = footing_of(game.level, box, :air)
+    var hero = Hero { box, tuning, footing, was_seen_standing: footing is not :air }
     expect game.level.is_free(box) and game.world.character(id) == hero.report()
-    game.play(edit rng, id, edit hero)
+    game.play(edit rng, id, edit hero, is_changing)
   }
+}
+
+test "every report of a small game matches a model that moves by single subpixels" (seed: u32) {
+  play_game(seed, is_changing: false)
+}
+
+test "a game whose tiles and platforms change between ticks matches the model too" (seed: u32) {
+  play_game(seed, is_changing: true)
 }
