@@ -12,7 +12,8 @@ that come slightly early or late. The game keeps its drawing and sound.
 To ship it, write `release` in place of `build`, which also proves the claims and runs the tests.
 
 [hosts/c/demo.c](hosts/c/demo.c) is a whole caller to start from. It plays a short level, and prints
-[each event and the hero's route](hosts/c/demo.expected).
+[each event and the hero's route](hosts/c/demo.expected). [hosts/c/changes.c](hosts/c/changes.c)
+makes a change of each kind to a level that's being played.
 
 ## Calling it
 dist/c/platformer.h documents every type and function. These all begin with `platformer_World_`.
@@ -28,6 +29,11 @@ dist/c/platformer.h documents every type and function. These all begin with `pla
 | | `platform` | read where a platform is |
 | Now and then | `set_velocity`, `place_character`, `remove_character` | make springs, doors and deaths |
 | | `set_velocity_x` | shove a character sideways, and leave its jump or launch as it is |
+| Changing the level | `replace_tiles` | give a column, a row, a width in tiles, and a rectangle's new tiles, row after row |
+| | `tile` | read the tile in a column and a row |
+| | `remove_platform` | take a platform out for good |
+| | `pause_platform`, `resume_platform` | stop one where it is, and let it go on from there |
+| | `redirect_platform` | give a number of ticks to reach a new path in, and that path |
 
 Free the level with `platformer_drop_World`, and use it from one thread at a time.
 
@@ -44,11 +50,30 @@ once the character has stopped rising, as at a ceiling, or is placed or launched
 A call that's refused, as for an unknown id or a character placed in a wall, returns a `Problem` and
 changes nothing. **A number outside the range that the header gives, or an unknown kind of tile,
 aborts the program,** unless the call is inside `platformer_TRY`. No number may be beyond a billion
-either way, and sizes and a waypoint's ticks start at 1.
+either way, and sizes and a waypoint's or a redirection's ticks start at 1.
 
 With 100 characters and 100 platforms on a map of a million tiles, a tick took about 0.3 ms, or
 1 ms at a billion subpixels per tick ([hosts/c/load.c](hosts/c/load.c)). The time grows with
 characters times platforms, and with the number of tiles that a move spans.
+
+## Changing the level
+Make changes between ticks. None moves a character, or alters its velocity, events, presses or
+launch.
+
+- **Tiles.** Columns and rows count from 0. `replace_tiles` is all or nothing, and refuses, in this
+  order: `bad_map_shape`, for no tiles or an incomplete last row; `outside_map`, if any of the
+  rectangle is; and `no_room`, if a character would be in a solid part of a tile. Touching is
+  allowed, and platforms are never in the way. `tile` refuses `outside_map`.
+- **Platforms.** A removed platform's id is never given again, and the others keep theirs. A paused
+  one supports and blocks as usual. A redirected one goes straight to its first waypoint, carrying,
+  pushing and crushing on the way, and then follows the new path forever. With one waypoint it stays
+  there, as a door does. If it's paused, it stays paused. Each call refuses `unknown_platform`, and
+  then `redirect_platform` refuses `empty_path`.
+- **Losing a floor.** The character's `footing` at once names whatever else is right under its feet,
+  with no landing: the oldest platform, or else the tiles, or else `air`. In the air, the next tick
+  still counts as on the ground for a jump, and the grace period follows it, unless the character
+  is placed first. A floor that's put under a character in the air is its footing from the next
+  tick.
 
 ## Limits for level designers
 - **A very fast diagonal platform can miss a character on its line,** since in each tick a platform

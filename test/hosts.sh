@@ -15,5 +15,9 @@ compile demo
 dist/demo > dist/demo.out
 diff hosts/c/demo.expected dist/demo.out
 
+compile changes
+dist/changes > dist/changes.out
+diff hosts/c/changes.expected dist/changes.out
+
 compile load
 dist/load

@@ -122,6 +122,25 @@ static void test_bad_input_is_refused(void) {
   CHECK(platformer_TRY(NULL, platformer_World_new(tiles, 1, TILE)) != platformer_RETURNED);
 }
 
+static void test_bad_change_is_refused(void) {
+  static platformer_World world;
+  world = new_room();
+  platformer_TileOrProblem tile = platformer_World_tile(&world, COLUMNS, 0);
+  CHECK(tile.kind == platformer_TileOrProblem_failed);
+  CHECK(tile.failed == platformer_Problem_outside_map);
+
+  static const platformer_Tile tiles[] = {platformer_Tile_solid, 99};
+  static const platformer_TileSlice unknown = {tiles, 2};
+  CHECK(platformer_TRY(NULL, platformer_World_replace_tiles(&world, 0, 0, 2, unknown)) !=
+        platformer_RETURNED);
+
+  static const platformer_Waypoint stop = {.x = 0, .y = 0, .ticks = 1};
+  static const platformer_WaypointSlice path = {&stop, 1};
+  CHECK(platformer_TRY(NULL, platformer_World_redirect_platform(&world, 0, 0, path)) !=
+        platformer_RETURNED);
+  platformer_drop_World(&world);
+}
+
 int main(void) {
   test_thin_floor_holds_at_top_speed();
   test_late_jump_fires_once();
@@ -129,5 +148,6 @@ int main(void) {
   test_shove_keeps_the_short_hop();
   test_bad_shove_is_refused();
   test_bad_input_is_refused();
+  test_bad_change_is_refused();
   puts("The C tests passed.");
 }
