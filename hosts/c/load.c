@@ -1,5 +1,6 @@
-// Runs large levels through the built library, checks that a floor holds and that platforms far
-// overhead cost little, and prints the times.
+// Runs large levels through the built library, and prints the times. It checks that a floor holds,
+// that platforms far overhead cost little, that a large map doesn't slow a change of tiles, and
+// that removed platforms don't slow a tick.
 #include "platformer.h"
 
 #include <time.h>
@@ -109,11 +110,65 @@ static double time_tower(int64_t left) {
   return taken;
 }
 
+// An empty map that's `side` tiles square, with a hero standing on a block near its corner.
+static platformer_World new_square(int64_t side) {
+  platformer_Tile *square = calloc(side * side, sizeof *square);
+  CHECK(square != NULL);
+  square[side] = platformer_Tile_solid;
+  platformer_WorldOrProblem made =
+      platformer_World_new((platformer_TileSlice){square, side * side}, side, TILE);
+  CHECK(made.kind == platformer_WorldOrProblem_ok);
+  free(square);
+
+  platformer_IntOrProblem added =
+      platformer_World_add_character(&made.ok, 0, 0, TILE, TILE, &(platformer_Tuning){0});
+  CHECK(added.kind == platformer_IntOrProblem_ok);
+  return made.ok;
+}
+
+// Returns the microseconds that it takes to break or mend the hero's block, and play a tick.
+static double time_blocks(int64_t side) {
+  enum { CHANGES = 100000 };
+  platformer_World world = new_square(side);
+  clock_t start = clock();
+  for (int change = 0; change < CHANGES; change++) {
+    platformer_Tile tile = change % 2 ? platformer_Tile_solid : platformer_Tile_empty;
+    platformer_NothingOrProblem replaced =
+        platformer_World_replace_tiles(&world, 0, 1, 1, (platformer_TileSlice){&tile, 1});
+    CHECK(replaced.kind == platformer_NothingOrProblem_ok);
+    platformer_World_tick(&world);
+  }
+  double taken = 1e6 * (clock() - start) / CLOCKS_PER_SEC / CHANGES;
+  platformer_drop_World(&world);
+  return taken;
+}
+
+// Returns the microseconds that a tick takes with ten platforms, after `removed` older ones.
+static double time_after_removing(int64_t removed) {
+  enum { KEPT = 10, TICKS = 50000 };
+  platformer_World world = new_square(10);
+  platformer_Waypoint stop = {.x = 5 * TILE, .y = 5 * TILE, .ticks = 1};
+  for (int64_t id = 0; id < removed + KEPT; id++) {
+    platformer_IntOrProblem added = platformer_World_add_platform(
+        &world, platformer_PlatformKind_solid, TILE, TILE, (platformer_WaypointSlice){&stop, 1});
+    CHECK(added.kind == platformer_IntOrProblem_ok && added.ok == id);
+    if (id < KEPT) continue;
+    CHECK(platformer_World_remove_platform(&world, id - KEPT).kind ==
+          platformer_NothingOrProblem_ok);
+  }
+
+  clock_t start = clock();
+  for (int tick = 0; tick < TICKS; tick++) platformer_World_tick(&world);
+  double taken = 1e6 * (clock() - start) / CLOCKS_PER_SEC / TICKS;
+  platformer_drop_World(&world);
+  return taken;
+}
+
 // One run can be slowed by whatever else the machine is doing.
-static double best_of_three(int64_t left) {
-  double best = time_tower(left);
+static double best_of_three(double (*time_run)(int64_t), int64_t setting) {
+  double best = time_run(setting);
   for (int again = 0; again < 2; again++) {
-    double taken = time_tower(left);
+    double taken = time_run(setting);
     if (taken < best) best = taken;
   }
   return best;
@@ -123,7 +178,16 @@ int main(void) {
   run("ordinary speed", TILE / 3, 3600);
   run("top speed", platformer_max_number, 300);
 
-  double under = best_of_three(0), beside = best_of_three(100 * TILE);
+  double under = best_of_three(time_tower, 0), beside = best_of_three(time_tower, 100 * TILE);
   printf("under a tower: %.3f ms a tick, and beside it: %.3f\n", under, beside);
   CHECK(under < 5 * beside);
+
+  double small = best_of_three(time_blocks, 10), large = best_of_three(time_blocks, 4000);
+  printf("a block and a tick: %.3f us on a small map, and %.3f on a large one\n", small, large);
+  CHECK(large < 5 * small);
+
+  double fresh = best_of_three(time_after_removing, 0);
+  double worn = best_of_three(time_after_removing, 200000);
+  printf("ten platforms: %.3f us a tick, and after many were removed: %.3f\n", fresh, worn);
+  CHECK(worn < 5 * fresh);
 }
