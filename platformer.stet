@@ -140,9 +140,14 @@ export fn World.remove_platform(edit self, id: Int) fails Problem {
   at = @roster.position(id) else fail :unknown_platform
   @platforms.remove(at)
   @roster.remove_at(at)
-  decks = decks_of(@platforms)
-  scene = Scene { terrain: @terrain, decks }
-  for _, edit character in @characters { character.forget_platform(scene, at) }
+  for _, edit character in @characters {
+    :platform(own) = character.footing else continue
+    if own > at { character.footing = :platform(own - 1) }
+    if own == at {
+      decks = decks_of(@platforms)
+      character.lose_floor(Scene { terrain: @terrain, decks })
+    }
+  }
 }
 
 // Stops a platform where it is, until it's resumed. It still supports and blocks.

@@ -301,15 +301,6 @@ pub fn Character.lose_floor(edit self, scene: Scene) {
   if @footing is :air { @has_lost_floor = true }
 }
 
-// The game has removed the platform at this position, and `scene` has those that are left.
-pub fn Character.forget_platform(edit self, scene: Scene, removed: Size) {
-  proved require scene.terrain.is_clear(@box.area())
-
-  :platform(at) = @footing else return
-  if at == removed { @lose_floor(scene) }
-  if at > removed { @footing = :platform(at - 1) }
-}
-
 // Starts again at rest in another place. A button that's still down doesn't count as a new press.
 pub fn Character.place(edit self, scene: Scene, x: Coordinate, y: Coordinate) fails Problem {
   claim @box.has_size_of(old @box)
