@@ -8,7 +8,7 @@ import ./src/problem { Problem }
 import ./src/rect { Coordinate, Length, Rect }
 import ./src/roster { Roster }
 import ./src/scene { Deck, PlatformKind, Scene }
-import ./src/terrain { Patch, Terrain, clear_has_no_solid, is_good_map }
+import ./src/terrain { Patch, Terrain, clear_has_no_solid, is_good_map, patch_keeps_clear }
 import ./src/tile { Tile }
 
 // A level and all that moves in it.
@@ -102,12 +102,46 @@ export fn World.replace_tiles(
   columns: Length,
   tiles: [Tile],
 ) fails Problem {
-  patch = Patch.new(column, row, columns, tiles)
-  if not @terrain.contains(patch) { fail :outside_map }
+  spec asked = Patch { column, row, columns, tiles }
+
+  claim if not asked.is_whole() {
+    fails :bad_map_shape
+  } else if not (old @terrain).contains(asked) {
+    fails :outside_map
+  } else if any _, character in old @characters {
+    (old @terrain).buries(asked, character.box.area())
+  } {
+    fails :no_room
+  } else {
+    succeeds and @terrain.is_patched(old @terrain, asked)
+  }
+
+  claim if fails { identical(self, old self) }
+  claim @platforms == old @platforms and @roster == old @roster
+  claim every id, before in old @characters {
+    @characters.get(id) is some(after)
+      and after.met_new_tiles(before, @terrain, decks_of(@platforms))
+  }
+
+  patch = Patch { column, row, columns, tiles }
+  @terrain.check(patch)
   if @characters.any((_, character) => @terrain.would_bury(patch, character.box)) { fail :no_room }
 
   @terrain.apply(patch)
+  prove every _, character in @characters { @terrain.is_clear(character.box.area()) } by {
+    patch_keeps_clear(old @terrain, @terrain, patch, character.box.area())
+  }
+
   for _, edit character in @characters {
+    invariant every id, before in old @characters {
+      @characters.get(id) is some(after)
+        and if _rest.has(id) {
+          after == before
+        } else {
+          after.met_new_tiles(before, @terrain, decks_of(@platforms))
+        }
+    }
+
     if character.footing is :tiles and not @terrain.is_under(character.box) {
       decks = decks_of(@platforms)
       character.lose_floor(Scene { terrain: @terrain, decks })
@@ -137,10 +171,31 @@ export fn World.add_platform(
 
 // Removes a platform. Whoever stood on it is on whatever else is under their feet, or in the air.
 export fn World.remove_platform(edit self, id: Int) fails Problem {
+  claim if (old @roster).position(id) is some(at) {
+    succeeds
+      and @platforms == (old @platforms).without(at)
+      and @roster.ids == (old @roster.ids).without(at)
+      and every other, before in old @characters {
+        @characters.get(other) is some(after)
+          and after.met_removal(before, at, @terrain, decks_of(@platforms))
+      }
+  } else {
+    fails :unknown_platform and identical(self, old self)
+  }
+
   at = @roster.position(id) else fail :unknown_platform
   @platforms.remove(at)
   @roster.remove_at(at)
   for _, edit character in @characters {
+    invariant every other, before in old @characters {
+      @characters.get(other) is some(after)
+        and if _rest.has(other) {
+          after == before
+        } else {
+          after.met_removal(before, at, @terrain, decks_of(@platforms))
+        }
+    }
+
     :platform(own) = character.footing else continue
     if own > at { character.footing = :platform(own - 1) }
     if own == at {
@@ -236,6 +291,7 @@ export fn World.place_character(edit self, id: Int, x: Coordinate, y: Coordinate
     @characters.get(id) is some(placed)
       and placed.box.left == x
       and placed.box.top == y
+      and not placed.has_lost_floor
       and placed.has_true_footing(@terrain, decks_of(@platforms))
   }
 

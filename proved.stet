@@ -180,6 +180,7 @@ spec fn has_grace(world: World, id: Int, report: Report, ticks: Int) -> Bool {
   world.state_of(id) is some(hero)
     and (hero.footing is :air) == (report.footing is :air)
     and hero.events == report.events
+    and not hero.has_lost_floor
     and hero.timer.grace_left == ticks
 }
 

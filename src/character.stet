@@ -129,9 +129,8 @@ pub spec fn Character.rode_along(self, before: Character, terrain: Terrain, move
 // Whether a tick that turned `before` into this gave the timer the true facts, and obeyed it. A
 // jump leaves the character rising at full speed, unless a ceiling stops it.
 pub spec fn Character.obeyed_timer(self, before: Character) -> Bool {
-  is_grounded = before.footing is not :air or before.events.landed or before.has_lost_floor
   var timer = before.timer
-  fires = timer.tick(before.tuning.windows, is_grounded, before.buttons.jump)
+  fires = timer.tick(before.tuning.windows, before.is_grounded(), before.buttons.jump)
   @timer == timer
     and not @has_lost_floor
     and @tuning == before.tuning
@@ -183,6 +182,60 @@ pub spec fn Character.passed_nothing(
       deck_holds(move.end(), move.end().box, midway, @box)
         and side_holds(move.end(), move.end().box, midway, @box, before.reach())
     }
+}
+
+// Whether the next tick counts, for a jump, as one that begins on the ground.
+pub spec fn Character.is_grounded(self) -> Bool {
+  @footing is not :air or @events.landed or @has_lost_floor
+}
+
+// Whether a change to the level that turned `before` into this altered nothing but what it stands
+// on. That neither costs it a jump nor gives it one.
+pub spec fn Character.is_undisturbed(self, before: Character) -> Bool {
+  self == Character { ..before, footing: @footing, has_lost_floor: @has_lost_floor }
+    and @is_grounded() == before.is_grounded()
+}
+
+// Whether a change of tiles left its footing alone, unless it took all the tiles that it stood on.
+pub spec fn Character.met_new_tiles(
+  self,
+  before: Character,
+  terrain: Terrain,
+  decks: [Deck],
+) -> Bool {
+  @is_undisturbed(before)
+    and if before.footing is :tiles and not terrain.supports(before.box) {
+      is_first_footing(@footing, @box, terrain, decks)
+    } else {
+      self == before
+    }
+}
+
+// The same for the removal of the platform at a position, which moves the newer ones up by one.
+pub spec fn Character.met_removal(
+  self,
+  before: Character,
+  removed: Int,
+  terrain: Terrain,
+  decks: [Deck],
+) -> Bool {
+  @is_undisturbed(before) and match before.footing {
+    :platform(at) if at == removed => is_first_footing(@footing, @box, terrain, decks)
+    :platform(at) if at > removed => @footing is :platform(now) and now == at - 1
+    else => self == before
+  }
+}
+
+// Whether a footing names the oldest platform that's right under the box, or else the tiles if
+// they are, or else the air.
+spec fn is_first_footing(footing: Support, box: Rect, terrain: Terrain, decks: [Deck]) -> Bool {
+  if footing is :platform(at) {
+    return at < decks.size
+      and decks[at].supports(box)
+      and every older in 0..at { not decks[older].supports(box) }
+  }
+
+  (footing is :tiles) == terrain.supports(box) and every deck in decks { not deck.supports(box) }
 }
 
 // The most that its own move can take it up or down in the next tick, slopes included.
@@ -295,7 +348,8 @@ pub fn Character.launch(edit self, velocity_x: Coordinate, velocity_y: Coordinat
 
 // The game has taken away what it stood on, so it's on whatever else is under its feet.
 pub fn Character.lose_floor(edit self, scene: Scene) {
-  proved require scene.terrain.is_clear(@box.area())
+  proved require scene.terrain.is_clear(@box.area()) and @footing is not :air
+  claim @is_undisturbed(old self) and is_first_footing(@footing, @box, scene.terrain, scene.decks)
 
   @footing = find_footing(scene, @box, :air)
   if @footing is :air { @has_lost_floor = true }
@@ -322,6 +376,7 @@ pub fn Character.place(edit self, scene: Scene, x: Coordinate, y: Coordinate) fa
 fn find_footing(scene: Scene, box: Rect, previous: Support) -> Support {
   proved require scene.terrain.is_clear(box.area())
   claim is_true_footing(result, box, scene.terrain, scene.decks, false)
+  claim if previous is :air { is_first_footing(result, box, scene.terrain, scene.decks) }
 
   if previous is :platform(at) and scene.decks[at].supports(box) { return previous }
   is_on_tiles = scene.terrain.is_under(box)

@@ -111,3 +111,20 @@ proof fn stopped_fall_has_floor(terrain: Terrain, box: Rect) {
     }
   }
 }
+
+// An area that a patch doesn't bury is still clear afterward.
+pub proof fn patch_keeps_clear(before: Terrain, after: Terrain, patch: Patch, area: Area) {
+  require after.is_patched(before, patch)
+    and before.is_clear(area)
+    and not before.buries(patch, area)
+  claim after.is_clear(area)
+
+  prove every row in 0..after.rows {
+    every column in 0..after.columns { not after.cell(column, row).hits(area) }
+  } by {
+    clear_misses_cell(before, area, column, row)
+    prove not before.buries_in(patch, area, column, row)
+    prove after.tile_in(column, row) == after.cell(column, row).tile
+    prove before.tile_in(column, row) == before.cell(column, row).tile
+  }
+}
