@@ -34,6 +34,11 @@ pub type World {
   }
   // The map stays as the game gave it, until the game changes it.
   claim every method except [replace_tiles] { @terrain == old @terrain }
+  // A platform moves only in ticks. Adding or removing one has its own claim about the others.
+  claim every method except [tick, add_platform, remove_platform] {
+    @roster == old @roster
+      and every at, before in old @platforms { @platforms[at].deck() == before.deck() }
+  }
   // No id is given twice.
   claim every id, _ in @characters { id < @next_id }
   claim every method {
@@ -59,6 +64,13 @@ spec fn World.changed_only(self, id: Int, before: World) -> Bool {
   @platforms == before.platforms
     and @roster.ids == before.roster.ids
     and every other: Int { other == id or @state_of(other) == before.state_of(other) }
+}
+
+// Whether a call about the platform at a position has left the others, and the characters, alone.
+spec fn World.changed_only_platform(self, at: Int, before: World) -> Bool {
+  identical(@characters, before.characters) and every other, platform in before.platforms {
+    other == at or @platforms.get(other) == platform
+  }
 }
 
 // A character as the latest tick left it.
@@ -163,6 +175,7 @@ export fn World.add_platform(
     result == old @roster.next_id and @roster.ids == old @roster.ids + [result]
   }
 
+  claim if fails { self == old self }
   claim @characters == old @characters and @platforms[..old @platforms.size] == old @platforms
 
   @platforms.push(Platform.new(kind, width, height, path))
@@ -207,12 +220,28 @@ export fn World.remove_platform(edit self, id: Int) fails Problem {
 
 // Stops a platform where it is, until it's resumed. It still supports and blocks.
 export fn World.pause_platform(edit self, id: Int) fails Problem {
+  claim if (old @roster).position(id) is some(at) {
+    succeeds
+      and @changed_only_platform(at, old self)
+      and @platforms[at].is_switched((old @platforms)[at], true)
+  } else {
+    fails :unknown_platform and identical(self, old self)
+  }
+
   at = @roster.position(id) else fail :unknown_platform
   @platforms[at].is_paused = true
 }
 
 // Lets a paused platform go on from the same point of its path.
 export fn World.resume_platform(edit self, id: Int) fails Problem {
+  claim if (old @roster).position(id) is some(at) {
+    succeeds
+      and @changed_only_platform(at, old self)
+      and @platforms[at].is_switched((old @platforms)[at], false)
+  } else {
+    fails :unknown_platform and identical(self, old self)
+  }
+
   at = @roster.position(id) else fail :unknown_platform
   @platforms[at].is_paused = false
 }
@@ -221,6 +250,16 @@ export fn World.resume_platform(edit self, id: Int) fails Problem {
 // It then follows that path forever. A paused one stays paused.
 export fn World.redirect_platform(edit self, id: Int, ticks: Length, path: [Waypoint])
     fails Problem {
+  claim if (old @roster).position(id) is some(at) {
+    (if path.is_empty() { fails :empty_path } else { succeeds })
+      and @changed_only_platform(at, old self)
+      and @platforms[at].is_paused == (old @platforms)[at].is_paused
+  } else {
+    fails :unknown_platform
+  }
+
+  claim if fails { self == old self }
+
   at = @roster.position(id) else fail :unknown_platform
   @platforms[at].redirect(ticks, path)
 }
@@ -333,6 +372,12 @@ export fn World.set_buttons(edit self, id: Int, buttons: Buttons) fails Problem 
 
 // Moves the platforms, and then the characters. Characters don't collide with each other.
 export fn World.tick(edit self) {
+  // A paused platform stands still, and keeps its place on its path.
+  claim @roster == old @roster
+  claim every at, before in old @platforms {
+    if before.is_paused { @platforms[at] == before }
+  }
+
   // An idle, unobstructed rider moves exactly as far as its platform.
   claim every at, before in old @platforms { @platforms[at].deck() == before.next_move().end() }
   claim every id, before in old @characters {

@@ -44,10 +44,16 @@ pub fn Platform.new(kind: PlatformKind, width: Length, height: Length, path: [Wa
   Platform { kind, width, height, path }
 }
 
+// Whether this is `before`, at the same point of the same path, and paused or not as given.
+pub spec fn Platform.is_switched(self, before: Platform, is_paused: Bool) -> Bool {
+  self == Platform { ..before, is_paused }
+}
+
 pub fn Platform.deck(self) -> Deck { Deck { box: @box_after(@ticks_on_leg), kind: @kind } }
 
 pub fn Platform.next_move(self) -> Move {
   claim result.deck == @deck()
+  claim if @is_paused { result.dx == 0 and result.dy == 0 }
 
   deck = @deck()
   if @is_paused { return Move { deck, dx: 0, dy: 0 } }
@@ -57,6 +63,7 @@ pub fn Platform.next_move(self) -> Move {
 
 pub fn Platform.advance(edit self) {
   claim @deck() == (old self).next_move().end()
+  claim @is_paused == old @is_paused and if @is_paused { self == old self }
 
   if @is_paused { return }
   if @ticks_on_leg + 1 < @path[@leg].ticks {
@@ -69,6 +76,9 @@ pub fn Platform.advance(edit self) {
 
 // Heads from where it is to the start of a new path, which it reaches in `ticks`.
 pub fn Platform.redirect(edit self, ticks: Length, path: [Waypoint]) fails Problem {
+  claim @deck() == (old self).deck() and @is_paused == old @is_paused
+  claim if path.is_empty() { fails :empty_path and self == old self } else { succeeds }
+
   if path.is_empty() { fail :empty_path }
   box = @deck().box
   here = Waypoint { x: box.left, y: box.top, ticks }
