@@ -4,7 +4,10 @@
 import ./platformer { Report, World }
 import ./src/character { Buttons, Character, Tuning }
 import ./src/jump { JumpTimer, JumpWindows, Ticks }
+import ./src/platform { Waypoint }
 import ./src/rect { Coordinate, Length }
+import ./src/scene { PlatformKind }
+import ./src/tile { Tile }
 
 // A character with any past leaves a ledge without jumping, falls for `delay` ticks, and presses
 // jump. That fires just if it's within the grace period, and nothing that the player does with the
@@ -84,38 +87,68 @@ pub fn no_press_fires_twice(windows: JumpWindows, frames: [Frame]) -> Bool {
 
 // The laws below make the calls that C makes, in any level, and go by the reports that C gets.
 
-pub type Impulse = launch(Coordinate, Coordinate) | shove(Coordinate)
+pub type Change =
+  | replace_tiles(Coordinate, Coordinate, Length, List<Tile>)
+  | add_platform(PlatformKind, Length, Length, List<Waypoint>)
+  | remove_platform(Int)
+  | pause_platform(Int)
+  | resume_platform(Int)
+  | redirect_platform(Int, Length, List<Waypoint>)
 
-// What a game does to a character before a tick.
-pub data Input { buttons: Buttons, impulses: List<Impulse> = [] }
+// Whether or not a change to the level is refused, it alters nothing about any character but its
+// footing, and whoever could have jumped from the ground still can.
+fn change_level(edit world: World, change: Change) {
+  claim every id: Int {
+    if (old world).state_of(id) is some(before) {
+      world.state_of(id) is some(after) and after.is_undisturbed(before)
+    }
+  }
 
-fn has_launch(impulses: [Impulse]) -> Bool { impulses.any(impulse => impulse is :launch(_, _)) }
+  {
+    match change {
+      :replace_tiles(column, row, columns, tiles) =>
+        world.replace_tiles(column, row, columns, tiles)
+      :add_platform(kind, width, height, path) => _ = world.add_platform(kind, width, height, path)
+      :remove_platform(id) => world.remove_platform(id)
+      :pause_platform(id) => world.pause_platform(id)
+      :resume_platform(id) => world.resume_platform(id)
+      :redirect_platform(id, ticks, path) => world.redirect_platform(id, ticks, path)
+    }
+  } catch _ {}
+}
+
+pub type Call = launch(Coordinate, Coordinate) | shove(Coordinate) | change(Change)
+
+// What a game does to a character and its level before a tick.
+pub data Input { buttons: Buttons, calls: List<Call> = [] }
+
+fn has_launch(calls: [Call]) -> Bool { calls.any(call => call is :launch(_, _)) }
 
 fn play(edit world: World, id: Int, input: Input) -> Report {
   claim if (old world).state_of(id) is some(before) {
     succeeds
       and world.state_of(id) is some(after)
       and after.obeyed_timer(Character { ..before, buttons: input.buttons })
-      and (has_launch(input.impulses) or after.kept_launch(before))
+      and (has_launch(input.calls) or after.kept_launch(before))
       and result.velocity_y == after.velocity_y
       and (result.footing is :air) == (after.footing is :air)
       and result.events == after.events
   }
 
-  for at, impulse in input.impulses {
+  for at, call in input.calls {
     invariant if (old world).state_of(id) is some(before) {
       world.state_of(id) is some(now)
         and now.tuning == before.tuning
         and now.timer == before.timer
-        and now.footing == before.footing
-        and now.events == before.events
-        and (has_launch(input.impulses[..at])
+        and now.is_grounded() == before.is_grounded()
+        and (has_launch(input.calls[..at])
           or (now.velocity_y == before.velocity_y and now.launch_speed == before.launch_speed))
     }
 
-    match impulse {
+    match call {
       :launch(x, y) => world.set_velocity(id, x, y)
       :shove(x) => world.set_velocity_x(id, x)
+      :change(change) => change_level(edit world, change)
     }
   }
 
@@ -126,9 +159,9 @@ fn play(edit world: World, id: Int, input: Input) -> Report {
 
 fn is_on_ground(report: Report) -> Bool { report.footing is not :air or report.events.landed }
 
-// A character steps off the ground without jumping, falls with the button up, and then presses it.
-// That fires just if it's within the grace period, and nothing that the player does fires another
-// before it's back on the ground. `grace_ticks` stands for the character's own.
+// A character steps off the ground or loses its floor, falls with the button up, and then presses
+// it. That fires just if it's within the grace period, and nothing that the player does fires
+// another before it's back on the ground. `grace_ticks` stands for the character's own.
 pub fn late_press_fires_once_in_play(
   start: World,
   id: Int,
@@ -185,7 +218,8 @@ spec fn has_grace(world: World, id: Int, report: Report, ticks: Int) -> Bool {
 }
 
 // In a new character's whole life, a jump fires in just those ticks that are soon enough after both
-// a press and a tick on the ground, neither of which an earlier jump has used.
+// a press and a tick on the ground, neither of which an earlier jump has used. The ground is what
+// the player last saw, before any changes, so losing a floor never costs a jump or gives two.
 pub fn jumps_fire_just_when_due(
   start: World,
   x: Coordinate,
@@ -247,7 +281,7 @@ pub fn no_button_spoils_a_launch(
       and (has_jumped or hero.velocity_y == alone)
 
     alone += tuning.gravity
-    if alone >= 0 or has_launch(input.impulses) { break }
+    if alone >= 0 or has_launch(input.calls) { break }
     report = play(edit world, id, input)
     if report.events.hit_ceiling { break }
     if report.velocity_y > alone { return false }
