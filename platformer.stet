@@ -73,7 +73,7 @@ spec fn World.changed_only_platform(self, at: Int, before: World) -> Bool {
   }
 }
 
-// A character as the latest tick left it.
+// A character as it is now, with the events of the latest tick.
 pub data Report {
   x: Int,
   y: Int,
@@ -434,7 +434,7 @@ export fn World.character(self, id: Int) -> Report fails Problem {
       and result.y == actual.box.top
       and result.velocity_x == actual.velocity_x
       and result.velocity_y == actual.velocity_y
-      and result.footing == @footing_for(actual.footing)
+      and @names(result.footing, actual.footing)
       and result.events == actual.events
   }
 
@@ -446,6 +446,15 @@ export fn World.character(self, id: Int) -> Report fails Problem {
     velocity_y: character.velocity_y,
     footing: @footing_for(character.footing),
     events: character.events,
+  }
+}
+
+// Whether a footing names just what a character stands on, by the id that the game knows.
+spec fn World.names(self, footing: Footing, support: Support) -> Bool {
+  match footing {
+    :air => support is :air
+    :tiles => support is :tiles
+    :platform(id) => support is :platform(at) and @roster.ids.get(at) == id
   }
 }
 
