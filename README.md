@@ -54,7 +54,10 @@ either way, and sizes and a waypoint's or a redirection's ticks start at 1.
 
 With 100 characters and 100 platforms on a map of a million tiles, a tick took about 0.3 ms, or
 1 ms at a billion subpixels per tick ([hosts/c/load.c](hosts/c/load.c)). The time grows with
-characters times platforms, and with the number of tiles that a move spans.
+characters times platforms, and with the number of tiles that a move spans. Replacing tiles takes
+time for each new tile and each character, whatever the map's size. Removing a platform takes time
+for each character and each newer platform, and it costs later ticks nothing. Either also looks
+through the platforms for each character that loses its floor.
 
 ## Changing the level
 Make changes between ticks. None moves a character, or alters its velocity, events, presses or
@@ -85,8 +88,12 @@ launch.
 These hold for the calls that C makes, in any level and at any speed.
 
 - **No subpixel of a character is ever inside a solid tile or a slope,** or outside the map, after
-  any call, even when it's crushed. That's judged by the array of tiles that the game gave, with a
-  lookup that the movement code doesn't use.
+  any call, even when it's crushed. That's judged by the array of tiles that the game gave, as it
+  has since changed them, with a lookup that the movement code doesn't use. So are the floors and
+  walls below.
+- **Tiles change only as the game asked.** `replace_tiles` puts just those tiles in just that
+  rectangle, or else gives the first refusal that applies and changes nothing. No other call changes
+  a tile, and `tile` reads what's there.
 - **A tick takes nobody through a floor or a ceiling.** A floor is any level run of tiles, down to a
   lone one-way tile or one subpixel of a slope, or the top of any platform. A tick has two legs: the
   platforms carry and push a character, and then it makes its own move. If it's over a floor when a
@@ -103,8 +110,13 @@ These hold for the calls that C makes, in any level and at any speed.
   one doesn't. A jump fires in just those ticks that are soon enough after both a press and a tick
   on the ground, neither of which an earlier jump has used. It leaves the character rising at full
   speed, unless `hit_ceiling` is reported. These laws ([proved.stet](proved.stet)) cover any run of
-  ticks, each after a `set_buttons` and any number of `set_velocity` and `set_velocity_x` calls.
-  What `place_character` does to a press is only tested.
+  ticks, each after a `set_buttons` and any number of launches, shoves and changes to the level.
+  What `place_character` does to a press or to a lost floor's jump is only tested.
+- **Losing a floor never costs the player a jump, or gives two.** In those laws, a tick is on the
+  ground if the report before it said so, whatever the game has changed since.
+- **No change to the level moves a character,** or alters its velocity, events, presses or launch.
+  Its footing only changes if what it stood on is taken away. That then names the oldest platform
+  right under its feet, or else the tiles if they are, or else `air`.
 - **No button or shove leaves a character rising more slowly than its launch alone would have,**
   whatever came before the launch. Without a new jump it has exactly that speed. In any later tick
   with the button up, such a jump is no faster than the greater of that speed and
@@ -113,12 +125,16 @@ These hold for the calls that C makes, in any level and at any speed.
   placed is only tested, and so is the exact speed of a jump during a launch.
 - **`footing` is true** after a tick, and after a character is added or placed. What it names is
   right under the feet, and it's `air` just if nothing is or the character is rising. Which of two
-  floors it names is only tested.
+  floors it names then is only tested.
 - **`landed` is reported whenever a character comes to stand,** and never unless it was in the air
   or jumped. One that slides off again in the same tick also counts as on the ground for a jump,
   and that it really touched a floor is only tested.
+- **A platform moves only in ticks,** and not while it's paused. Pausing and resuming keep its place
+  on its path, and redirecting leaves it paused or not. Removing one leaves the others as they were,
+  with their ids and their order. The route that a redirected platform takes is only tested.
 - **An idle, unobstructed rider moves exactly as far as its platform** in a tick, stays on it and
-  isn't crushed. That includes a platform that was just added under a character in the air.
+  isn't crushed. That includes a platform that's paused or redirected, or that was just added under
+  a character in the air.
   Idle means no button down, no remembered press, and no speed sideways or upward.
   Unobstructed means that no tile or other platform comes into the rectangle that its move spans.
   Riders in closer quarters, as in a cage of platforms, are only tested.
@@ -141,12 +157,15 @@ helpers as assumed to return, which they do unless a number overflows 64 bits.
 - **Speeds, short hops, `hit_ceiling`, and just where a move ends.** Every report of small random
   games is compared with a model that moves one subpixel at a time
   ([tests/small_games.tests](tests/small_games.tests)). The model divides a diagonal into slices as
-  the library does, and takes the first leg from the library. Other random games try the largest
-  maps and speeds.
+  the library does, and takes the first leg from the library. Half of those games change tiles and
+  platforms between ticks. Other random games try the largest maps and speeds.
 - **That a diagonal move meets what's on its line.** Random throws at a tile or a platform are
   judged by plain geometry ([tests/throws.tests](tests/throws.tests)).
 - **How far platforms push, and that a crush is real.** Random jams on slopes are checked against a
   search of every shift ([src/carry.tests](src/carry.tests)).
-- **Platform paths** have examples and random laps. **Refusals and the calls from C** have examples.
+- **Platform paths and redirections** have examples and random laps, and the model works them out
+  too. **The other refusals and the calls from C** have examples.
+- **What a change costs.** [hosts/c/load.c](hosts/c/load.c) times a change of tiles on a small and a
+  large map, and ticks after 200,000 platforms were removed.
 
 [NOTES.md](NOTES.md) has the choices that the spec left open.
