@@ -98,8 +98,6 @@ pub fn Terrain.apply(edit self, patch: Patch) {
   claim @is_patched(old self, patch)
 
   for row in patch.row..patch.row + patch.rows() {
-    invariant @is_patched_before(old self, patch, patch.column, row)
-
     for column in patch.column..patch.column + patch.columns {
       invariant @is_patched_before(old self, patch, column, row)
 

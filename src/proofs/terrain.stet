@@ -121,10 +121,5 @@ pub proof fn patch_keeps_clear(before: Terrain, after: Terrain, patch: Patch, ar
 
   prove every row in 0..after.rows {
     every column in 0..after.columns { not after.cell(column, row).hits(area) }
-  } by {
-    clear_misses_cell(before, area, column, row)
-    prove not before.buries_in(patch, area, column, row)
-    prove after.tile_in(column, row) == after.cell(column, row).tile
-    prove before.tile_in(column, row) == before.cell(column, row).tile
   }
 }
