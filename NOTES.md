@@ -19,7 +19,7 @@ None.
 9. Tiles change only as the game asked, and all or nothing.
 10. Losing a floor never costs the player a jump, or gives two.
 11. No change to the level moves a character, or alters its velocity, events, presses or launch.
-12. No id is given twice, and removing a platform leaves the others their ids and their order of age.
+12. No id is given twice, and removing a platform leaves the others their ids and order of age.
 
 ## Other rules
 - Outside the map is solid on all four sides, so nobody can leave. For a bottomless pit, add rows
