@@ -1,7 +1,10 @@
 # Notes
 
 ## Open questions
-None.
+- **What if a character has no room to grow?** The ticket on crouching only refuses an unknown id,
+  but standing up under a low roof would break rule 1 or 2. So `set_height` refuses `no_room` if the
+  head would leave the map, or go into or through a solid tile, a slope or a solid platform. It
+  doesn't grow part of the way, or later by itself: the game asks again.
 
 ## Rules that must always hold
 1. A character is never inside a solid tile or a slope, at any speed, judged by the map as the game
@@ -9,7 +12,7 @@ None.
 2. Nobody slips through a floor or a wall of that map, however thin it is. A platform only passes
    through a character if the game is told of a crush, or if it's one-way and isn't met from above.
 3. A jump pressed within the grace period after leaving a ledge fires exactly once, whatever
-   launches, shoves and changes to the level come between the ticks.
+   launches, shoves, new heights and changes to the level come between the ticks.
 4. A jump pressed just before landing fires on landing, and no press ever fires twice.
 5. A platform moves only in ticks, and its idle, unobstructed rider moves exactly as far, through
    every pause and redirection.
@@ -20,6 +23,9 @@ None.
 10. Losing a floor never costs the player a jump, or gives two.
 11. No change to the level moves a character, or alters its velocity, events, presses or launch.
 12. No id is given twice, and removing a platform leaves the others their ids and order of age.
+13. Setting a height never moves a character's feet, or alters its footing, velocity, events,
+    presses, grace period or launch.
+14. Setting a height changes no other character, no platform and no tile.
 
 ## Other rules
 - Outside the map is solid on all four sides, so nobody can leave. For a bottomless pit, add rows
@@ -54,7 +60,9 @@ None.
   and the platform moves through it.
 - A one-way platform can crush, when it lifts a rider into a ceiling.
 - `crushed` is reported again in each tick that leaves a solid platform inside the character. That
-  platform doesn't hold the character, which can walk or fall out of it.
+  platform doesn't hold the character, which can walk, fall or crouch out of it, or grow in it.
+- Room to grow is judged by where the platforms are now. One that arrives in the next tick pushes or
+  crushes as usual.
 - A slope or a step can take a pushed character out of a platform's way, which is no crush, or into
   the way of one that's following it, which is a crush if the character is then stopped.
 - A platform that keeps pace over or under a carried character is its roof or its floor all the way.
