@@ -82,6 +82,7 @@ pub data Report {
   velocity_y: Int,
   footing: Footing,
   events: Events,
+  height: Int,
 }
 
 // Copies a map whose rows come one after another, from the top. A tile is a square of `tile_size`
@@ -436,6 +437,7 @@ export fn World.character(self, id: Int) -> Report fails Problem {
       and result.velocity_y == actual.velocity_y
       and @names(result.footing, actual.footing)
       and result.events == actual.events
+      and result.y + result.height == actual.box.bottom
   }
 
   character = @characters.get(id) else fail :unknown_character
@@ -446,6 +448,7 @@ export fn World.character(self, id: Int) -> Report fails Problem {
     velocity_y: character.velocity_y,
     footing: @footing_for(character.footing),
     events: character.events,
+    height: character.box.height(),
   }
 }
 

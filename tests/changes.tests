@@ -142,8 +142,16 @@ fn crumbled() -> World {
 
 test "a hero whose block crumbles is at once in the air, and falls" {
   var world = crumbled()
-  expect world.character(hero)
-    == Report { x: 35, y: 66, velocity_x: 0, velocity_y: 0, footing: :air, events: Events {} }
+  expect world.character(hero) == Report {
+    x: 35,
+    y: 66,
+    velocity_x: 0,
+    velocity_y: 0,
+    footing: :air,
+    events: Events {},
+    height: 14,
+  }
+
   expect world.play("....").map(report => report.y) == [67, 69, 72, 76]
 }
 

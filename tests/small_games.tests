@@ -41,6 +41,7 @@ fn Hero.report(self) -> Report {
     velocity_y: @velocity_y,
     footing: @footing,
     events: @events,
+    height: @box.bottom - @box.top,
   }
 }
 
