@@ -363,6 +363,14 @@ export fn World.set_velocity_x(edit self, id: Int, x: Coordinate) fails Problem 
   character.velocity_x = x
 }
 
+// Sets a character's height by moving the top of its box, as for a crouch or a power-up. If its
+// head would go into anything solid, nothing changes. There's always room to shrink.
+export fn World.set_height(edit self, id: Int, height: Length) fails Problem {
+  decks = decks_of(@platforms)
+  edit character = @characters.get(id) else fail :unknown_character
+  character.set_height(Scene { terrain: @terrain, decks }, height)
+}
+
 // Says which of a character's buttons are down, from the next tick until they're set again.
 export fn World.set_buttons(edit self, id: Int, buttons: Buttons) fails Problem {
   claim @changed_only(id, old self)

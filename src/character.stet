@@ -4,7 +4,7 @@ import ./carry { carry, fastest, is_unobstructed, platforms_hold }
 import ./jump { JumpTimer, JumpWindows }
 import ./platform { Move }
 import ./problem { Problem }
-import ./rect { Coordinate, Rect, max_number }
+import ./rect { Coordinate, Length, Rect, max_number }
 import ./scene { Deck, Scene }
 import ./slipping { deck_holds, scene_holds, tiles_hold }
 import ./terrain { Terrain }
@@ -344,6 +344,15 @@ fn Character.apply_gravity(edit self) {
 pub fn Character.launch(edit self, velocity_x: Coordinate, velocity_y: Coordinate) {
   (@velocity_x, @velocity_y) = (velocity_x, velocity_y)
   @launch_speed = max(-velocity_y, 0)
+}
+
+// A growing head is stopped by just what would stop a jump, so not by a platform that it's inside.
+pub fn Character.set_height(edit self, scene: Scene, height: Length) fails Problem {
+  proved require scene.terrain.is_clear(@box.area())
+
+  growth = height - @box.height()
+  if growth > 0 and scene.room(@box, :up, growth) < growth { fail :no_room }
+  @box.top = @box.bottom - height
 }
 
 // The game has taken away what it stood on, so it's on whatever else is under its feet.
