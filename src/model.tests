@@ -59,7 +59,7 @@ pub fn Model.is_free(self, box: Rect) -> Bool {
 }
 
 // The level as it's met by a move that starts here, without any solid platform that the box is in.
-fn Model.met_by(self, box: Rect) -> Model {
+pub fn Model.met_by(self, box: Rect) -> Model {
   Model {
     ..self,
     decks: @decks.filter(deck => deck.kind is :one_way or not deck.box.overlaps(box)),

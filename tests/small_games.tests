@@ -2,7 +2,7 @@
 // lone one-way tiles and slopes. Every report has to match what a plain model works out, and the
 // model never asks the library what a hero stands on or runs into. It does ask where the platforms
 // carry the hero, and checks that answer for a slip or a false crush. Some games change the level
-// between ticks.
+// between ticks, and some of those the hero's height too.
 
 import random
 import /platformer { Report, World }
@@ -316,6 +316,21 @@ fn Game.change(edit self, edit rng: random.Rng, edit hero: Hero) {
   }
 }
 
+// Asks for a height, which is mostly near a tile's and sometimes near the map's.
+fn Game.resize(edit self, edit rng: random.Rng, id: Int, edit hero: Hero) {
+  height = 1 + rng.below(if rng.below(4) == 0 { @level.height() } else { 2 * @level.size })
+  box = Rect.at(hero.box.left, hero.box.bottom - height, hero.box.width(), height)
+  if @level.met_by(hero.box).is_free(box) {
+    @world.set_height(id, height)
+    hero.box = box
+    @sizes[id].1 = height
+  } else {
+    expect @world.set_height(id, height) fails :no_room
+  }
+
+  expect @world.character(id) == hero.report()
+}
+
 // Plays a tick, and returns how the platforms moved.
 fn Game.tick(edit self) -> List<Move> {
   @world.tick()
@@ -337,7 +352,14 @@ fn Game.tick(edit self) -> List<Move> {
   moves
 }
 
-fn Game.play(edit self, edit rng: random.Rng, id: Int, edit hero: Hero, is_changing: Bool) {
+fn Game.play(
+  edit self,
+  edit rng: random.Rng,
+  id: Int,
+  edit hero: Hero,
+  is_changing: Bool,
+  is_resizing: Bool,
+) {
   for tick in 0..25 {
     if rng.below(8) == 0 {
       x = random_speed(edit rng, @level) * (rng.below(3) - 1)
@@ -361,6 +383,8 @@ fn Game.play(edit self, edit rng: random.Rng, id: Int, edit hero: Hero, is_chang
       for _ in 0..=rng.below(3) { @change(edit rng, edit hero) }
     }
 
+    if is_resizing and rng.below(3) == 0 { @resize(edit rng, id, edit hero) }
+
     buttons = Buttons { left: rng.below(3) == 0, right: rng.below(3) == 0, jump: rng.below(3) == 0 }
     @world.set_buttons(id, buttons)
     moves = @tick()
@@ -379,7 +403,7 @@ fn Game.play(edit self, edit rng: random.Rng, id: Int, edit hero: Hero, is_chang
   }
 }
 
-fn play_game(seed: u32, is_changing: Bool) {
+fn play_game(seed: u32, is_changing: Bool, is_resizing: Bool = false) {
   var rng = random.new(seed)
   var game = random_game(edit rng)
   for _ in 0..12 {
@@ -399,7 +423,7 @@ fn play_game(seed: u32, is_changing: Bool) {
     footing = footing_of(game.level, box, :air)
     var hero = Hero { box, tuning, footing, was_seen_standing: footing is not :air }
     expect game.level.is_free(box) and game.world.character(id) == hero.report()
-    game.play(edit rng, id, edit hero, is_changing)
+    game.play(edit rng, id, edit hero, is_changing: is_changing, is_resizing: is_resizing)
   }
 }
 
@@ -409,4 +433,8 @@ test "every report of a small game matches a model that moves by single subpixel
 
 test "a game whose tiles and platforms change between ticks matches the model too" (seed: u32) {
   play_game(seed, is_changing: true)
+}
+
+test "a game that also sets heights matches the model" (seed: u32) {
+  play_game(seed, is_changing: true, is_resizing: true)
 }
