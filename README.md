@@ -13,7 +13,7 @@ To ship it, write `release` in place of `build`, which also proves the claims an
 
 [hosts/c/demo.c](hosts/c/demo.c) is a whole caller to start from. It plays a short level, and prints
 [each event and the hero's route](hosts/c/demo.expected). [hosts/c/changes.c](hosts/c/changes.c)
-makes a change of each kind to a level that's being played.
+makes a change of each kind to a level that's being played, and has its hero crouch.
 
 ## Calling it
 dist/c/platformer.h documents every type and function. These all begin with `platformer_World_`.
@@ -25,10 +25,11 @@ dist/c/platformer.h documents every type and function. These all begin with `pla
 | | `add_character` | add a box, with its speeds, its grace period and its memory for presses |
 | Each tick | `set_buttons` | say whether a character's left, right and jump are down |
 | | `tick` | move everything |
-| | `character` | read a position, a velocity, what it stands on, and the events `jumped`, `landed`, `hit_ceiling` and `crushed` |
+| | `character` | read a position, a velocity, what it stands on, the events `jumped`, `landed`, `hit_ceiling` and `crushed`, and a height |
 | | `platform` | read where a platform is |
 | Now and then | `set_velocity`, `place_character`, `remove_character` | make springs, doors and deaths |
 | | `set_velocity_x` | shove a character sideways, and leave its jump or launch as it is |
+| | `set_height` | make a character crouch, stand up or grow |
 | Changing the level | `replace_tiles` | give a column, a row, a width in tiles, and a rectangle's new tiles, row after row |
 | | `tile` | read the tile in a column and a row |
 | | `remove_platform` | take a platform out for good |
@@ -57,7 +58,19 @@ With 100 characters and 100 platforms on a map of a million tiles, a tick took a
 characters times platforms, and with the number of tiles that a move spans. Replacing tiles takes
 time for each new tile and each character, whatever the map's size. Removing a platform takes time
 for each character and each newer platform, and it costs later ticks nothing. Either also looks
-through the platforms for each character that loses its floor.
+through the platforms for each character that loses its floor. Setting a height takes time for each
+platform, and growing also for each tile that the new box spans.
+
+## Crouching and growing
+Call `set_height` between ticks, with a character's id and its new height, whether it's standing or
+in the air. The top of the box moves, so the report's `y` and `height` change at once. Its feet, x,
+width, footing, velocity, events, presses, grace period and launch stay as they were. It keeps that
+height until it's set again, even when it's placed, and its speeds and jumps are the same.
+
+The call refuses `unknown_character`. **It also refuses `no_room` if the head would leave the map, or
+go into or through a solid tile, a slope or a solid platform.** So to stand up after a crawl, ask
+before each tick until it works. Touching is allowed, one-way floors are never in the way, and nor
+is a platform that the character is already inside. There's always room to shrink.
 
 ## Changing the level
 Make changes between ticks. None moves a character, or alters its velocity, events, presses or

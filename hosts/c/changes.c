@@ -1,11 +1,12 @@
 // A small caller that changes its level between ticks. A block crumbles under a hero, who drops
 // onto a waiting lift. The lift is started, sent elsewhere and removed, and then a gate closes.
+// Last, the hero crouches to crawl under a beam.
 #include "platformer.h"
 
 #include <stdio.h>
 #include <stdlib.h>
 
-enum { TILE = 16, COLUMNS = 10, ROWS = 10 };
+enum { TILE = 16, COLUMNS = 10, ROWS = 10, STANDING = 14, CROUCHING = 8 };
 
 static const platformer_Tuning tuning = {
     .run_speed = 2,
@@ -58,6 +59,17 @@ static void close_gate(platformer_World *world, int64_t column) {
   printf("the gate is %s\n", foot.ok == platformer_Tile_solid ? "closed" : "still open");
 }
 
+// Nobody can stand up under a low roof, so a game tries that again later too.
+static void stand_up(platformer_World *world, int64_t hero) {
+  platformer_NothingOrProblem stood = platformer_World_set_height(world, hero, STANDING);
+  bool is_refused = stood.kind != platformer_NothingOrProblem_ok;
+  if (is_refused && stood.failed != platformer_Problem_no_room) refused(stood.failed);
+
+  platformer_ReportOrProblem report = platformer_World_character(world, hero);
+  if (report.kind != platformer_ReportOrProblem_ok) refused(report.failed);
+  printf("the hero is %s\n", report.ok.height == STANDING ? "standing" : "still crouching");
+}
+
 int main(void) {
   const platformer_Tile tiles[ROWS * COLUMNS] = {[5 * COLUMNS + 2] = platformer_Tile_solid};
   platformer_WorldOrProblem made =
@@ -69,7 +81,7 @@ int main(void) {
                                       {.x = 116, .y = 100, .ticks = 50}};
   int64_t lift = id_from(platformer_World_add_platform(&world, platformer_PlatformKind_solid, 32, 8,
                                                        (platformer_WaypointSlice){path, 2}));
-  int64_t hero = id_from(platformer_World_add_character(&world, 35, 66, 10, 14, &tuning));
+  int64_t hero = id_from(platformer_World_add_character(&world, 35, 66, 10, STANDING, &tuning));
 
   must(platformer_World_pause_platform(&world, lift));
   play(&world, hero, 10, "on the block");
@@ -93,6 +105,15 @@ int main(void) {
   must(platformer_World_set_buttons(&world, hero, &(platformer_Buttons){.right = true}));
   play(&world, hero, 7, "out of the gateway");
   close_gate(&world, 6);
+
+  const platformer_Waypoint beam = {.x = 125, .y = 144, .ticks = 1};
+  id_from(platformer_World_add_platform(&world, platformer_PlatformKind_solid, 16, 8,
+                                        (platformer_WaypointSlice){&beam, 1}));
+  must(platformer_World_set_height(&world, hero, CROUCHING));
+  play(&world, hero, 5, "under the beam");
+  stand_up(&world, hero);
+  play(&world, hero, 10, "past the beam");
+  stand_up(&world, hero);
 
   platformer_drop_World(&world);
 }

@@ -7,3 +7,7 @@ the lift is removed: the hero is at 99, 146, on tiles
 the gate is still open
 out of the gateway: the hero is at 113, 146, on tiles
 the gate is closed
+under the beam: the hero is at 123, 152, on tiles
+the hero is still crouching
+past the beam: the hero is at 143, 152, on tiles
+the hero is standing

@@ -141,6 +141,31 @@ static void test_bad_change_is_refused(void) {
   platformer_drop_World(&world);
 }
 
+static void test_heights_span_their_range(void) {
+  static platformer_World world;
+  static int64_t hero;
+  const platformer_Tile empty = platformer_Tile_empty;
+  platformer_WorldOrProblem made =
+      platformer_World_new((platformer_TileSlice){&empty, 1}, 1, platformer_max_number);
+  CHECK(made.kind == platformer_WorldOrProblem_ok);
+  world = made.ok;
+  hero = add_hero(&world, 0, platformer_max_number - HERO);
+
+  const int64_t heights[] = {1, platformer_max_number};
+  for (int at = 0; at < 2; at++) {
+    CHECK(platformer_World_set_height(&world, hero, heights[at]).kind ==
+          platformer_NothingOrProblem_ok);
+    platformer_Report report = play(&world, hero, (platformer_Buttons){0});
+    CHECK(report.height == heights[at] && report.y + report.height == platformer_max_number);
+  }
+
+  CHECK(platformer_TRY(NULL, platformer_World_set_height(&world, hero, 0)) != platformer_RETURNED);
+  CHECK(platformer_TRY(NULL, platformer_World_set_height(&world, hero,
+                                                         platformer_max_number + 1)) !=
+        platformer_RETURNED);
+  platformer_drop_World(&world);
+}
+
 int main(void) {
   test_thin_floor_holds_at_top_speed();
   test_late_jump_fires_once();
@@ -149,5 +174,6 @@ int main(void) {
   test_bad_shove_is_refused();
   test_bad_input_is_refused();
   test_bad_change_is_refused();
+  test_heights_span_their_range();
   puts("The C tests passed.");
 }
