@@ -8,6 +8,7 @@ import ./src/problem { Problem }
 import ./src/rect { Coordinate, Length, Rect }
 import ./src/roster { Roster }
 import ./src/scene { Deck, PlatformKind, Scene }
+import ./src/slipping { deck_holds, tiles_hold }
 import ./src/terrain { Patch, Terrain, clear_has_no_solid, is_good_map, patch_keeps_clear }
 import ./src/tile { Tile }
 
@@ -331,6 +332,8 @@ export fn World.place_character(edit self, id: Int, x: Coordinate, y: Coordinate
     @characters.get(id) is some(placed)
       and placed.box.left == x
       and placed.box.top == y
+      and (old self).state_of(id) is some(before)
+      and placed.box.has_size_of(before.box)
       and not placed.has_lost_floor
       and placed.has_true_footing(@terrain, decks_of(@platforms))
   }
@@ -366,6 +369,26 @@ export fn World.set_velocity_x(edit self, id: Int, x: Coordinate) fails Problem 
 // Sets a character's height by moving the top of its box, as for a crouch or a power-up. If its
 // head would go into anything solid, nothing changes. There's always room to shrink.
 export fn World.set_height(edit self, id: Int, height: Length) fails Problem {
+  claim @changed_only(id, old self) and @next_id == old @next_id
+  claim if (old self).state_of(id) is some(before) {
+    if before.has_room_for(height, @terrain, decks_of(@platforms)) {
+      succeeds and @state_of(id) is some(after) and after.is_resized(before, height)
+    } else {
+      fails :no_room and height > before.box.bottom - before.box.top
+    }
+  } else {
+    fails :unknown_character
+  }
+
+  claim if fails { self == old self }
+
+  // Nobody's head goes through a ceiling, however thin it is.
+  claim if (old self).state_of(id) is some(before) {
+    @state_of(id) is some(after)
+      and tiles_hold(@terrain, before.box, after.box)
+      and every deck in decks_of(@platforms) { deck_holds(deck, deck.box, before.box, after.box) }
+  }
+
   decks = decks_of(@platforms)
   edit character = @characters.get(id) else fail :unknown_character
   character.set_height(Scene { terrain: @terrain, decks }, height)

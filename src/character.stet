@@ -4,10 +4,10 @@ import ./carry { carry, fastest, is_unobstructed, platforms_hold }
 import ./jump { JumpTimer, JumpWindows }
 import ./platform { Move }
 import ./problem { Problem }
-import ./rect { Coordinate, Length, Rect, max_number }
+import ./rect { Area, Coordinate, Length, Rect, max_number }
 import ./scene { Deck, Scene }
 import ./slipping { deck_holds, scene_holds, tiles_hold }
-import ./terrain { Terrain }
+import ./terrain { Terrain, clear_has_no_solid, part_is_clear }
 import ./travel { travel }
 import ./walls { side_holds, tile_walls_hold, walls_hold }
 
@@ -346,12 +346,40 @@ pub fn Character.launch(edit self, velocity_x: Coordinate, velocity_y: Coordinat
   @launch_speed = max(-velocity_y, 0)
 }
 
+// Whether a box of this height on the same feet is clear of the tiles, and of each solid platform
+// that the character isn't already inside.
+pub spec fn Character.has_room_for(self, height: Int, terrain: Terrain, decks: [Deck]) -> Bool {
+  wanted = Area { ..@box.area(), top: @box.bottom - height }
+  terrain.is_clear(wanted)
+    and every deck in decks { deck.blocks(@box.area()) or not deck.blocks(wanted) }
+}
+
+// Whether this is `before` with nothing changed but the top of its box, which gives it this height.
+pub spec fn Character.is_resized(self, before: Character, height: Int) -> Bool {
+  self == Character { ..before, box: @box }
+    and @box.area() == Area { ..before.box.area(), top: before.box.bottom - height }
+}
+
 // A growing head is stopped by just what would stop a jump, so not by a platform that it's inside.
 pub fn Character.set_height(edit self, scene: Scene, height: Length) fails Problem {
   proved require scene.terrain.is_clear(@box.area())
+  claim if (old self).has_room_for(height, scene.terrain, scene.decks) {
+    succeeds and @is_resized(old self, height)
+  } else {
+    fails :no_room and self == old self and height > @box.bottom - @box.top
+  }
+
+  claim scene_holds(scene, old @box, @box) by { clear_has_no_solid(scene.terrain, @box.area()) }
 
   growth = height - @box.height()
-  if growth > 0 and scene.room(@box, :up, growth) < growth { fail :no_room }
+  spec wanted = Area { ..@box.area(), top: @box.bottom - height }
+  if growth > 0 {
+    room = scene.room(@box, :up, growth)
+    proof part_is_clear(scene.terrain, wanted, @box.path(:up, room + 1))
+    if room < growth { fail :no_room }
+  }
+
+  proof part_is_clear(scene.terrain, @box.area(), wanted)
   @box.top = @box.bottom - height
 }
 

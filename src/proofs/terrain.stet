@@ -123,3 +123,15 @@ pub proof fn patch_keeps_clear(before: Terrain, after: Terrain, patch: Patch, ar
     every column in 0..after.columns { not after.cell(column, row).hits(area) }
   }
 }
+
+pub proof fn part_is_clear(terrain: Terrain, whole: Area, inner: Area) {
+  spec is_inside = whole.left <= inner.left < inner.right <= whole.right
+    and whole.top <= inner.top < inner.bottom <= whole.bottom
+
+  claim if is_inside and terrain.is_clear(whole) { terrain.is_clear(inner) }
+
+  if is_inside and terrain.is_clear(whole) {
+    clear_has_no_solid(terrain, whole)
+    no_solid_is_clear(terrain, inner)
+  }
+}
