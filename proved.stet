@@ -117,7 +117,7 @@ fn change_level(edit world: World, change: Change) {
   } catch _ {}
 }
 
-pub type Call = launch(Coordinate, Coordinate) | shove(Coordinate) | change(Change)
+pub type Call = launch(Coordinate, Coordinate) | shove(Coordinate) | resize(Length) | change(Change)
 
 // What a game does to a character and its level before a tick.
 pub data Input { buttons: Buttons, calls: List<Call> = [] }
@@ -148,6 +148,7 @@ fn play(edit world: World, id: Int, input: Input) -> Report {
     match call {
       :launch(x, y) => world.set_velocity(id, x, y)
       :shove(x) => world.set_velocity_x(id, x)
+      :resize(height) => world.set_height(id, height) catch :no_room {}
       :change(change) => change_level(edit world, change)
     }
   }
