@@ -67,8 +67,8 @@ in the air. The top of the box moves, so the report's `y` and `height` change at
 width, footing, velocity, events, presses, grace period and launch stay as they were. It keeps that
 height until it's set again, even when it's placed, and its speeds and jumps are the same.
 
-The call refuses `unknown_character`. **It also refuses `no_room` if the head would leave the map, or
-go into or through a solid tile, a slope or a solid platform.** So to stand up after a crawl, ask
+The call refuses `unknown_character`. **It also refuses `no_room` if the head would leave the map,
+or go into or through a solid tile, a slope or a solid platform.** So to stand up after a crawl, ask
 before each tick until it works. Touching is allowed, one-way floors are never in the way, and nor
 is a platform that the character is already inside. There's always room to shrink.
 
@@ -123,8 +123,8 @@ These hold for the calls that C makes, in any level and at any speed.
   one doesn't. A jump fires in just those ticks that are soon enough after both a press and a tick
   on the ground, neither of which an earlier jump has used. It leaves the character rising at full
   speed, unless `hit_ceiling` is reported. These laws ([proved.stet](proved.stet)) cover any run of
-  ticks, each after a `set_buttons` and any number of launches, shoves and changes to the level.
-  What `place_character` does to a press or to a lost floor's jump is only tested.
+  ticks, each after a `set_buttons` and any number of launches, shoves, new heights and changes to
+  the level. What `place_character` does to a press or to a lost floor's jump is only tested.
 - **Losing a floor never costs the player a jump, or gives two.** In those laws, a tick is on the
   ground if the report before it said so, whatever the game has changed since.
 - **No change to the level moves a character,** or alters its velocity, events, presses or launch.
@@ -155,6 +155,11 @@ These hold for the calls that C makes, in any level and at any speed.
   some platform's move spans. That a crush left it no way out is only tested.
 - **A sideways shove changes only that character's speed across,** and is refused just for an
   unknown id.
+- **Setting a height changes only the top of that character's box,** to give just that height, and
+  takes no head through a ceiling of tiles or a solid platform. It's refused just for an unknown id,
+  or if the new box would be outside the map, in a solid part of a tile, or in a solid platform that
+  the character isn't already inside. A refusal changes nothing, and there's always room for the
+  same height or less. Ticks and `place_character` keep the height.
 - **A call about one character changes no other,** and no platform. Adding a platform changes no
   character.
 - **A straight sweep stops exactly at the first tile in its way,** a report gives the character's
@@ -170,8 +175,9 @@ helpers as assumed to return, which they do unless a number overflows 64 bits.
 - **Speeds, short hops, `hit_ceiling`, and just where a move ends.** Every report of small random
   games is compared with a model that moves one subpixel at a time
   ([tests/small_games.tests](tests/small_games.tests)). The model divides a diagonal into slices as
-  the library does, and takes the first leg from the library. Half of those games change tiles and
-  platforms between ticks. Other random games try the largest maps and speeds.
+  the library does, and takes the first leg from the library. Most of those games change tiles and
+  platforms between ticks, and some of those set heights. Other random games try the largest maps
+  and speeds.
 - **That a diagonal move meets what's on its line.** Random throws at a tile or a platform are
   judged by plain geometry ([tests/throws.tests](tests/throws.tests)).
 - **How far platforms push, and that a crush is real.** Random jams on slopes are checked against a
