@@ -379,6 +379,7 @@ pub fn Character.set_height(edit self, scene: Scene, height: Length) fails Probl
     if room < growth { fail :no_room }
   }
 
+  // A shorter box is part of the old one, so shrinking needs no look at the tiles.
   proof part_is_clear(scene.terrain, @box.area(), wanted)
   @box.top = @box.bottom - height
 }

@@ -118,10 +118,6 @@ pub proof fn patch_keeps_clear(before: Terrain, after: Terrain, patch: Patch, ar
     and before.is_clear(area)
     and not before.buries(patch, area)
   claim after.is_clear(area)
-
-  prove every row in 0..after.rows {
-    every column in 0..after.columns { not after.cell(column, row).hits(area) }
-  }
 }
 
 pub proof fn part_is_clear(terrain: Terrain, whole: Area, inner: Area) {
@@ -130,6 +126,7 @@ pub proof fn part_is_clear(terrain: Terrain, whole: Area, inner: Area) {
 
   claim if is_inside and terrain.is_clear(whole) { terrain.is_clear(inner) }
 
+  // No subpixel of the whole is solid, and those of the part are among them.
   if is_inside and terrain.is_clear(whole) {
     clear_has_no_solid(terrain, whole)
     no_solid_is_clear(terrain, inner)
