@@ -98,7 +98,15 @@ launch.
   off a rider that's carried into it, and a moving one pushes a character and can crush it.
 
 ## What's proved
-These hold for the calls that C makes, in any level and at any speed.
+The rules below hold for the calls that C makes, in any level and at any speed. None of them covers
+these two things, which are only tested:
+
+- That a character runs, rises and falls as far as its speed says, and stops just at what's in its
+  way.
+- That a platform has the kind, size and route that the game gave, on adding or redirecting it.
+
+Some rules speak of a tick's two legs. In the first, the platforms move, and carry and push a
+character. In the second, the character makes its own move, among the platforms where they ended.
 
 - **No subpixel of a character is ever inside a solid tile or a slope,** or outside the map, after
   any call, even when it's crushed. That's judged by the array of tiles that the game gave, as it
@@ -107,18 +115,22 @@ These hold for the calls that C makes, in any level and at any speed.
 - **Tiles change only as the game asked.** `replace_tiles` puts just those tiles in just that
   rectangle, or else gives the first refusal that applies and changes nothing. No other call changes
   a tile, and `tile` reads what's there.
-- **A tick takes nobody through a floor or a ceiling.** A floor is any level run of tiles, down to a
-  lone one-way tile or one subpixel of a slope, or the top of any platform. A tick has two legs: the
-  platforms carry and push a character, and then it makes its own move. If it's over a floor when a
-  leg starts, and in line with that floor when the leg ends, it's still over it. The one exception
-  is that platforms may pass through it in the first leg of a tick that reports `crushed`.
-  - A move that starts or ends beside a floor isn't covered, since it may fairly go round the edge.
-    That such a move meets the floors on its way, as on a long slope, is only tested.
-- **A tick takes nobody through a wall that's too tall to clear,** whether it's of tiles or is a
-  solid platform, with the same exception. Too tall means that it would still be in the way if the
-  character rose or sank by its greatest speeds across and vertically put together, or in the first
-  leg by the fastest platform's speed across. So at top speed this only covers walls of the map's
-  full height. Lower walls are only tested.
+- **Neither leg of a tick takes anybody through a floor or a ceiling.** A character that's over a
+  floor when a leg starts, and in line with it when the leg ends, is still over it. The same goes
+  for one under a ceiling. A floor is any level run of tiles, down to a lone one-way tile or one
+  subpixel of a slope, or the top of any platform. The one exception is that platforms may pass
+  through a character in the first leg of a tick that reports `crushed`.
+  - A leg that starts or ends beside a floor isn't covered, since it may fairly go round the edge.
+    That it meets the floors on its way, as on a long slope, is only tested.
+  - So a whole tick isn't covered if a platform moves out from under a character, which then catches
+    up. **A character in the air that keeps pace with a fast platform can go right through it**
+    ([REVIEWS.md](REVIEWS.md), bug 1).
+- **Neither leg takes anybody through a wall that's too tall to clear,** whether it's of tiles or is
+  a solid platform, with the same exception. Too tall means that it would still be in the way if the
+  character rose or sank by a margin. In the first leg, that's the speed across of the level's
+  fastest platform. In the second, it's the character's greatest speeds across and vertically put
+  together. So at top speed this only covers walls of the map's full height. Lower walls are only
+  tested.
 - **A jump pressed within the grace period after leaving a ledge fires exactly once,** and a later
   one doesn't. A jump fires in just those ticks that are soon enough after both a press and a tick
   on the ground, neither of which an earlier jump has used. It leaves the character rising at full
@@ -139,17 +151,19 @@ These hold for the calls that C makes, in any level and at any speed.
 - **`footing` is true** after a tick, and after a character is added or placed. What it names is
   right under the feet, and it's `air` just if nothing is or the character is rising. Which of two
   floors it names then is only tested.
-- **`landed` is reported whenever a character comes to stand,** and never unless it was in the air
-  or jumped. One that slides off again in the same tick also counts as on the ground for a jump,
-  and that it really touched a floor is only tested.
+- **`landed` is reported whenever a character comes to stand,** if it began that tick in the air or
+  jumped in it. It's never reported otherwise, so a fall from a ledge that begins and ends in one
+  tick has no landing ([REVIEWS.md](REVIEWS.md), bug 2). A character that lands and slides off in
+  one tick counts as on the ground for a jump. That it really touched a floor is only tested.
 - **A platform moves only in ticks,** and not while it's paused. Pausing and resuming keep its place
-  on its path, and redirecting leaves it paused or not. Removing one leaves the others as they were,
-  with their ids and their order. The route that a redirected platform takes is only tested.
+  on its path, and redirecting neither pauses nor resumes it. Removing one leaves the others as they
+  were, with their ids and their order.
 - **An idle, unobstructed rider moves exactly as far as its platform** in a tick, stays on it and
   isn't crushed. That includes a platform that's paused or redirected, or that was just added under
   a character in the air.
   Idle means no button down, no remembered press, and no speed sideways or upward.
-  Unobstructed means that no tile or other platform comes into the rectangle that its move spans.
+  Unobstructed means that the rectangle that its move spans has no tile in it, and doesn't overlap
+  the one that another platform's move spans.
   Riders in closer quarters, as in a cage of platforms, are only tested.
 - **A character that isn't riding is neither pushed nor crushed** unless it's in the rectangle that
   some platform's move spans. That a crush left it no way out is only tested.
@@ -162,8 +176,8 @@ These hold for the calls that C makes, in any level and at any speed.
   same height or less. Ticks and `place_character` keep the height.
 - **A call about one character changes no other,** and no platform. Adding a platform changes no
   character.
-- **A straight sweep stops exactly at the first tile in its way,** a report gives the character's
-  real state, and no id is given twice.
+- **A report gives the character's real state.**
+- **No id is given twice** to characters, or twice to platforms.
 
 The proofs are about calls that return. They don't show that a call ends or can't abort: overflow
 and indexes that the compiler can't rule out are checked at run time. `stet prove` lists a few
