@@ -72,3 +72,73 @@ README.md or NOTES.md names each of these, or the gap that allows it. Each could
 - **A tick's time grows with the square of the platforms that one move crosses,** which README.md
   doesn't say. A run over 1,000 in one tick took 0.15 s, over 4,000 took 2.5 s, and over 16,000 took
   41 s. It takes a speed that few games would use.
+
+## 2027-01-07, a second review, at be7adbd
+Two more bugs were found, numbered on from those above. Everything was run through the C library,
+and the cases have the same hero and defaults as above.
+
+What was tried:
+- 14 million ticks of random games on hills, each played with blocks of tiles and again with still
+  platforms in their place. With nothing moving they always agreed. With moving platforms, 726 of
+  100,000 games differed, each in a tick that began on a platform: bug 3, or a rider that's carried
+  up a slope or a step, and stopped early by a platform at the top.
+- 75 million ticks at ordinary speeds, each judged whole by plain geometry. That found bug 1 again
+  at a platform's very edge, and the crush that's listed first for the owner below.
+- The C interface, which was sound: bad kinds, tunings and ids, null slices, `platformer_TRY` under
+  valgrind, four levels on four threads, and the demo on a release build.
+- The time of the calls that change a level or a character, on a map of 64 million tiles and after
+  3 million additions, removals or redirections. None slowed down or kept memory.
+
+### Bug 3: a hero that's pushed from a platform onto a downhill slope leaves the ground
+**Input.** In a map 20 wide and 15 high, put `slope_down` at (4, 5), (5, 6) and so on to (13, 14).
+Add a still solid platform at (32, 80), which is a bridge that's level with the top of that hill.
+Add a solid pusher of 8 by 240 with the path (55, 0, 30), (295, 0, 30), so it moves 8 a tick. Add
+the hero on the bridge at (63, 56), and tick.
+
+**Right answer.** It's at (71, 63) on tiles, and stays on the ground to the foot of the hill. That's
+what it does if the bridge is solid tiles at (2, 5) and (3, 5). Rule 6 in NOTES.md keeps a runner on
+the ground down slopes, and holding right makes no difference to the bug.
+
+**What it did.** The hero is at (71, 57) in the air, and flies over the whole hill.
+- **It loses its jump.** With right held, and jump from tick 6, it hasn't jumped by tick 22. From
+  the bridge of tiles it jumps in tick 6.
+- **In a tunnel it's crushed.** Add a roof of solid tiles at (4, 1), (5, 2) and so on to (13, 10).
+  It's crushed against that in tick 3, at (86, 62). From the bridge of tiles it comes to no harm.
+- A pusher of 6 a tick does both too. At 4, the hero is in the air for six ticks and then reports
+  `landed`. At 2 with right held, it's three ticks.
+
+### Bug 4: a solid platform that's added overlapping a hero can go through it with no crush
+**Input.** In a map of 10 by 10 with a solid tile at (2, 5), add the hero on that tile at (35, 56).
+Then add a solid platform with the path (24, 49, 3), (24, 145, 3), as for a falling block that
+appears one subpixel into the hero's head, and tick.
+
+**Right answer.** `crushed`, as when the block starts one subpixel higher. Rule 2 in NOTES.md only
+lets a solid platform pass through a character if the game is told of a crush.
+
+**What it did.** The platform is accepted, and is at y 81 after the tick, below the hero's feet. It
+has gone through the hero from head to foot, and neither that tick nor the next has an event.
+
+- It happens sideways too. In a map 20 wide and 10 high, with the hero at (35, 136), add a solid
+  platform of 4 by 4 with the path (32, 144, 10), (192, 144, 10). It comes out at x 48, past the
+  hero, with no push and no crush. From x 31 it pushes the hero along.
+
+### Bug 1 also applies to walls
+A hero that keeps pace with a lift goes through its side. In a map 30 wide and 60 high, add a solid
+platform of 8 by 32 with the path (100, 700, 10), (100, 60, 10). Add the hero at (89, 704), call
+`set_velocity(42, -65)` and tick. It's level with the lift all through the tick, and should stop at
+x 90. It ends at (129, 640), on the far side, with no event.
+
+### For the owner to decide
+README.md or NOTES.md names each of these, or the gap that allows it. Each could hurt a player.
+- **A hero is crushed although its own move would have cleared the platform,** since platforms move
+  first. In a map of 10 by 10 with a wall in column 5, take a solid platform with the path
+  (37, 50, 20), (77, 50, 20), and a hero at (70, 57) with `set_velocity(0, 6)`. Moving together
+  they'd never touch, but the tick reports `crushed`, with the hero 5 below the platform.
+- **A hero that survives a crush can walk through a gate.** In a map of 10 by 10, put a solid tile
+  at (1, 9) and the hero at (32, 136). A solid gate of 32 by 160 goes from (76, 0) to stop at
+  (41, 0), one subpixel into the hero. With right held, the hero comes out on the far side. It's
+  reported crushed on the way, so this matters if a crush only costs health.
+- **`platformer_TRY` with a heap saves the game, but loses the level.** After `set_height` with 0,
+  the next calls on that heap gave `platformer_HEAP_LOST`. With NULL for the heap the level played
+  on, though platformer_rt.h doesn't promise that. README.md offers `platformer_TRY` with no word
+  of this.
