@@ -1,10 +1,7 @@
 # Notes
 
 ## Open questions
-- **What if a character has no room to grow?** The ticket on crouching only refuses an unknown id,
-  but standing up under a low roof would break rule 1 or 2. So `set_height` refuses `no_room` if the
-  head would leave the map, or go into or through a solid tile, a slope or a solid platform. It
-  doesn't grow part of the way, or later by itself: the game asks again.
+None.
 
 ## Rules that must always hold
 1. A character is never inside a solid tile or a slope, at any speed, judged by the map as the game
@@ -26,6 +23,8 @@
 13. Setting a height never moves a character's feet, or alters its footing, velocity, events,
     presses, grace period or launch.
 14. Setting a height changes no other character, no platform and no tile.
+15. Growing with no headroom is refused with `no_room`, and never happens partly or later by itself.
+    One-way floors aren't in the way, and nor is a platform that the character is already inside.
 
 ## Other rules
 - Outside the map is solid on all four sides, so nobody can leave. For a bottomless pit, add rows
