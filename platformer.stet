@@ -423,6 +423,11 @@ export fn World.tick(edit self) {
       and after.passed_nothing(before, @terrain, (old self).next_moves())
   }
 
+  // A solid platform that's inside a character crushes it.
+  claim every id, before in old @characters {
+    @characters.get(id) is some(after) and after.reports_overlap(before, (old self).next_moves())
+  }
+
   // Jumps fire when the timer says, and every landing is reported.
   claim every id, before in old @characters {
     @characters.get(id) is some(after)

@@ -159,6 +159,12 @@ pub spec fn Character.reports_landing(self, before: Character) -> Bool {
   if @events.landed { was_off and @velocity_y == 0 } else { not was_off or @footing is :air }
 }
 
+// Whether it's said to be crushed if the tick began with a solid platform inside it. No side of
+// such a platform holds it, so this is all that keeps one from passing through unnoticed.
+pub spec fn Character.reports_overlap(self, before: Character, moves: [Move]) -> Bool {
+  @events.crushed or every move in moves { not move.deck.blocks(before.box.area()) }
+}
+
 // Whether a tick that turned `before` into this took it through no floor, ceiling or wall, unless
 // that was a platform and it's said to be crushed. A tick has two legs, in which it's carried and
 // then moves itself. They're judged apart, since it may be pushed off a ledge and run back under.
@@ -271,6 +277,7 @@ pub fn Character.tick(edit self, scene: Scene, moves: [Move]) {
   claim @rode_along(old self, scene.terrain, moves)
   claim @obeyed_timer(old self) and @reports_landing(old self) and @kept_launch(old self)
   claim @passed_nothing(old self, scene.terrain, moves)
+  claim @reports_overlap(old self, moves)
 
   carried = carry(scene.terrain, moves, @box, @ride(moves))
   @box = carried.box
