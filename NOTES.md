@@ -58,8 +58,9 @@ None.
 - A crush is only reported, and the rest is left to the game. The character stays out of the tiles,
   and the platform moves through it.
 - A one-way platform can crush, when it lifts a rider into a ceiling.
-- `crushed` is reported again in each tick that leaves a solid platform inside the character. That
-  platform doesn't hold the character, which can walk, fall or crouch out of it, or grow in it.
+- `crushed` is reported in every tick that begins with a solid platform inside the character, even
+  one that was just added there. That platform doesn't hold the character, which can walk, fall or
+  crouch out of it, or grow in it.
 - Room to grow is judged by where the platforms are now. One that arrives in the next tick pushes or
   crushes as usual.
 - A slope or a step can take a pushed character out of a platform's way, which is no crush, or into

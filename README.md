@@ -131,6 +131,8 @@ character. In the second, the character makes its own move, among the platforms 
   fastest platform. In the second, it's the character's greatest speeds across and vertically put
   together. So at top speed this only covers walls of the map's full height. Lower walls are only
   tested.
+- **Every tick that begins with a solid platform inside a character reports `crushed`,** however the
+  platform got there.
 - **A jump pressed within the grace period after leaving a ledge fires exactly once,** and a later
   one doesn't. A jump fires in just those ticks that are soon enough after both a press and a tick
   on the ground, neither of which an earlier jump has used. It leaves the character rising at full

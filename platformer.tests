@@ -133,8 +133,9 @@ test "a press crushes just when the gap is too small, against tiles or a platfor
 
   hero = world.add_hero(3, 16)
   for _ in 0..8 {
+    was_inside = world.platform(0).bottom > 16
     report = world.after_tick(hero)
-    expect report.y == 16 and report.events.crushed == (world.platform(0).bottom > 16)
+    expect report.y == 16 and report.events.crushed == (was_inside or world.platform(0).bottom > 16)
   }
 }
 
@@ -179,11 +180,11 @@ test "a tight cage of platforms carries a hero unharmed" {
   }
 }
 
-test "a crush is reported until the platform has left the hero" {
+test "a crush is reported up to the tick in which the platform leaves the hero" {
   var world = drawn(["."])
   world.add_shuttle(:solid, Rect.at(0, 5, 10, 1), 0, 2)
   hero = world.add_hero(3, 6)
-  for is_crushed in [true, true, false] {
+  for is_crushed in [true, true, true, false] {
     expect world.after_tick(hero).events.crushed == is_crushed
   }
 }

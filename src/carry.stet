@@ -46,7 +46,8 @@ pub spec fn fastest(moves: [Move]) -> Int {
 }
 
 // Carries the box on `ride`, which is the move of the platform that it's standing on, and pushes it
-// out of the way of all `moves`. It's crushed if it can't get out of the way.
+// out of the way of all `moves`. It's crushed if it can't get out of the way, or if it starts
+// inside a solid platform.
 pub fn carry(terrain: Terrain, moves: [Move], start: Rect, ride: Move?) -> Carried {
   proved require terrain.is_clear(start.area())
   proved require if ride is some(own) { moves.has(own) }
@@ -65,10 +66,14 @@ pub fn carry(terrain: Terrain, moves: [Move], start: Rect, ride: Move?) -> Carri
   claim tiles_hold(terrain, start, result.box)
   claim tile_walls_hold(terrain, start, result.box, fastest(moves))
   claim result.is_crushed or platforms_hold(moves, start, result.box)
+  claim result.is_crushed or every move in moves { not move.deck.blocks(start.area()) }
 
   across = carry_across(terrain, moves, start, ride)
   end = carry_up_or_down(terrain, moves, across.box, ride)
-  is_inside = moves.any(move => move.deck.kind is :solid and move.end().box.overlaps(end.box))
+  is_inside = moves.any(move => {
+    move.deck.kind is :solid and (move.deck.box.overlaps(start) or move.end().box.overlaps(end.box))
+  })
+
   prove if is_inside and end.box == start { not all_avoid(moves, start) }
   Carried { box: end.box, is_crushed: across.is_crushed or end.is_crushed or is_inside }
 }

@@ -46,7 +46,7 @@ pub data Events {
   landed: Bool = false,
   // It was rising, and its head was stopped.
   hit_ceiling: Bool = false,
-  // A platform pushed it where it couldn't go, or it's still inside a solid platform.
+  // A platform pushed it where it couldn't go, or the tick began with a solid one inside it.
   crushed: Bool = false,
 }
 

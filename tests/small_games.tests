@@ -124,7 +124,9 @@ fn Hero.be_carried(edit self, level: Model, moves: [Move]) -> Bool {
   ride: Move? = if footing is :platform(id) { moves[id] } else { none }
   carried = carry(level.terrain(), moves, @box, ride)
   expect not level.has_floor_between(@box, carried.box)
-  if carried.is_crushed {
+  if before.met_by(@box) != before {
+    expect carried.is_crushed
+  } else if carried.is_crushed {
     expect moves.any(move => reaches(move, @box, carried.box))
   } else {
     expect not moves.any(move => has_crossed(move.deck, @box, move.end().box, carried.box))
