@@ -1,5 +1,6 @@
 // Builds levels with tiles of 16, and plays them with a hero that's 10 by 24.
 
+import random
 import /platformer { Report, World }
 import /src/character { Buttons, Tuning }
 import /src/jump { JumpWindows }
@@ -57,3 +58,6 @@ pub fn Level.play(edit self, ticks: Int, buttons: Buttons = Buttons {}) -> List<
 
   reports
 }
+
+// Returns a number from `-limit` to `limit`.
+pub fn signed(edit rng: random.Rng, limit: Int) -> Int { rng.below(2 * limit + 1) - limit }

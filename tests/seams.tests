@@ -1,8 +1,12 @@
 // Riders that are scraped or pushed along a platform that's built of several pieces.
 
+import random
+import /platformer { Report }
 import /src/character { Events, Footing }
+import /src/rect { Rect }
+import /src/scene { PlatformKind }
 import /src/tile { Tile }
-import ./levels { Level }
+import ./levels { Level, signed }
 
 test "a rider that a wall scrapes over the seam of a sinking lift stays on it" {
   var level = Level(10, 10, List.filled_by(10, row => (5, row, Tile.solid)))
@@ -12,5 +16,70 @@ test "a rider that a wall scrapes over the seam of a sinking lift stays on it" {
   for at, report in level.play(20) {
     expect (report.x, report.y) == (70, 29 + 3 * at) and report.events == Events {}
     expect report.footing == Footing.platform(if at < 8 { 1 } else { 0 })
+  }
+}
+
+const ticks = 6
+
+fn add_mover(edit level: Level, box: Rect, dx: Int, dy: Int, kind: PlatformKind) {
+  stops = [(box.left, box.top, ticks), (box.left + dx * ticks, box.top + dy * ticks, ticks)]
+  level.add_slab(stops, kind, box.width(), box.height())
+}
+
+// Cuts a box into upright strips, which come in any order.
+fn random_pieces(edit rng: random.Rng, whole: Rect) -> List<Rect> {
+  var pieces = List<Rect>(), left = whole.left
+  while left < whole.right {
+    right = min(left + 1 + rng.below(40), whole.right)
+    pieces.push(Rect { ..whole, left, right })
+    left = right
+  }
+
+  rng.shuffle(edit pieces)
+  pieces
+}
+
+// The id of the first platform that's added to a pen.
+const lift_id = 3
+
+// Returns a level that has x from 562 to 580 between two walls of tiles, or two tall platforms that
+// move together. It also has a one-way shelf, which mustn't take a rider off a rising lift.
+fn random_pen(edit rng: random.Rng, speed: Int, shelf_y: Int) -> Level {
+  has_walls = rng.below(2) == 0
+  columns: List<Int> = if has_walls { [34, 37] } else { [] }
+  walls = columns.flat_map(column => List.filled_by(70, row => (column, row, Tile.solid)))
+  var level = Level(75, 70, walls)
+  (push, y) = (signed(edit rng, speed), if has_walls { -2000 } else { 0 })
+  for x in [560, 580] {
+    add_mover(edit level, Rect.at(x, y, 2, 1120), push, 0, :solid)
+  }
+
+  add_mover(edit level, Rect.at(0, shelf_y, 1200, 1), 0, 0, :one_way)
+  level
+}
+
+test "a lift carries a rider in the same way, however it's cut into pieces" (seed: u32) {
+  var rng = random.new(seed)
+  for _ in 0..30 {
+    speed = [3, 12, 80][rng.below(3)]
+    (dx, dy) = (signed(edit rng, speed), signed(edit rng, speed))
+    lift = Rect.at(550 - rng.below(150), 540, 200, 8)
+
+    shelf_y = lift.top - max(dy.abs(), 1) * (1 + rng.below(ticks))
+    var whole = random_pen(edit rng, speed, shelf_y)
+    var cut = copy whole
+    add_mover(edit whole, lift, dx, dy, PlatformKind.all[rng.below(2)])
+    for piece in random_pieces(edit rng, lift) {
+      add_mover(edit cut, piece, dx, dy, PlatformKind.all[rng.below(2)])
+    }
+
+    whole.add_hero(566, lift.top - 24)
+    cut.add_hero(566, lift.top - 24)
+    for _ in 0..ticks {
+      (wanted, report) = (whole.play(1)[0], cut.play(1)[0])
+      expect Report { ..report, footing: wanted.footing } == wanted
+      if wanted.footing != :platform(lift_id) { break }
+      expect report.footing is :platform(id) and id >= lift_id
+    }
   }
 }
