@@ -25,6 +25,8 @@ None.
 14. Setting a height changes no other character, no platform and no tile.
 15. Growing with no headroom is refused with `no_room`, and never happens partly or later by itself.
     One-way floors aren't in the way, and nor is a platform that the character is already inside.
+16. Platforms that are side by side, level and moving together carry a rider as one wide platform
+    would. Its footing names the new piece once it has left the old one.
 
 ## Other rules
 - Outside the map is solid on all four sides, so nobody can leave. For a bottomless pit, add rows
@@ -55,6 +57,8 @@ None.
   with `set_velocity_x`, or with `set_velocity`, after which the jump can't be cut short.
 - A wall scrapes a rider off its platform, and a floor catches the rider of a sinking one. Neither
   is a crush.
+- A rider that's scraped or pushed onto another platform sinks with it if their tops stay level
+  through the tick, and no gap between them is as wide as the rider. Otherwise it falls by itself.
 - A crush is only reported, and the rest is left to the game. The character stays out of the tiles,
   and the platform moves through it.
 - A one-way platform can crush, when it lifts a rider into a ceiling.

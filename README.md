@@ -188,6 +188,8 @@ helpers as assumed to return, which they do unless a number overflows 64 bits.
 ## What's only tested
 - **Staying on the ground over slopes and seams.** A runner is sent over random hills, with tiles of
   one to ten million subpixels ([tests/hills.tests](tests/hills.tests)).
+- **That pieces carry a rider as one wide platform does.** Random lifts are played whole and cut up,
+  with a rider that's scraped or pushed along them ([tests/seams.tests](tests/seams.tests)).
 - **Speeds, short hops, `hit_ceiling`, and just where a move ends.** Every report of small random
   games is compared with a model that moves one subpixel at a time
   ([tests/small_games.tests](tests/small_games.tests)). The model divides a diagonal into slices as

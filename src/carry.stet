@@ -2,7 +2,7 @@
 // up or down, so platforms that travel together never squeeze what's between them.
 
 import ./platform { Move }
-import ./rect { Area, Rect }
+import ./rect { Area, Rect, is_bridged }
 import ./scene { Deck, Scene }
 import ./slipping { deck_holds, tiles_hold }
 import ./terrain { Terrain }
@@ -69,13 +69,27 @@ pub fn carry(terrain: Terrain, moves: [Move], start: Rect, ride: Move?) -> Carri
   claim result.is_crushed or every move in moves { not move.deck.blocks(start.area()) }
 
   across = carry_across(terrain, moves, start, ride)
-  end = carry_up_or_down(terrain, moves, across.box, ride)
+  end = carry_up_or_down(terrain, moves, across.box, ride_at(moves, ride, start, across.box))
   is_inside = moves.any(move => {
     move.deck.kind is :solid and (move.deck.box.overlaps(start) or move.end().box.overlaps(end.box))
   })
 
   prove if is_inside and end.box == start { not all_avoid(moves, start) }
   Carried { box: end.box, is_crushed: across.is_crushed or end.is_crushed or is_inside }
+}
+
+// Returns the platform that a rider is on once all have moved across, and it has gone from `start`
+// to `box`. That may be another piece of the same floor, or none if it was scraped or pushed off.
+fn ride_at(moves: [Move], ride: Move?, start: Rect, box: Rect) -> Move? {
+  own = try ride
+  if own.corner().box.shares_columns(box) { return own }
+
+  pieces = moves.filter(move => move.stays_level_with(own) and move.deck.box.top >= box.bottom)
+  if not is_bridged(pieces.map(move => move.corner().box), start.shifted(own.dx, 0), box) {
+    return none
+  }
+
+  pieces.first_where(move => move.corner().box.shares_columns(box))
 }
 
 // The shifts along one axis that keep a box out of the platforms' way.

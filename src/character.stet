@@ -281,12 +281,12 @@ pub fn Character.tick(edit self, scene: Scene, moves: [Move]) {
 
   carried = carry(scene.terrain, moves, @box, @ride(moves))
   @box = carried.box
-  @act(scene)
+  @act(scene, moves)
   @events.crushed = carried.is_crushed
 }
 
 // Runs, jumps and falls.
-fn Character.act(edit self, scene: Scene) {
+fn Character.act(edit self, scene: Scene, moves: [Move]) {
   proved require scene.terrain.is_clear(@box.area())
   claim @box.has_size_of(old @box)
   claim scene.terrain.is_clear(@box.area()) and @has_true_footing(scene.terrain, scene.decks)
@@ -322,7 +322,8 @@ fn Character.act(edit self, scene: Scene) {
   if trip.hit_ceiling { (@velocity_y, @launch_speed) = (0, 0) }
 
   was_airborne = @footing is :air or jumped
-  @footing = if @velocity_y < 0 { :air } else { find_footing(scene, @box, @footing) }
+  previous = across_seam(scene, moves, @box, @footing)
+  @footing = if @velocity_y < 0 { :air } else { find_footing(scene, @box, previous) }
   touched_floor = trip.hit_floor or @footing is not :air or (was_airborne and trip.slid_on_floor)
   if touched_floor { @velocity_y = 0 }
   @events = Events { jumped, landed: was_airborne and touched_floor, hit_ceiling: trip.hit_ceiling }
@@ -414,6 +415,19 @@ pub fn Character.place(edit self, scene: Scene, x: Coordinate, y: Coordinate) fa
 
   fresh = Character.new(scene, @box.shifted(x - @box.left, y - @box.top), @tuning)
   self = Character { ..fresh, buttons: @buttons, timer: JumpTimer { was_held: @timer.was_held } }
+}
+
+// Pieces that are level and move together are one platform. So if the box has left the one that it
+// was on, this returns the oldest such piece under its feet, and otherwise `footing` as it is.
+fn across_seam(scene: Scene, moves: [Move], box: Rect, footing: Support) -> Support {
+  :platform(own) = footing else return footing
+  if scene.decks[own].supports(box) { return footing }
+
+  next = moves.find_where(move => {
+    move.stays_level_with(moves[own]) and move.dx == moves[own].dx and move.end().supports(box)
+  })
+
+  if next is some(at) { :platform(at) } else { footing }
 }
 
 // A character keeps its footing for as long as that holds it up, so a platform that passes by can't

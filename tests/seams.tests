@@ -83,3 +83,13 @@ test "a lift carries a rider in the same way, however it's cut into pieces" (see
     }
   }
 }
+
+test "a rider isn't taken over a gap that it would fall into, or by a piece that sinks faster" {
+  (gap, dy, y) = each((9, 3, 79), (10, 3, 77), (0, 5, 77))
+  var level = Level(20, 10, List.filled_by(10, row => (5, row, Tile.solid)))
+  add_mover(edit level, Rect.at(70, 100, 32, 8), 30, 3, :solid)
+  add_mover(edit level, Rect.at(38 - gap, 100, 32, 8), 30, dy, :solid)
+  level.add_hero(70, 76)
+  report = level.play(1)[0]
+  expect (report.x, report.y) == (70, y) and (report.footing is :air) == (y == 77)
+}

@@ -45,8 +45,9 @@ fn Hero.report(self) -> Report {
   }
 }
 
-// It stays on what it was on. Otherwise the oldest platform wins, and the tiles come last.
-fn footing_of(level: Model, box: Rect, previous: Footing) -> Footing {
+// It stays on what it was on, or on a piece that has moved with that. Otherwise the oldest platform
+// wins, and the tiles come last.
+fn footing_of(level: Model, box: Rect, previous: Footing, moves: [Move] = []) -> Footing {
   var under = List<Footing>()
   for id, deck in level.decks {
     if deck.box.top == box.bottom
@@ -56,7 +57,18 @@ fn footing_of(level: Model, box: Rect, previous: Footing) -> Footing {
   }
 
   if Model { ..level, decks: [] }.is_standing(box) { under.push(:tiles) }
-  if under.has(previous) { previous } else { under.first() else :air }
+  if under.has(previous) { return previous }
+  if previous is :platform(own)
+      and moves.get(own) is some(ride)
+      and ride.end().box.top == box.bottom {
+    for id, move in moves {
+      if under.has(:platform(id)) and (move.dx, move.dy) == (ride.dx, ride.dy) {
+        return :platform(id)
+      }
+    }
+  }
+
+  under.first() else :air
 }
 
 fn Hero.jumps(edit self, tick: Int, is_held: Bool) -> Bool {
@@ -136,7 +148,7 @@ fn Hero.be_carried(edit self, level: Model, moves: [Move]) -> Bool {
   carried.is_crushed
 }
 
-fn Hero.act(edit self, level: Model, tick: Int, buttons: Buttons) {
+fn Hero.act(edit self, level: Model, moves: [Move], tick: Int, buttons: Buttons) {
   jumped = @jumps(tick, buttons.jump)
   was_in_air = @footing is :air or jumped
   @change_speed(tick, buttons, jumped)
@@ -148,7 +160,7 @@ fn Hero.act(edit self, level: Model, tick: Int, buttons: Buttons) {
   if is_stopped_x { @velocity_x = 0 }
   if is_stopped_y { @velocity_y = 0 }
 
-  @footing = if @velocity_y < 0 { :air } else { footing_of(level, box, @footing) }
+  @footing = if @velocity_y < 0 { :air } else { footing_of(level, box, @footing, moves) }
   landed = was_in_air and (@footing is not :air or touched_floor)
   if landed or @footing is not :air { @velocity_y = 0 }
   if @velocity_y >= 0 { @launch = none }
@@ -399,7 +411,7 @@ fn Game.play(
     expect not @level.has_floor_between(hero.box, box)
     expect not @level.decks.any(deck => has_crossed(deck, hero.box, deck.box, box))
 
-    hero.act(@level, tick, buttons)
+    hero.act(@level, moves, tick, buttons)
     hero.events.crushed = is_crushed
     expect report == hero.report()
   }
