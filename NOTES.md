@@ -13,7 +13,9 @@ None.
 4. A jump pressed just before landing fires on landing, and no press ever fires twice.
 5. A platform moves only in ticks, and its idle, unobstructed rider moves exactly as far, through
    every pause and redirection.
-6. A runner stays on the ground up and down slopes, and never snags on a seam between tiles.
+6. A runner stays on the ground up and down slopes, and never snags on a seam between tiles. A
+   character that's pushed or scraped along unbroken ground stays on it too, whether that's tiles,
+   platforms or both. An unobstructed rider that's carried out over a slope stays on its platform.
 7. A sideways shove changes only that character's speed across.
 8. Letting go of jump never leaves a character rising more slowly than its launch alone would have.
 9. Tiles change only as the game asked, and all or nothing.

@@ -187,7 +187,8 @@ helpers as assumed to return, which they do unless a number overflows 64 bits.
 
 ## What's only tested
 - **Staying on the ground over slopes and seams.** A runner is sent over random hills, with tiles of
-  one to ten million subpixels ([tests/hills.tests](tests/hills.tests)).
+  one to ten million subpixels, and a hero is pushed over hills that have bridges and moving belts
+  ([tests/hills.tests](tests/hills.tests)).
 - **That pieces carry a rider as one wide platform does.** Random lifts are played whole and cut up,
   with a rider that's scraped or pushed along them ([tests/seams.tests](tests/seams.tests)).
 - **Speeds, short hops, `hit_ceiling`, and just where a move ends.** Every report of small random

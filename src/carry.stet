@@ -163,10 +163,21 @@ fn carry_across(terrain: Terrain, moves: [Move], start: Rect, ride: Move?) -> Ca
     return Carried { box: start, is_crushed: not leeway.allows(0) }
   }
 
-  // The box walks, so that it's pushed up a slope and not crushed against it.
-  decks =
+  var decks =
     moves.filter(move => not stays_behind(move, start, dx)).map(move => as_met(move, start, dx))
-  (box, _) = walk(Scene { terrain, decks }, start, dx, hugs_ground: ride is none)
+
+  // A rider that's to end on its platform has it underfoot all the way, even out over a slope. So
+  // unless something lifts it, it goes level.
+  goal = start.shifted(dx, 0)
+  way = start.joined(goal)
+  is_aboard = ride_at(moves, ride, start, goal) is not none
+  is_level = is_aboard and Scene { terrain, decks }.fits(way)
+  if is_aboard and not is_level {
+    decks.push(Deck { box: way.shifted(0, way.height()), kind: :one_way })
+  }
+
+  // The box walks, so that it's pushed up a slope and not crushed against it, and follows one down.
+  (box, _) = walk(Scene { terrain, decks }, start, dx, hugs_ground: not is_level)
   prove every move in moves { deck_holds(move.deck, move.corner().box, start, box) } by {
     if not stays_behind(move, start, dx) {
       spec met = as_met(move, start, dx)

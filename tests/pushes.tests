@@ -1,6 +1,6 @@
 // A hero that's pushed off a bridge and down a hill.
 
-import /src/character { Buttons, Events }
+import /src/character { Buttons, Events, Footing }
 import /src/tile { Tile }
 import ./levels { Level }
 
@@ -26,4 +26,14 @@ test "a hero that's pushed off a bridge can jump from the hill" {
   _ = level.play(5, Buttons { right: true })
   report = level.play(1, Buttons { right: true, jump: true })[0]
   expect (report.x, report.y) == (113, 95) and report.events == Events { jumped: true }
+}
+
+test "a rider that's carried out over a slope stays on its platform, up to a wall" {
+  (wall, x, y) = each((Tile.empty, 103, 56), (Tile.solid, 70, 57))
+  var level = Level(20, 15, [(4, 5, Tile.slope_down), (5, 6, Tile.slope_down), (5, 3, wall)])
+  level.add_slab([(48, 80, 5), (248, 80, 5)], width: 16)
+  level.add_hero(63, 56)
+  report = level.play(1)[0]
+  expect (report.x, report.y) == (x, y) and report.events == Events {}
+  expect report.footing == if wall is :empty { Footing.platform(0) } else { Footing.air }
 }
