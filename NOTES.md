@@ -59,8 +59,8 @@ None.
   with `set_velocity_x`, or with `set_velocity`, after which the jump can't be cut short.
 - A wall scrapes a rider off its platform, and a floor catches the rider of a sinking one. Neither
   is a crush.
-- A rider that's scraped or pushed onto another platform sinks with it if their tops stay level
-  through the tick, and no gap between them is as wide as the rider. Otherwise it falls by itself.
+- A rider that's scraped or pushed onto another platform sinks with it if both sink at the same
+  speed, and no gap between them is as wide as the rider. Otherwise it falls by itself.
 - A crush is only reported, and the rest is left to the game. The character stays out of the tiles,
   and the platform moves through it.
 - A one-way platform can crush, when it lifts a rider into a ceiling.

@@ -84,12 +84,16 @@ fn ride_at(moves: [Move], ride: Move?, start: Rect, box: Rect) -> Move? {
   own = try ride
   if own.corner().box.shares_columns(box) { return own }
 
-  pieces = moves.filter(move => move.stays_level_with(own) and move.deck.box.top >= box.bottom)
+  // Steps of one subpixel may have taken it up or down.
+  (highest, lowest) = (min(start.bottom, box.bottom), max(start.bottom, box.bottom))
+  pieces = moves.filter(move => move.dy == own.dy and highest <= move.deck.box.top <= lowest)
   if not is_bridged(pieces.map(move => move.corner().box), start.shifted(own.dx, 0), box) {
     return none
   }
 
-  pieces.first_where(move => move.corner().box.shares_columns(box))
+  pieces.first_where(move => {
+    move.corner().box.shares_columns(box) and move.deck.box.top >= box.bottom
+  })
 }
 
 // The shifts along one axis that keep a box out of the platforms' way.

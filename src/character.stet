@@ -423,8 +423,9 @@ fn across_seam(scene: Scene, moves: [Move], box: Rect, footing: Support) -> Supp
   :platform(own) = footing else return footing
   if scene.decks[own].supports(box) { return footing }
 
+  ride = moves[own]
   next = moves.find_where(move => {
-    move.stays_level_with(moves[own]) and move.dx == moves[own].dx and move.end().supports(box)
+    move.travels_with(ride) and move.deck.box.top == ride.deck.box.top and move.end().supports(box)
   })
 
   if next is some(at) { :platform(at) } else { footing }

@@ -32,10 +32,7 @@ pub fn Move.corner(self) -> Deck { Deck { ..@deck, box: @deck.box.shifted(@dx, 0
 
 pub fn Move.end(self) -> Deck { Deck { ..@deck, box: @deck.box.shifted(@dx, @dy) } }
 
-// Whether the two have their tops level, before the tick and after it.
-pub fn Move.stays_level_with(self, other: Move) -> Bool {
-  @deck.box.top == other.deck.box.top and @dy == other.dy
-}
+pub fn Move.travels_with(self, other: Move) -> Bool { @dx == other.dx and @dy == other.dy }
 
 // Claims compare a rider's shift with `dx` and `dy`, so those have to be how far the platform goes.
 pub proof fn move_ends_shifted(move: Move) {

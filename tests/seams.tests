@@ -93,3 +93,15 @@ test "a rider isn't taken over a gap that it would fall into, or by a piece that
   report = level.play(1)[0]
   expect (report.x, report.y) == (70, y) and (report.footing is :air) == (y == 77)
 }
+
+test "a rider that's pushed up or down a step of one subpixel sinks with the next piece" {
+  step = each(-1, 1)
+  var level = Level(20, 20)
+  add_mover(edit level, Rect.at(68, 100, 32, 8), 0, 3, :solid)
+  add_mover(edit level, Rect.at(100, 100 + step, 32, 8), 0, 3, :solid)
+  add_mover(edit level, Rect.at(80, 0, 8, 320), 16, 0, :solid)
+  level.add_hero(88, 76)
+  report = level.play(1)[0]
+  expect (report.x, report.y) == (104, 79 + step) and report.events == Events {}
+  expect report.footing == Footing.platform(1)
+}
