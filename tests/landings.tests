@@ -1,8 +1,10 @@
 // Falls that begin on a floor, and what isn't a fall.
 
-import /src/character { Buttons, Events }
+import random
+import /src/character { Buttons, Events, Tuning }
+import /src/scene { PlatformKind }
 import /src/tile { Tile }
-import ./levels { Level, hero }
+import ./levels { Level, hero, tuning }
 
 const hold_right = Buttons { right: true }
 
@@ -31,4 +33,41 @@ test "being set down by a sinking platform is no landing" {
   level.add_hero(40, 76)
   reports = level.play(7)
   expect reports[6].y == 136 and reports.all(report => report.events == Events {})
+}
+
+type Exit = runs_off | is_pushed_off | is_scraped_off
+
+// Returns a level whose hero is about to leave a ledge at y 80, which is `drop` above a wide floor.
+fn random_ledge(edit rng: random.Rng, exit: Exit, drop: Int, gravity: Int) -> Level {
+  is_of_tiles = exit is not :is_scraped_off and rng.below(2) == 0
+  var level = Level(200, 20, if is_of_tiles { [(2, 5, Tile.one_way)] } else { [] })
+  level.add_slab([(0, 80 + drop, 1)], PlatformKind.all[rng.below(2)], width: 3200)
+
+  (x, speed) = (38 + rng.below(10), 1 + rng.below(40))
+  if not is_of_tiles {
+    end = if exit is :is_scraped_off { 32 - 60 * speed } else { 32 }
+    level.add_slab([(32, 80, 60), (end, 80, 60)], PlatformKind.all[rng.below(2)], width: 16)
+  }
+
+  if exit is not :runs_off {
+    end = if exit is :is_pushed_off { x - 1 + 60 * speed } else { x - 1 }
+    level.add_slab([(x - 1, 0, 60), (end, 0, 60)], width: 1, height: 320)
+  }
+
+  level.add_hero(x, 56, Tuning { ..tuning, run_speed: speed, gravity, fall_speed: 1000 })
+  level
+}
+
+test "a fall reports one landing when it ends, however few ticks it takes" (seed: u32) {
+  var rng = random.new(seed)
+  for _ in 0..30 {
+    exit = Exit.all[rng.below(3)]
+    (drop, gravity) = (1 + rng.below([3, 200][rng.below(2)]), 1 + rng.below([3, 300][rng.below(2)]))
+    var level = random_ledge(edit rng, exit, drop, gravity)
+    reports = level.play(50, Buttons { right: exit is :runs_off })
+    arrival = reports.find_where(report => report.y == 56 + drop) else panic("it never came down")
+    for at, report in reports {
+      expect report.events == Events { landed: at == arrival and drop > 1 }
+    }
+  }
 }
