@@ -29,6 +29,8 @@ None.
     One-way floors aren't in the way, and nor is a platform that the character is already inside.
 16. Platforms that are side by side, level and moving together carry a rider as one wide platform
     would. Its footing names the new piece once it has left the old one.
+17. Every fall that ends on a floor reports one landing, however few ticks it takes. Following a
+    slope or a step of one subpixel is no landing, and nor is being set down by a sinking platform.
 
 ## Other rules
 - Outside the map is solid on all four sides, so nobody can leave. For a bottomless pit, add rows
@@ -75,6 +77,7 @@ None.
 - An early press fires in the tick after the one that reports `landed`, even if the button has been
   let go. Several early presses give one jump, and holding the button never repeats one.
 - Touching a floor and sliding off it within one tick is a landing, and gives a grace period.
+- Running over a gap and dropping onto a floor that's one subpixel lower is a fall, and not a step.
 - `set_velocity` doesn't end the grace period, but a jump never slows a faster launch. It spares
   that launch one tick of gravity, which letting go takes back.
 - `place_character` forgets speed, presses and a lost floor, and keeps the buttons that are down.

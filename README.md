@@ -154,9 +154,12 @@ character. In the second, the character makes its own move, among the platforms 
   right under the feet, and it's `air` just if nothing is or the character is rising. Which of two
   floors it names then is only tested.
 - **`landed` is reported whenever a character comes to stand,** if it began that tick in the air or
-  jumped in it. It's never reported otherwise, so a fall from a ledge that begins and ends in one
-  tick has no landing ([REVIEWS.md](REVIEWS.md), bug 2). A character that lands and slides off in
-  one tick counts as on the ground for a jump. That it really touched a floor is only tested.
+  jumped in it, or if its own move took it further down than its speed across plus one subpixel,
+  which no slope could. Shorter falls within one tick are only tested. It's never reported for a
+  character that stood, had no speed across and didn't drop in its own move, so not for one that a
+  platform sets down. That a slope or a step is no landing for a runner is only tested. A character
+  that lands and slides off in one tick counts as on the ground for a jump. That it really touched a
+  floor is only tested.
 - **A platform moves only in ticks,** and not while it's paused. Pausing and resuming keep its place
   on its path, and redirecting neither pauses nor resumes it. Removing one leaves the others as they
   were, with their ids and their order.
@@ -191,6 +194,8 @@ helpers as assumed to return, which they do unless a number overflows 64 bits.
   ([tests/hills.tests](tests/hills.tests)).
 - **That pieces carry a rider as one wide platform does.** Random lifts are played whole and cut up,
   with a rider that's scraped or pushed along them ([tests/seams.tests](tests/seams.tests)).
+- **That every fall reports one landing.** A hero runs, is pushed or is scraped off random ledges
+  ([tests/landings.tests](tests/landings.tests)).
 - **Speeds, short hops, `hit_ceiling`, and just where a move ends.** Every report of small random
   games is compared with a model that moves one subpixel at a time
   ([tests/small_games.tests](tests/small_games.tests)). The model divides a diagonal into slices as

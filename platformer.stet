@@ -432,7 +432,7 @@ export fn World.tick(edit self) {
   claim every id, before in old @characters {
     @characters.get(id) is some(after)
       and after.obeyed_timer(before)
-      and after.reports_landing(before)
+      and after.reports_landing(before, before.midway(@terrain, (old self).next_moves()))
   }
 
   // No button spoils a launch.

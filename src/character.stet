@@ -42,7 +42,7 @@ pub type Support = air | tiles | platform(Size)
 // What happened to a character in the latest tick.
 pub data Events {
   jumped: Bool = false,
-  // It was in the air, and came down on a floor.
+  // It was in the air, if only within this tick, and came down on a floor.
   landed: Bool = false,
   // It was rising, and its head was stopped.
   hit_ceiling: Bool = false,
@@ -118,7 +118,7 @@ pub spec fn Character.rode_along(self, before: Character, terrain: Terrain, move
         and (if before.footing is :air {
           @footing is :platform(_)
         } else {
-          @footing == before.footing
+          @footing == before.footing and not @events.landed
         })
         and @is_idle()
         and not @events.crushed
@@ -153,10 +153,24 @@ pub spec fn Character.kept_launch(self, before: Character) -> Bool {
   }
 }
 
-// Whether it's said to land whenever it has come to stand, and never unless it was off the ground.
-pub spec fn Character.reports_landing(self, before: Character) -> Bool {
+// Whether it's said to land whenever it has come to stand, after being in the air or after its own
+// move from `midway` took it further down than a slope could. One that stood still on a floor never
+// lands.
+pub spec fn Character.reports_landing(self, before: Character, midway: Rect) -> Bool {
   was_off = before.footing is :air or @events.jumped
-  if @events.landed { was_off and @velocity_y == 0 } else { not was_off or @footing is :air }
+  runs = before.buttons.left != before.buttons.right
+  slopes = max(before.velocity_x.abs(), if runs { before.tuning.run_speed } else { 0 })
+  drop = @box.top - midway.top
+  if @events.landed {
+    @velocity_y == 0 and (was_off or drop > -slopes)
+  } else {
+    @footing is :air or not (was_off or drop > slopes + 1)
+  }
+}
+
+// Where the platforms leave it in the next tick, before its own move.
+pub spec fn Character.midway(self, terrain: Terrain, moves: [Move]) -> Rect {
+  carry(terrain, moves, @box, @ride(moves)).box
 }
 
 // Whether it's said to be crushed if the tick began with a solid platform inside it. No side of
@@ -275,7 +289,8 @@ pub fn Character.tick(edit self, scene: Scene, moves: [Move]) {
   claim @box.has_size_of(old @box)
   claim scene.terrain.is_clear(@box.area()) and @has_true_footing(scene.terrain, scene.decks)
   claim @rode_along(old self, scene.terrain, moves)
-  claim @obeyed_timer(old self) and @reports_landing(old self) and @kept_launch(old self)
+  claim @obeyed_timer(old self) and @kept_launch(old self)
+  claim @reports_landing(old self, (old self).midway(scene.terrain, moves))
   claim @passed_nothing(old self, scene.terrain, moves)
   claim @reports_overlap(old self, moves)
 
@@ -290,7 +305,7 @@ fn Character.act(edit self, scene: Scene, moves: [Move]) {
   proved require scene.terrain.is_clear(@box.area())
   claim @box.has_size_of(old @box)
   claim scene.terrain.is_clear(@box.area()) and @has_true_footing(scene.terrain, scene.decks)
-  claim @obeyed_timer(old self) and @reports_landing(old self) and @kept_launch(old self)
+  claim @obeyed_timer(old self) and @reports_landing(old self, old @box) and @kept_launch(old self)
   claim scene_holds(scene, old @box, @box) and walls_hold(scene, old @box, @box, (old self).reach())
   claim if (old self).is_idle()
       and old @footing is :air
@@ -316,7 +331,8 @@ fn Character.act(edit self, scene: Scene, moves: [Move]) {
   @launch_speed = max(@launch_speed - @tuning.gravity, 0)
   if jumped { @take_off() } else { @apply_gravity() }
 
-  trip = travel(scene, @box, @velocity_x, @velocity_y)
+  start = @box
+  trip = travel(scene, start, @velocity_x, @velocity_y)
   @box = trip.box
   if trip.hit_wall { @velocity_x = 0 }
   if trip.hit_ceiling { (@velocity_y, @launch_speed) = (0, 0) }
@@ -324,9 +340,23 @@ fn Character.act(edit self, scene: Scene, moves: [Move]) {
   was_airborne = @footing is :air or jumped
   previous = across_seam(scene, moves, @box, @footing)
   @footing = if @velocity_y < 0 { :air } else { find_footing(scene, @box, previous) }
-  touched_floor = trip.hit_floor or @footing is not :air or (was_airborne and trip.slid_on_floor)
-  if touched_floor { @velocity_y = 0 }
-  @events = Events { jumped, landed: was_airborne and touched_floor, hit_ceiling: trip.hit_ceiling }
+  is_stopped = trip.hit_floor or @footing is not :air
+  landed = if was_airborne {
+    is_stopped or trip.slid_on_floor
+  } else {
+    is_fall(scene, start, if is_stopped { trip.fall } else { trip.fall_before_slide })
+  }
+
+  if is_stopped or landed { @velocity_y = 0 }
+  @events = Events { jumped, landed, hit_ceiling: trip.hit_ceiling }
+}
+
+// Whether it's a fall for a box that was standing to drop this far. It isn't if the platforms only
+// left the box at `start`, over a step of one subpixel.
+fn is_fall(scene: Scene, start: Rect, drop: Int) -> Bool {
+  proved require scene.terrain.is_clear(start.area())
+
+  drop > 1 or (drop == 1 and scene.room_to_fall(start, 2) != 1)
 }
 
 fn Character.steer(edit self) {

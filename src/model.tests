@@ -110,7 +110,8 @@ pub fn Model.rise_or_fall(self, start: Rect, dy: Int) -> Rect {
   box
 }
 
-pub data Outcome { box: Rect, is_stopped_x: Bool, is_stopped_y: Bool, touched_floor: Bool }
+// `fall_to_floor` is how far it had fallen when it last touched a floor, if it did.
+pub data Outcome { box: Rect, is_stopped_x: Bool, is_stopped_y: Bool, fall_to_floor: Int? }
 
 // Returns the step that brings a move by (dx, dy) `length` nearer to its end, on its shorter side.
 fn slice(dx: Int, dy: Int, to_go_x: Int, to_go_y: Int, length: Int) -> (Int, Int) {
@@ -139,7 +140,7 @@ fn Model.nears_deck(self, box: Rect, step: (Int, Int)) -> Bool {
 // Follows a diagonal in slices of a quarter of a tile, or of half the box next to a deck.
 pub fn Model.travel(self, start: Rect, dx: Int, dy: Int) -> Outcome {
   var box = start, to_go_x = dx, to_go_y = dy, is_stopped_x = false, is_stopped_y = false
-  var touched_floor = dy >= 0 and @is_standing(start)
+  var fall = 0, fall_to_floor: Int? = if dy >= 0 and @is_standing(start) { 0 } else { none }
   while to_go_x != 0 or to_go_y != 0 {
     var length = @size.ceil_div(4)
     while length > 1
@@ -155,16 +156,17 @@ pub fn Model.travel(self, start: Rect, dx: Int, dy: Int) -> Outcome {
     var across = box
     for _ in 0..step_x.abs() {
       across = level.walk(across, step_x.sign(), dy >= 0)
-      if dy >= 0 and level.is_standing(across) { touched_floor = true }
+      if dy >= 0 and level.is_standing(across) { fall_to_floor = fall }
     }
 
     if across.left - box.left != step_x { (to_go_x, is_stopped_x) = (0, true) }
     box = @rise_or_fall(across, step_y)
-    if dy >= 0 and @is_standing(box) { touched_floor = true }
+    if dy >= 0 { fall += box.top - across.top }
+    if dy >= 0 and @is_standing(box) { fall_to_floor = fall }
     if box.top - across.top != step_y { (to_go_y, is_stopped_y) = (0, true) }
   }
 
-  Outcome { box, is_stopped_x, is_stopped_y, touched_floor }
+  Outcome { box, is_stopped_x, is_stopped_y, fall_to_floor }
 }
 
 // Whether a deck and a box that were in line, one over the other, have met or changed places.

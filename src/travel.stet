@@ -13,6 +13,17 @@ pub data Trip {
   hit_ceiling: Bool = false,
   // It wasn't rising, and went sideways with its feet on a floor, which needn't have stopped it.
   slid_on_floor: Bool = false,
+  // How far it fell, which leaves out slopes and steps, and how much of that came before a slide.
+  fall: Int = 0,
+  fall_before_slide: Int = 0,
+}
+
+// Whether `fall` is how far the box went down, give or take the `slopes` that it may have followed.
+pub spec fn Trip.fell_from(self, start: Rect, slopes: Int, dy: Int) -> Bool {
+  drop = @box.top - start.top
+  0 <= @fall_before_slide <= @fall
+    and drop <= @fall + slopes
+    and if dy < 0 { @fall == 0 } else { drop >= @fall - slopes }
 }
 
 // Moves the box by up to (dx, dy), and lets it slide along whatever it hits. It goes across and
@@ -27,6 +38,7 @@ pub fn travel(scene: Scene, start: Rect, dx: Coordinate, dy: Coordinate) -> Trip
   claim if dy < 0 { not (result.hit_floor or result.slid_on_floor) } else { not result.hit_ceiling }
   claim scene_holds(scene, start, result.box)
   claim walls_hold(scene, start, result.box, dx.abs() + dy.abs())
+  claim result.fell_from(start, dx.abs(), dy)
 
   var trip = Trip { box: start }, remaining_x: Int = dx, remaining_y: Int = dy
   while remaining_x != 0 or remaining_y != 0 {
@@ -34,6 +46,7 @@ pub fn travel(scene: Scene, start: Rect, dx: Coordinate, dy: Coordinate) -> Trip
 
     invariant walls_hold(scene, start, trip.box, spent)
     invariant scene_holds(scene, start, trip.box)
+    invariant trip.fell_from(start, dx.abs() - remaining_x.abs(), dy)
     invariant if dx < 0 {
       remaining_x <= 0 and trip.box.left <= start.left
     } else {
@@ -54,7 +67,11 @@ pub fn travel(scene: Scene, start: Rect, dx: Coordinate, dy: Coordinate) -> Trip
     (step_x, step_y) = course.slice(slice_length(scene, trip.box, course))
     (across, hugged) = walk(scene, trip.box, step_x, hugs_ground: dy >= 0)
     next = rise_or_fall(scene, across, step_y)
-    if hugged { trip.slid_on_floor = true }
+    if hugged {
+      (trip.slid_on_floor, trip.fall_before_slide) = (true, trip.fall)
+    }
+
+    trip.fall += max(next.top - across.top, 0)
     if across.left != trip.box.left + step_x { trip.hit_wall = true }
     if next.top < across.top + step_y { trip.hit_floor = true }
     if next.top > across.top + step_y { trip.hit_ceiling = true }

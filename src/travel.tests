@@ -42,7 +42,8 @@ test "a walker isn't pulled down over a ledge" {
 test "a fast diagonal fall hits the ledge that lies on its line" {
   terrain = drawn([".....", ".....", "..-..", ".....", "....."])
   trip = travel(Scene { terrain, decks: [] }, Rect.at(5, 0, 4, 4), 40, 40)
-  expect trip == Trip { box: Rect.at(45, 16, 4, 4), hit_floor: true, slid_on_floor: true }
+  box = Rect.at(45, 16, 4, 4)
+  expect trip == Trip { box, hit_floor: true, slid_on_floor: true, fall: 16, fall_before_slide: 16 }
 }
 
 test "a box slides into the corner that it's thrown at" {

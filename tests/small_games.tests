@@ -153,15 +153,17 @@ fn Hero.act(edit self, level: Model, moves: [Move], tick: Int, buttons: Buttons)
   was_in_air = @footing is :air or jumped
   @change_speed(tick, buttons, jumped)
 
-  Outcome { box, is_stopped_x, is_stopped_y, touched_floor } =
+  Outcome { box, is_stopped_x, is_stopped_y, fall_to_floor } =
     level.travel(@box, @velocity_x, @velocity_y)
   hit_ceiling = is_stopped_y and @velocity_y < 0
+  step = Int(not level.is_standing(@box) and level.is_standing(@box.shifted(0, 1)))
+  has_fallen = fall_to_floor is some(fall) and fall > step
   @box = box
   if is_stopped_x { @velocity_x = 0 }
   if is_stopped_y { @velocity_y = 0 }
 
   @footing = if @velocity_y < 0 { :air } else { footing_of(level, box, @footing, moves) }
-  landed = was_in_air and (@footing is not :air or touched_floor)
+  landed = has_fallen or (was_in_air and (@footing is not :air or fall_to_floor is not none))
   if landed or @footing is not :air { @velocity_y = 0 }
   if @velocity_y >= 0 { @launch = none }
   @events = Events { jumped, landed, hit_ceiling }
