@@ -423,6 +423,11 @@ export fn World.tick(edit self) {
       and after.passed_nothing(before, @terrain, (old self).next_moves())
   }
 
+  // Nobody gets through a platform's top or underside by keeping pace with it.
+  claim every id, before in old @characters {
+    @characters.get(id) is some(after) and after.kept_sides(before, (old self).next_moves())
+  }
+
   // A solid platform that's inside a character crushes it.
   claim every id, before in old @characters {
     @characters.get(id) is some(after) and after.reports_overlap(before, (old self).next_moves())

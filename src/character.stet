@@ -179,6 +179,12 @@ pub spec fn Character.reports_overlap(self, before: Character, moves: [Move]) ->
   @events.crushed or every move in moves { not move.deck.blocks(before.box.area()) }
 }
 
+// Whether a whole tick left it on the same side of each platform that it was over or under, and is
+// in line with again, unless it's said to be crushed.
+pub spec fn Character.kept_sides(self, before: Character, moves: [Move]) -> Bool {
+  @events.crushed or every move in moves { deck_holds(move.deck, move.end().box, before.box, @box) }
+}
+
 // Whether a tick that turned `before` into this took it through no floor, ceiling or wall, unless
 // that was a platform and it's said to be crushed. A tick has two legs, in which it's carried and
 // then moves itself. They're judged apart, since it may be pushed off a ledge and run back under.
@@ -293,6 +299,7 @@ pub fn Character.tick(edit self, scene: Scene, moves: [Move]) {
   claim @reports_landing(old self, (old self).midway(scene.terrain, moves))
   claim @passed_nothing(old self, scene.terrain, moves)
   claim @reports_overlap(old self, moves)
+  claim @kept_sides(old self, moves)
 
   carried = carry(scene.terrain, moves, @box, @ride(moves))
   @box = carried.box

@@ -1,9 +1,12 @@
 // A hero that keeps pace with a platform, and so is in line with it all through a tick.
 
-import /platformer { Report }
+import random
+import /platformer { Report, World }
 import /src/character { Buttons, Events, Footing, Tuning }
+import /src/platform { Waypoint }
+import /src/rect { Rect }
 import /src/scene { PlatformKind }
-import ./levels { Level, hero, tuning }
+import ./levels { Level, hero, signed, tuning }
 
 const landed = Events { landed: true }
 
@@ -63,4 +66,90 @@ test "a hero that jumps on a ferry and is given its speed lands on it again" {
   reports = level.play(17, Buttons { jump: true })
   expect reports[..16].all(report => report.events == Events {})
   expect (reports[16].x, reports[16].y) == (1179, 76) and reports[16].events == landed
+}
+
+// A box, and how far it's to move in a tick.
+data Mover { box: Rect, dx: Int, dy: Int }
+
+// Swaps x and y, which makes a floor or a ceiling into a wall.
+fn Mover.turned(self) -> Mover {
+  box = Rect { left: @box.top, top: @box.left, right: @box.bottom, bottom: @box.right }
+  Mover { box, dx: @dy, dy: @dx }
+}
+
+// Plays one tick of a weightless hero among these platforms, in the middle of an empty map.
+fn meet(flier: Mover, platforms: [Mover], kind: PlatformKind) -> Report {
+  var world = World.new([:empty], 1, 1_000_000_000)
+  for Mover { box, dx, dy } in platforms {
+    path = [box, box.shifted(dx, dy)].map(stop => Waypoint { x: stop.left, y: stop.top, ticks: 1 })
+    _ = world.add_platform(kind, box.width(), box.height(), path)
+  }
+
+  weightless = Tuning {
+    ..tuning,
+    ground_acceleration: 0,
+    air_acceleration: 0,
+    gravity: 0,
+    fall_speed: 0,
+  }
+
+  box = flier.box
+  id = world.add_character(box.left, box.top, box.width(), box.height(), weightless)
+  world.set_velocity(id, flier.dx, flier.dy)
+  world.tick()
+  world.character(id)
+}
+
+// A hero that's over or under a platform, and shares at least two columns with it all through a
+// tick. `pieces` make up the same platform.
+data Race { flier: Mover, platform: Mover, pieces: List<Mover> }
+
+fn random_race(edit rng: random.Rng) -> Race {
+  size = [4, 40, 1_000_000][rng.below(3)]
+  speed = size * [1, 10, 200][rng.below(3)]
+  deck = Rect.at(500_000_000, 500_000_000, 2 + rng.below(3 * size), 1 + rng.below(size))
+  platform = Mover {
+    box: deck,
+    dx: signed(edit rng, speed),
+    dy: signed(edit rng, speed) * rng.below(2),
+  }
+
+  (width, height) = (2 + rng.below(size), 1 + rng.below(size))
+  places = deck.width() + width - 3
+  (first_x, last_x) = (rng.below(places), rng.below(places))
+  gap = 1 + rng.below(size)
+  y = if rng.below(2) == 0 { deck.top - gap - height } else { deck.bottom + gap }
+  box = Rect.at(deck.left - width + 2 + first_x, y, width, height)
+  flier = Mover { box, dx: platform.dx + last_x - first_x, dy: signed(edit rng, speed) }
+
+  seam = deck.left + 1 + rng.below(deck.width() - 1)
+  halves = [Rect { ..deck, right: seam }, Rect { ..deck, left: seam }]
+  Race { flier, platform, pieces: halves.map(half => Mover { ..platform, box: half }) }
+}
+
+test "a hero meets a top or an underside as it would if neither moved across" (seed: u32) {
+  var rng = random.new(seed)
+  for _ in 0..100 {
+    Race { flier, platform, pieces } = random_race(edit rng)
+    kind = PlatformKind.all[rng.below(2)]
+    still = meet(Mover { ..flier, dx: 0 }, [Mover { ..platform, dx: 0 }], kind)
+    wanted = Report { ..still, x: still.x + flier.dx, velocity_x: flier.dx }
+    expect meet(flier, [platform], kind) == wanted
+
+    report = meet(flier, pieces, kind)
+    expect (report.footing is :air) == (wanted.footing is :air)
+    expect Report { ..report, footing: wanted.footing } == wanted
+  }
+}
+
+test "a hero meets a side as it would if neither moved up or down" (seed: u32) {
+  var rng = random.new(seed)
+  for _ in 0..100 {
+    race = random_race(edit rng)
+    (flier, platform) = (race.flier.turned(), race.platform.turned())
+    still = meet(Mover { ..flier, dy: 0 }, [Mover { ..platform, dy: 0 }], :solid)
+    wanted = Report { ..still, y: still.y + flier.dy, velocity_y: flier.dy }
+    expect meet(flier, [platform], :solid) == wanted
+    expect meet(flier, race.pieces.map(piece => piece.turned()), :solid) == wanted
+  }
 }
