@@ -8,6 +8,8 @@ None.
    has changed it.
 2. Nobody slips through a floor or a wall of that map, however thin it is. A platform only passes
    through a character if the game is told of a crush, or if it's one-way and isn't met from above.
+   Nobody gets through one by keeping pace with it, at any speed: a character that's in line with it
+   all through a tick meets its top, underside or side as it would if neither moved along that line.
 3. A jump pressed within the grace period after leaving a ledge fires exactly once, whatever
    launches, shoves, new heights and changes to the level come between the ticks.
 4. A jump pressed just before landing fires on landing, and no press ever fires twice.
@@ -40,6 +42,13 @@ None.
 - In a tick, all platforms move across and then up or down, carrying and pushing as they go. Then
   each character makes its own move. So a diagonal platform can miss or clip a character by up to
   one tick's travel, and a very fast one can go round a character that's on its line.
+- A character is in line with a platform all through a tick if it is at the start and at the end.
+  Pieces that are flush and move together count as one platform for that. A character that only
+  starts in line, or only ends in line, meets the platform just where the platform ends.
+- A platform that a character keeps pace with lifts it, presses it down and crushes it as usual, and
+  does so before the character's own move.
+- A slope or a step can still take a character over or under a platform whose side it's in line
+  with. But a lift that rises with the character is a wall, even one subpixel below its top.
 - A character's diagonal move goes across and then up or down in slices, so it can round a corner
   that its line would clip. It stays within a quarter of a tile of that line, and next to a platform
   within half its own size, give or take a subpixel.

@@ -96,6 +96,8 @@ launch.
   sweeps across and then up or down.
 - **Platforms that are meant to meet should be level.** A platform's step of one subpixel scrapes
   off a rider that's carried into it, and a moving one pushes a character and can crush it.
+- **A character that's in line with a fast platform for only part of a tick can miss it,** since it
+  then only meets the platform where that ends the tick.
 
 ## What's proved
 The rules below hold for the calls that C makes, in any level and at any speed. None of them covers
@@ -107,6 +109,7 @@ these two things, which are only tested:
 
 Some rules speak of a tick's two legs. In the first, the platforms move, and carry and push a
 character. In the second, the character makes its own move, among the platforms where they ended.
+A platform that the character keeps pace with is in line with it in both.
 
 - **No subpixel of a character is ever inside a solid tile or a slope,** or outside the map, after
   any call, even when it's crushed. That's judged by the array of tiles that the game gave, as it
@@ -115,6 +118,11 @@ character. In the second, the character makes its own move, among the platforms 
 - **Tiles change only as the game asked.** `replace_tiles` puts just those tiles in just that
   rectangle, or else gives the first refusal that applies and changes nothing. No other call changes
   a tile, and `tile` reads what's there.
+- **No whole tick takes anybody through a platform's top or underside,** unless it reports
+  `crushed`. A character that's over a platform when the tick starts, and in line with it when the
+  tick ends, is still over it, however fast either goes. The same goes for one under a solid
+  platform. That it lands there with its speed across, and doesn't drop behind, is only tested. So
+  is keeping pace with a platform's side, or with several pieces.
 - **Neither leg of a tick takes anybody through a floor or a ceiling.** A character that's over a
   floor when a leg starts, and in line with it when the leg ends, is still over it. The same goes
   for one under a ceiling. A floor is any level run of tiles, down to a lone one-way tile or one
@@ -122,9 +130,6 @@ character. In the second, the character makes its own move, among the platforms 
   through a character in the first leg of a tick that reports `crushed`.
   - A leg that starts or ends beside a floor isn't covered, since it may fairly go round the edge.
     That it meets the floors on its way, as on a long slope, is only tested.
-  - So a whole tick isn't covered if a platform moves out from under a character, which then catches
-    up. **A character in the air that keeps pace with a fast platform can go right through it**
-    ([REVIEWS.md](REVIEWS.md), bug 1).
 - **Neither leg takes anybody through a wall that's too tall to clear,** whether it's of tiles or is
   a solid platform, with the same exception. Too tall means that it would still be in the way if the
   character rose or sank by a margin. In the first leg, that's the speed across of the level's
@@ -186,12 +191,15 @@ character. In the second, the character makes its own move, among the platforms 
 
 The proofs are about calls that return. They don't show that a call ends or can't abort: overflow
 and indexes that the compiler can't rule out are checked at run time. `stet prove` lists a few
-helpers as assumed to return, which they do unless a number overflows 64 bits.
+helpers as assumed to return. Ticks call them too, so that only leaves out a tick that doesn't.
 
 ## What's only tested
 - **Staying on the ground over slopes and seams.** A runner is sent over random hills, with tiles of
   one to ten million subpixels, and a hero is pushed over hills that have bridges and moving belts
   ([tests/hills.tests](tests/hills.tests)).
+- **That keeping pace with a platform changes nothing.** Random ticks are played again with neither
+  moving along the line, for tops, undersides and sides, whole or in pieces
+  ([tests/pace.tests](tests/pace.tests)).
 - **That pieces carry a rider as one wide platform does.** Random lifts are played whole and cut up,
   with a rider that's scraped or pushed along them ([tests/seams.tests](tests/seams.tests)).
 - **That every fall reports one landing.** A hero runs, is pushed or is scraped off random ledges
@@ -199,9 +207,9 @@ helpers as assumed to return, which they do unless a number overflows 64 bits.
 - **Speeds, short hops, `hit_ceiling`, and just where a move ends.** Every report of small random
   games is compared with a model that moves one subpixel at a time
   ([tests/small_games.tests](tests/small_games.tests)). The model divides a diagonal into slices as
-  the library does, and takes the first leg from the library. Most of those games change tiles and
-  platforms between ticks, and some of those set heights. Other random games try the largest maps
-  and speeds.
+  the library does, and asks the library for the first leg and for the platforms that a character
+  keeps pace with. Most of those games change tiles and platforms between ticks, and some of those
+  set heights. Other random games try the largest maps and speeds.
 - **That a diagonal move meets what's on its line.** Random throws at a tile or a platform are
   judged by plain geometry ([tests/throws.tests](tests/throws.tests)).
 - **How far platforms push, and that a crush is real.** Random jams on slopes are checked against a

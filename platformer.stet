@@ -3,7 +3,7 @@
 
 import ./src/character { Buttons, Character, Events, Footing, Support, Tuning }
 import ./src/jump { JumpTimer }
-import ./src/platform { Move, Platform, Waypoint }
+import ./src/platform { Move, Platform, Waypoint, ends_of }
 import ./src/problem { Problem }
 import ./src/rect { Coordinate, Length, Rect }
 import ./src/roster { Roster }
@@ -417,10 +417,13 @@ export fn World.tick(edit self) {
       and after.rode_along(before, @terrain, (old self).next_moves())
   }
 
-  // Nobody goes through a floor, a ceiling or a wall.
+  // Nobody goes through a floor, a ceiling or a wall, and every landing is reported.
   claim every id, before in old @characters {
+    planned = (old self).next_moves()
+    ended = Scene { terrain: @terrain, decks: ends_of(planned) }
     @characters.get(id) is some(after)
-      and after.passed_nothing(before, @terrain, (old self).next_moves())
+      and after.passed_nothing(before, ended, planned)
+      and after.reports_landing(before, before.first_leg(ended, planned).box)
   }
 
   // Nobody gets through a platform's top or underside by keeping pace with it.
@@ -433,11 +436,9 @@ export fn World.tick(edit self) {
     @characters.get(id) is some(after) and after.reports_overlap(before, (old self).next_moves())
   }
 
-  // Jumps fire when the timer says, and every landing is reported.
+  // Jumps fire when the timer says.
   claim every id, before in old @characters {
-    @characters.get(id) is some(after)
-      and after.obeyed_timer(before)
-      and after.reports_landing(before, before.midway(@terrain, (old self).next_moves()))
+    @characters.get(id) is some(after) and after.obeyed_timer(before)
   }
 
   // No button spoils a launch.
@@ -452,12 +453,12 @@ export fn World.tick(edit self) {
 
   moves = @next_moves()
   for edit platform in @platforms { platform.advance() }
-  decks = moves.map(move => move.end())
+  decks = ends_of(moves)
   scene = Scene { terrain: @terrain, decks }
   for _, edit character in @characters {
     invariant every other, before in old @characters {
       _rest.has(other)
-        or (@characters.get(other) is some(after) and after.passed_nothing(before, @terrain, moves))
+        or (@characters.get(other) is some(after) and after.passed_nothing(before, scene, moves))
     }
 
     character.tick(scene, moves)

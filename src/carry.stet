@@ -9,7 +9,12 @@ import ./terrain { Terrain }
 import ./travel { rise_or_fall, walk }
 import ./walls { side_holds, tile_walls_hold }
 
-pub data Carried { box: Rect, is_crushed: Bool }
+pub data Carried {
+  box: Rect,
+  is_crushed: Bool,
+  // What the platforms' moves up or down added to its y, which leaves out slopes.
+  lift: Int = 0,
+}
 
 // Whether no tile and no other platform comes into the area that the rider's move spans.
 pub spec fn is_unobstructed(terrain: Terrain, moves: [Move], rider: Rect, ride: Move) -> Bool {
@@ -23,7 +28,7 @@ spec fn others_avoid(moves: [Move], ride: Move, area: Area) -> Bool {
   }
 }
 
-spec fn all_avoid(moves: [Move], box: Rect) -> Bool {
+pub spec fn all_avoid(moves: [Move], box: Rect) -> Bool {
   every move in moves {
     not move.deck.box.span(move.dx, move.dy).overlaps(box.area())
   }
@@ -40,6 +45,7 @@ pub spec fn platforms_hold(moves: [Move], from: Rect, to: Rect) -> Bool {
 // The most that any platform moves across, and so the most that slopes can lift a carried box.
 pub spec fn fastest(moves: [Move]) -> Int {
   claim result >= 0 and every move in moves { move.dx.abs() <= result }
+  claim result == 0 or any move in moves { move.dx.abs() == result }
 
   last = moves.last() else return 0
   max(fastest(moves[..moves.size - 1]), last.dx.abs())
@@ -60,7 +66,7 @@ pub fn carry(terrain: Terrain, moves: [Move], start: Rect, ride: Move?) -> Carri
 
   // A box that isn't riding, and that no platform comes into, is neither moved nor crushed.
   claim if ride is none and all_avoid(moves, start) {
-    result.box == start and not result.is_crushed
+    result == Carried { box: start, is_crushed: false }
   }
 
   claim tiles_hold(terrain, start, result.box)
@@ -75,7 +81,7 @@ pub fn carry(terrain: Terrain, moves: [Move], start: Rect, ride: Move?) -> Carri
   })
 
   prove if is_inside and end.box == start { not all_avoid(moves, start) }
-  Carried { box: end.box, is_crushed: across.is_crushed or end.is_crushed or is_inside }
+  Carried { ..end, is_crushed: across.is_crushed or end.is_crushed or is_inside }
 }
 
 // Returns the platform that a rider is on once all have moved across, and it has gone from `start`
@@ -125,7 +131,7 @@ fn carry_across(terrain: Terrain, moves: [Move], start: Rect, ride: Move?) -> Ca
   }
 
   claim if ride is none and all_avoid(moves, start) {
-    result.box == start and not result.is_crushed
+    result == Carried { box: start, is_crushed: false }
   }
 
   claim tiles_hold(terrain, start, result.box)
@@ -259,7 +265,7 @@ fn carry_up_or_down(terrain: Terrain, moves: [Move], start: Rect, ride: Move?) -
   }
 
   claim if ride is none and all_avoid(moves, start) {
-    result.box == start and not result.is_crushed
+    result == Carried { box: start, is_crushed: false }
   }
 
   claim result.box.left == start.left and tiles_hold(terrain, start, result.box)
@@ -290,5 +296,6 @@ fn carry_up_or_down(terrain: Terrain, moves: [Move], start: Rect, ride: Move?) -
   }
 
   box = rise_or_fall(Scene { terrain, decks: [] }, start, leeway.nearest(wanted))
-  Carried { box, is_crushed: not leeway.allows(box.top - start.top) }
+  lift = box.top - start.top
+  Carried { box, is_crushed: not leeway.allows(lift), lift }
 }

@@ -1,7 +1,8 @@
 // One character's state, and what a tick does to it.
 
-import ./carry { carry, fastest, is_unobstructed, platforms_hold }
+import ./carry { Carried, fastest, is_unobstructed, platforms_hold }
 import ./jump { JumpTimer, JumpWindows }
+import ./pace { Passage, Plan }
 import ./platform { Move }
 import ./problem { Problem }
 import ./rect { Area, Coordinate, Length, Rect, max_number }
@@ -168,9 +169,12 @@ pub spec fn Character.reports_landing(self, before: Character, midway: Rect) -> 
   }
 }
 
-// Where the platforms leave it in the next tick, before its own move.
-pub spec fn Character.midway(self, terrain: Terrain, moves: [Move]) -> Rect {
-  carry(terrain, moves, @box, @ride(moves)).box
+// How the first leg of its next tick goes.
+pub spec fn Character.first_leg(self, scene: Scene, moves: [Move]) -> Carried {
+  var next = self
+  _ = next.change_speed()
+  (dx, dy) = (next.velocity_x, next.velocity_y)
+  Plan { scene, moves, start: @box, ride: @ride(moves), dx, dy }.play().carried
 }
 
 // Whether it's said to be crushed if the tick began with a solid platform inside it. No side of
@@ -188,15 +192,10 @@ pub spec fn Character.kept_sides(self, before: Character, moves: [Move]) -> Bool
 // Whether a tick that turned `before` into this took it through no floor, ceiling or wall, unless
 // that was a platform and it's said to be crushed. A tick has two legs, in which it's carried and
 // then moves itself. They're judged apart, since it may be pushed off a ledge and run back under.
-pub spec fn Character.passed_nothing(
-  self,
-  before: Character,
-  terrain: Terrain,
-  moves: [Move],
-) -> Bool {
+pub spec fn Character.passed_nothing(self, before: Character, scene: Scene, moves: [Move]) -> Bool {
   opaque
-  carried = carry(terrain, moves, before.box, before.ride(moves))
-  midway = carried.box
+  carried = before.first_leg(scene, moves)
+  (terrain, midway) = (scene.terrain, carried.box)
   @box.has_size_of(before.box)
     and @events.crushed == carried.is_crushed
     and tiles_hold(terrain, before.box, midway)
@@ -296,37 +295,19 @@ pub fn Character.tick(edit self, scene: Scene, moves: [Move]) {
   claim scene.terrain.is_clear(@box.area()) and @has_true_footing(scene.terrain, scene.decks)
   claim @rode_along(old self, scene.terrain, moves)
   claim @obeyed_timer(old self) and @kept_launch(old self)
-  claim @reports_landing(old self, (old self).midway(scene.terrain, moves))
-  claim @passed_nothing(old self, scene.terrain, moves)
+  claim @reports_landing(old self, (old self).first_leg(scene, moves).box)
+  claim @passed_nothing(old self, scene, moves)
   claim @reports_overlap(old self, moves)
   claim @kept_sides(old self, moves)
 
-  carried = carry(scene.terrain, moves, @box, @ride(moves))
-  @box = carried.box
-  @act(scene, moves)
-  @events.crushed = carried.is_crushed
+  ride = @ride(moves)
+  jumped = @change_speed()
+  plan = Plan { scene, moves, start: @box, ride, dx: @velocity_x, dy: @velocity_y }
+  @arrive(scene, moves, plan.play(), jumped)
 }
 
-// Runs, jumps and falls.
-fn Character.act(edit self, scene: Scene, moves: [Move]) {
-  proved require scene.terrain.is_clear(@box.area())
-  claim @box.has_size_of(old @box)
-  claim scene.terrain.is_clear(@box.area()) and @has_true_footing(scene.terrain, scene.decks)
-  claim @obeyed_timer(old self) and @reports_landing(old self, old @box) and @kept_launch(old self)
-  claim scene_holds(scene, old @box, @box) and walls_hold(scene, old @box, @box, (old self).reach())
-  claim if (old self).is_idle()
-      and old @footing is :air
-      and any deck in scene.decks { deck.supports(old @box) } {
-    @box == old @box and @footing is :platform(_) and @is_idle()
-  }
-
-  claim if (old self).is_idle()
-      and old @footing is :platform(at)
-      and at < scene.decks.size
-      and scene.decks[at].supports(old @box) {
-    @box == old @box and @footing == old @footing and @is_idle()
-  }
-
+// Runs, jumps and falls. Returns whether it jumped.
+fn Character.change_speed(edit self) -> Bool {
   // One that touched down and slid off again within a tick still gets its grace period, and so does
   // one that the player last saw standing.
   is_grounded = @footing is not :air or @events.landed or @has_lost_floor
@@ -337,9 +318,15 @@ fn Character.act(edit self, scene: Scene, moves: [Move]) {
   // Gravity would have slowed the launch even in the tick of a jump.
   @launch_speed = max(@launch_speed - @tuning.gravity, 0)
   if jumped { @take_off() } else { @apply_gravity() }
+  jumped
+}
 
-  start = @box
-  trip = travel(scene, start, @velocity_x, @velocity_y)
+// Goes to where a passage ended, and works out its speed, footing and events there.
+fn Character.arrive(edit self, scene: Scene, moves: [Move], passage: Passage, jumped: Bool) {
+  proved require scene.terrain.is_clear(passage.carried.box.area())
+  proved require scene.terrain.is_clear(passage.trip.box.area())
+
+  Passage { carried, trip, .. } = passage
   @box = trip.box
   if trip.hit_wall { @velocity_x = 0 }
   if trip.hit_ceiling { (@velocity_y, @launch_speed) = (0, 0) }
@@ -351,11 +338,11 @@ fn Character.act(edit self, scene: Scene, moves: [Move]) {
   landed = if was_airborne {
     is_stopped or trip.slid_on_floor
   } else {
-    is_fall(scene, start, if is_stopped { trip.fall } else { trip.fall_before_slide })
+    is_fall(scene, carried.box, if is_stopped { trip.fall } else { trip.fall_before_slide })
   }
 
   if is_stopped or landed { @velocity_y = 0 }
-  @events = Events { jumped, landed, hit_ceiling: trip.hit_ceiling }
+  @events = Events { jumped, landed, hit_ceiling: trip.hit_ceiling, crushed: carried.is_crushed }
 }
 
 // Whether it's a fall for a box that was standing to drop this far. It isn't if the platforms only

@@ -32,6 +32,12 @@ pub fn Move.corner(self) -> Deck { Deck { ..@deck, box: @deck.box.shifted(@dx, 0
 
 pub fn Move.end(self) -> Deck { Deck { ..@deck, box: @deck.box.shifted(@dx, @dy) } }
 
+pub fn ends_of(moves: [Move]) -> List<Deck> {
+  claim result.size == moves.size and every at, move in moves { result[at] == move.end() }
+
+  moves.map(move => move.end())
+}
+
 pub fn Move.travels_with(self, other: Move) -> Bool { @dx == other.dx and @dy == other.dy }
 
 // Claims compare a rider's shift with `dx` and `dy`, so those have to be how far the platform goes.

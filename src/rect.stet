@@ -66,11 +66,22 @@ pub fn Rect.swept(self, direction: Direction, distance: Size) -> Rect {
   }
 }
 
+// Returns how far ahead of the box the obstacle's near face is, which is negative once it's past.
+pub fn Rect.gap_to(self, obstacle: Rect, direction: Direction) -> Int {
+  match direction {
+    :left => @left - obstacle.right
+    :right => obstacle.left - @right
+    :up => @top - obstacle.bottom
+    :down => obstacle.top - @bottom
+  }
+}
+
 // Returns how much of `distance` the box can move before it touches the obstacle. An obstacle that
 // it already overlaps doesn't stop it.
 pub fn Rect.room_before(self, obstacle: Rect, direction: Direction, distance: Size) -> Size {
   claim result <= distance
 
+  // This is the innermost step of every sweep, and calling `gap_to` here slows ticks by a tenth.
   (is_in_line, gap) = match direction {
     :left => (@shares_rows(obstacle), @left - obstacle.right)
     :right => (@shares_rows(obstacle), obstacle.left - @right)
@@ -83,8 +94,16 @@ pub fn Rect.room_before(self, obstacle: Rect, direction: Direction, distance: Si
 
 // Whether a box that slides across from `from` to `to` shares columns with a piece all the way.
 pub fn is_bridged(pieces: [Rect], from: Rect, to: Rect) -> Bool {
+  claim if from.has_size_of(to)
+      and any piece in pieces { piece.shares_columns(from) and piece.shares_columns(to) } {
+    result
+  }
+
   var box = if from.left < to.left { from } else { to }
   loop {
+    invariant min(from.left, to.left) <= box.left <= max(from.left, to.left)
+    invariant box.has_size_of(from) or box.has_size_of(to)
+
     piece = pieces.first_where(each => each.shares_columns(box)) else return false
     if max(from.left, to.left) < piece.right { return true }
     box = box.shifted(piece.right - box.left, 0)

@@ -6,6 +6,7 @@ import /src/character { Buttons, Events, Footing, Tuning }
 import /src/platform { Waypoint }
 import /src/rect { Rect }
 import /src/scene { PlatformKind }
+import /src/tile { Tile }
 import ./levels { Level, hero, signed, tuning }
 
 const landed = Events { landed: true }
@@ -66,6 +67,61 @@ test "a hero that jumps on a ferry and is given its speed lands on it again" {
   reports = level.play(17, Buttons { jump: true })
   expect reports[..16].all(report => report.events == Events {})
   expect (reports[16].x, reports[16].y) == (1179, 76) and reports[16].events == landed
+}
+
+test "a hero that a wall keeps from following a ferry falls behind it" {
+  var level = Level(30, 30, List.filled_by(30, row => (5, row, Tile.solid)))
+  level.add_slab([(50, 100, 10), (370, 100, 10)], each(PlatformKind.all))
+  report = throw(level, 69, 60, 34, 24)
+  expect (report.x, report.y) == (70, 84) and report.events == Events {}
+}
+
+test "a hero that's thrown through a stack of ferries lands on the first" {
+  var level = Level(30, 30)
+  for y in [140, 100, 120] {
+    level.add_slab([(50, y, 3), (350, y, 3)], each(PlatformKind.all))
+  }
+
+  report = throw(level, 61, 75, 102, 100)
+  expect (report.x, report.y) == (161, 76) and report.footing == :platform(1)
+}
+
+test "a press crushes a hero that keeps pace under it" {
+  var level = Level(30, 10)
+  level.add_slab([(50, 120, 1), (150, 200, 1)])
+  report = throw(level, 61, 136, 102, 0)
+  expect (report.x, report.y) == (161, 136) and report.events == Events { crushed: true }
+}
+
+test "a hero that dives off the back of a ferry lands on the still platform that's under it" {
+  var level = with_ferry(:one_way, 350, 3)
+  level.add_slab([(30, 120, 1)], each(PlatformKind.all))
+  report = throw(level, 41, 76, -102, 100)
+  expect (report.x, report.y) == (41, 96)
+  expect report.footing == :platform(1) and report.events == landed
+}
+
+test "a hero that's pushed uphill is crushed against a lift that rises with it" {
+  var level = Level(20, 10, List.filled_by(6, at => (2 + at, 9 - at, Tile.slope_up)))
+  level.add_slab([(14, 0, 1), (78, 0, 1)], width: 8, height: 160)
+  level.add_slab([(70, 130, 1), (70, 66, 1)], width: 4, height: 20)
+  report = throw(level, 22, 136, 0, 0)
+  expect (report.x, report.y) == (60, 98) and report.events.crushed
+}
+
+test "a hero that falls beside a sinking lift steps onto it from one subpixel down, and not two" {
+  (y, end) = each((77, (91, 79)), (78, (90, 81)))
+  var level = Level(30, 30)
+  level.add_slab([(100, 100, 10), (100, 130, 10)])
+  report = throw(level, 89, y, 4, 2)
+  expect (report.x, report.y) == end
+}
+
+test "a hero on a ledge walks onto a lift that has sunk to a step of one subpixel" {
+  var level = Level(30, 30, [(5, 7, Tile.solid)])
+  level.add_slab([(96, 110, 10), (96, 120, 10)])
+  report = throw(level, 86, 88, 4, 0)
+  expect (report.x, report.y) == (88, 87) and report.footing == :platform(0)
 }
 
 // A box, and how far it's to move in a tick.
@@ -132,6 +188,10 @@ test "a hero meets a top or an underside as it would if neither moved across" (s
   for _ in 0..100 {
     Race { flier, platform, pieces } = random_race(edit rng)
     kind = PlatformKind.all[rng.below(2)]
+
+    // A one-way platform that sinks past a hero wasn't met from above, so it needn't stop it.
+    if kind is :one_way and platform.box.top < flier.box.top and platform.dy > 0 { continue }
+
     still = meet(Mover { ..flier, dx: 0 }, [Mover { ..platform, dx: 0 }], kind)
     wanted = Report { ..still, x: still.x + flier.dx, velocity_x: flier.dx }
     expect meet(flier, [platform], kind) == wanted

@@ -1,18 +1,18 @@
 // Plays random games that are small enough to follow a subpixel at a time, among narrow platforms,
 // lone one-way tiles and slopes. Every report has to match what a plain model works out, and the
 // model never asks the library what a hero stands on or runs into. It does ask where the platforms
-// carry the hero, and checks that answer for a slip or a false crush. Some games change the level
-// between ticks, and some of those the hero's height too.
+// carry the hero and which it keeps pace with, and checks those answers for a slip or a false
+// crush. Some games change the level between ticks, and some of those the hero's height too.
 
 import random
 import /platformer { Report, World }
-import /src/carry { carry }
 import /src/character { Buttons, Events, Footing, Tuning }
 import /src/jump { JumpWindows }
 import /src/model { Model, Outcome, has_crossed, random_tiles }
+import /src/pace { Passage, Plan }
 import /src/platform { Move, Waypoint }
 import /src/rect { Rect }
-import /src/scene { Deck }
+import /src/scene { Deck, Scene }
 
 // The model's hero.
 data Hero {
@@ -123,38 +123,48 @@ fn reaches(move: Move, start: Rect, end: Rect) -> Bool {
   across.overlaps(midway) or up_or_down.overlaps(end)
 }
 
-// Returns whether it's crushed.
-fn Hero.be_carried(edit self, level: Model, moves: [Move]) -> Bool {
-  // The game may have stopped its rise just as its feet cleared a platform.
-  before = Model { ..level, decks: moves.map(move => move.deck) }
-  footing = if @footing is :air and @velocity_y >= 0 {
-    footing_of(before, @box, :air)
-  } else {
-    @footing
-  }
+// The game may have stopped its rise just as its feet cleared a platform.
+fn Hero.ride(self, before: Model, moves: [Move]) -> Move? {
+  is_at_rest = @footing is :air and @velocity_y >= 0
+  footing = if is_at_rest { footing_of(before, @box, :air) } else { @footing }
+  if footing is :platform(id) { moves[id] } else { none }
+}
 
-  ride: Move? = if footing is :platform(id) { moves[id] } else { none }
-  carried = carry(level.terrain(), moves, @box, ride)
-  expect not level.has_floor_between(@box, carried.box)
+// Whether this is a platform that's in line with the box, made longer and still along that line.
+fn stands_in_for(stand_in: Move, move: Move, box: Rect) -> Bool {
+  (long, real) = (stand_in.deck.box, move.deck.box)
+  is_floor_or_roof = real.shares_columns(box)
+    and (long.top, long.bottom, stand_in.dx, stand_in.dy) == (real.top, real.bottom, 0, move.dy)
+  is_wall = real.shares_rows(box)
+    and (long.left, long.right, stand_in.dx, stand_in.dy) == (real.left, real.right, move.dx, 0)
+  stand_in.deck.kind == move.deck.kind and long.contains(real) and (is_floor_or_roof or is_wall)
+}
+
+// Returns whether it's crushed, and the stand-ins for the platforms that it keeps pace with.
+fn Hero.be_carried(edit self, before: Model, moves: [Move], ride: Move?) -> (Bool, List<Move>) {
+  (terrain, decks) = (before.terrain(), moves.map(move => move.end()))
+  scene = Scene { terrain, decks }
+  Passage { carried, stand_ins, .. } =
+    Plan { scene, moves, start: @box, ride, dx: @velocity_x, dy: @velocity_y }.play()
+  expect stand_ins.all(stand_in => moves.any(move => stands_in_for(stand_in, move, @box)))
+  expect not before.has_floor_between(@box, carried.box)
   if before.met_by(@box) != before {
     expect carried.is_crushed
   } else if carried.is_crushed {
-    expect moves.any(move => reaches(move, @box, carried.box))
+    expect (moves + stand_ins).any(move => reaches(move, @box, carried.box))
   } else {
     expect not moves.any(move => has_crossed(move.deck, @box, move.end().box, carried.box))
   }
 
   @box = carried.box
-  carried.is_crushed
+  (carried.is_crushed, stand_ins)
 }
 
-fn Hero.act(edit self, level: Model, moves: [Move], tick: Int, buttons: Buttons) {
-  jumped = @jumps(tick, buttons.jump)
+fn Hero.act(edit self, level: Model, moves: [Move], stand_ins: [Move], jumped: Bool) {
   was_in_air = @footing is :air or jumped
-  @change_speed(tick, buttons, jumped)
-
+  met = Model { ..level, decks: level.decks + stand_ins.map(stand_in => stand_in.end()) }
   Outcome { box, is_stopped_x, is_stopped_y, fall_to_floor } =
-    level.travel(@box, @velocity_x, @velocity_y)
+    met.travel(@box, @velocity_x, @velocity_y)
   hit_ceiling = is_stopped_y and @velocity_y < 0
   step = Int(not level.is_standing(@box) and level.is_standing(@box.shifted(0, 1)))
   has_fallen = fall_to_floor is some(fall) and fall > step
@@ -403,8 +413,12 @@ fn Game.play(
 
     buttons = Buttons { left: rng.below(3) == 0, right: rng.below(3) == 0, jump: rng.below(3) == 0 }
     @world.set_buttons(id, buttons)
+    (before, start) = (copy @level, hero.box)
     moves = @tick()
-    is_crushed = hero.be_carried(@level, moves)
+    ride = hero.ride(before, moves)
+    jumped = hero.jumps(tick, buttons.jump)
+    hero.change_speed(tick, buttons, jumped)
+    (is_crushed, stand_ins) = hero.be_carried(before, moves, ride)
     expect is_crushed or @level.is_free(hero.box)
 
     report = @world.character(id)
@@ -412,8 +426,9 @@ fn Game.play(
     expect Model { ..@level, decks: [] }.is_free(box) and report.events.crushed == is_crushed
     expect not @level.has_floor_between(hero.box, box)
     expect not @level.decks.any(deck => has_crossed(deck, hero.box, deck.box, box))
+    expect is_crushed or not moves.any(move => has_crossed(move.deck, start, move.end().box, box))
 
-    hero.act(@level, moves, tick, buttons)
+    hero.act(@level, moves, stand_ins, jumped)
     hero.events.crushed = is_crushed
     expect report == hero.report()
   }
