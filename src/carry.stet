@@ -4,10 +4,10 @@
 import ./platform { Move }
 import ./rect { Area, Rect, is_bridged }
 import ./scene { Deck, Scene }
-import ./slipping { deck_holds, tiles_hold }
+import ./slipping { deck_holds, level_holds, tiles_hold }
 import ./terrain { Terrain }
 import ./travel { rise_or_fall, walk }
-import ./walls { side_holds, tile_walls_hold }
+import ./walls { side_holds, sweep_meets_walls, tile_walls_hold }
 
 pub data Carried {
   box: Rect,
@@ -176,8 +176,7 @@ fn carry_across(terrain: Terrain, moves: [Move], start: Rect, ride: Move?) -> Ca
   var decks =
     moves.filter(move => not stays_behind(move, start, dx)).map(move => as_met(move, start, dx))
 
-  // A rider that's to end on its platform has it underfoot all the way, even out over a slope. So
-  // unless something lifts it, it goes level.
+  // A rider that's to end on its platform has it underfoot all the way, even out over a slope.
   goal = start.shifted(dx, 0)
   way = start.joined(goal)
   is_aboard = ride_at(moves, ride, start, goal) is not none
@@ -186,8 +185,15 @@ fn carry_across(terrain: Terrain, moves: [Move], start: Rect, ride: Move?) -> Ca
     decks.push(Deck { box: way.shifted(0, way.height()), kind: :one_way })
   }
 
-  // The box walks, so that it's pushed up a slope and not crushed against it, and follows one down.
-  (box, _) = walk(Scene { terrain, decks }, start, dx, hugs_ground: not is_level)
+  // Unless it rides a clear way, the box walks. So it's pushed up a slope and not crushed against
+  // it, and follows one down.
+  scene = Scene { terrain, decks }
+  box = if is_level { goal } else { walk(scene, start, dx, hugs_ground: true).0 }
+  proof if is_level {
+    level_holds(terrain, start, goal)
+    sweep_meets_walls(scene, start, goal)
+  }
+
   prove every move in moves { deck_holds(move.deck, move.corner().box, start, box) } by {
     if not stays_behind(move, start, dx) {
       spec met = as_met(move, start, dx)
