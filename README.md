@@ -55,11 +55,13 @@ either way, and sizes and a waypoint's or a redirection's ticks start at 1.
 
 With 100 characters and 100 platforms on a map of a million tiles, a tick took about 0.3 ms, or
 1 ms at a billion subpixels per tick ([hosts/c/load.c](hosts/c/load.c)). The time grows with
-characters times platforms, and with the number of tiles that a move spans. Replacing tiles takes
-time for each new tile and each character, whatever the map's size. Removing a platform takes time
-for each character and each newer platform, and it costs later ticks nothing. Either also looks
-through the platforms for each character that loses its floor. Setting a height takes time for each
-platform, and growing also for each tile that the new box spans.
+characters times platforms, and with the number of tiles that a move spans. Each platform that a
+move passes adds a look through the others, so one dive behind 2,000 fast ferries took 20 ms.
+
+Replacing tiles takes time for each new tile and each character, whatever the map's size. Removing a
+platform takes time for each character and each newer platform, and it costs later ticks nothing.
+Either also looks through the platforms for each character that loses its floor. Setting a height
+takes time for each platform, and growing also for each tile that the new box spans.
 
 ## Crouching and growing
 Call `set_height` between ticks, with a character's id and its new height, whether it's standing or

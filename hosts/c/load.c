@@ -1,6 +1,6 @@
 // Runs large levels through the built library, and prints the times. It checks that a floor holds,
-// that platforms far overhead cost little, that a large map doesn't slow a change of tiles, and
-// that removed platforms don't slow a tick.
+// that platforms far overhead cost little, that a tower of fast ferries stops a dive, that a large
+// map doesn't slow a change of tiles, and that removed platforms don't slow a tick.
 #include "platformer.h"
 
 #include <time.h>
@@ -110,6 +110,39 @@ static double time_tower(int64_t left) {
   return taken;
 }
 
+// A hero dives at top speed at a tower of ferries, and lands on the first if it has their speed.
+static void dive_at_ferries(bool keeps_pace) {
+  enum { FERRIES = 2000, SPEED = platformer_max_number / 2 };
+  platformer_WorldOrProblem made =
+      platformer_World_new((platformer_TileSlice){&(platformer_Tile){0}, 1}, 1, 2 * SPEED);
+  CHECK(made.kind == platformer_WorldOrProblem_ok);
+  platformer_World world = made.ok;
+
+  for (int storey = FERRIES; storey > 0; storey--) {
+    int64_t y = (storey + 1) * TILE;
+    platformer_Waypoint path[] = {{.x = 0, .y = y, .ticks = 1}, {.x = SPEED, .y = y, .ticks = 1}};
+    platformer_IntOrProblem added = platformer_World_add_platform(
+        &world, storey % 2, 3 * TILE, 1, (platformer_WaypointSlice){path, 2});
+    CHECK(added.kind == platformer_IntOrProblem_ok);
+  }
+
+  platformer_IntOrProblem hero =
+      platformer_World_add_character(&world, TILE, 0, TILE, TILE, &(platformer_Tuning){0});
+  CHECK(hero.kind == platformer_IntOrProblem_ok);
+  CHECK(platformer_World_set_velocity(&world, hero.ok, keeps_pace ? SPEED : 1, 2 * SPEED).kind ==
+        platformer_NothingOrProblem_ok);
+
+  clock_t start = clock();
+  platformer_World_tick(&world);
+  printf("a dive %s ferries: %.3f ms\n", keeps_pace ? "onto" : "behind",
+         1000.0 * (clock() - start) / CLOCKS_PER_SEC);
+
+  platformer_ReportOrProblem report = platformer_World_character(&world, hero.ok);
+  CHECK(report.kind == platformer_ReportOrProblem_ok && report.ok.events.landed);
+  CHECK(report.ok.y == (keeps_pace ? TILE : 2 * SPEED - TILE));
+  platformer_drop_World(&world);
+}
+
 // An empty map that's `side` tiles square, with a hero standing on a block near its corner.
 static platformer_World new_square(int64_t side) {
   platformer_Tile *square = calloc(side * side, sizeof *square);
@@ -181,6 +214,9 @@ int main(void) {
   double under = best_of_three(time_tower, 0), beside = best_of_three(time_tower, 100 * TILE);
   printf("under a tower: %.3f ms a tick, and beside it: %.3f\n", under, beside);
   CHECK(under < 5 * beside);
+
+  dive_at_ferries(true);
+  dive_at_ferries(false);
 
   double small = best_of_three(time_blocks, 10), large = best_of_three(time_blocks, 4000);
   printf("a block and a tick: %.3f us on a small map, and %.3f on a large one\n", small, large);
