@@ -1,7 +1,9 @@
 # Notes
 
 ## Open questions
-None.
+- **Should a character that's in line with a fast platform for only part of a tick meet it?** Rule 2
+  promises that for one that's in line all through the tick. Any other meets the platform just where
+  it ends, so a dive that's much faster or slower across than a ferry can pass through the ferry.
 
 ## Rules that must always hold
 1. A character is never inside a solid tile or a slope, at any speed, judged by the map as the game
@@ -43,8 +45,7 @@ None.
   each character makes its own move. So a diagonal platform can miss or clip a character by up to
   one tick's travel, and a very fast one can go round a character that's on its line.
 - A character is in line with a platform all through a tick if it is at the start and at the end.
-  Pieces that are flush and move together count as one platform for that. A character that only
-  starts in line, or only ends in line, meets the platform just where the platform ends.
+  Pieces that are flush and move together count as one platform for that.
 - A platform that a character keeps pace with lifts it, presses it down and crushes it as usual, and
   does so before the character's own move.
 - A slope or a step can still take a character over or under a platform whose side it's in line

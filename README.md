@@ -161,12 +161,13 @@ A platform that the character keeps pace with is in line with it in both.
   right under the feet, and it's `air` just if nothing is or the character is rising. Which of two
   floors it names then is only tested.
 - **`landed` is reported whenever a character comes to stand,** if it began that tick in the air or
-  jumped in it, or if its own move took it further down than its speed across plus one subpixel,
-  which no slope could. Shorter falls within one tick are only tested. It's never reported for a
-  character that stood, had no speed across and didn't drop in its own move, so not for one that a
-  platform sets down. That a slope or a step is no landing for a runner is only tested. A character
-  that lands and slides off in one tick counts as on the ground for a jump. That it really touched a
-  floor is only tested.
+  jumped in it, or if its own move took it further down than a slope could. That's its greatest
+  speed across, plus one subpixel. Shorter falls within one tick are only tested.
+  - It's never reported for a character that began on the ground, and didn't jump, run, slide or
+    drop by itself, so not for one that a platform sets down. That a slope or a step is no landing
+    for a runner is only tested.
+  - A character that lands and slides off in one tick counts as on the ground for a jump. That it
+    really touched a floor is only tested.
 - **A platform moves only in ticks,** and not while it's paused. Pausing and resuming keep its place
   on its path, and redirecting neither pauses nor resumes it. Removing one leaves the others as they
   were, with their ids and their order.

@@ -1,4 +1,6 @@
 # Reviews
+Each review describes the library at the commit that it names. Bugs 1 to 4 have since been fixed,
+and so has the rider that dropped off a seam. Refusing to grow under a low roof is now a rule.
 
 ## 2027-01-07, at 9ad38ae
 Two bugs were found. Everything was run through the C library.
