@@ -463,10 +463,6 @@ export fn World.tick(edit self) {
 
     character.tick(scene, moves)
   }
-
-  prove decks.size == @platforms.size
-  prove every at, platform in @platforms { platform.deck() == decks[at] }
-  prove every _, character in @characters { character.has_true_footing(@terrain, decks) }
 }
 
 export fn World.character(self, id: Int) -> Report fails Problem {

@@ -191,7 +191,7 @@ pub spec fn Character.kept_sides(self, before: Character, moves: [Move]) -> Bool
 
 // Whether a tick that turned `before` into this took it through no floor, ceiling or wall, unless
 // that was a platform and it's said to be crushed. A tick has two legs, in which it's carried and
-// then moves itself. They're judged apart, since it may be pushed off a ledge and run back under.
+// then moves itself. They're judged apart, since it may be pushed off tiles and run back under.
 pub spec fn Character.passed_nothing(self, before: Character, scene: Scene, moves: [Move]) -> Bool {
   opaque
   carried = before.first_leg(scene, moves)

@@ -34,6 +34,7 @@ pub fn Plan.play(self) -> Passage {
 
   var passage = @play_legs()
   loop {
+    // Every replay keeps the rules for the two legs, so only the whole tick is left to get right.
     invariant @is_draft(passage)
 
     passage = @mend(passage) else return passage

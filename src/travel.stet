@@ -45,6 +45,8 @@ pub fn travel(scene: Scene, start: Rect, dx: Coordinate, dy: Coordinate) -> Trip
     spec spent = dx.abs() + dy.abs() - remaining_x.abs() - remaining_y.abs()
 
     invariant walls_hold(scene, start, trip.box, spent)
+
+    // The slices so far have passed no floor or ceiling.
     invariant scene_holds(scene, start, trip.box)
     invariant trip.fell_from(start, dx.abs() - remaining_x.abs(), dy)
     invariant if dx < 0 {
