@@ -4,9 +4,7 @@ import random
 import /src/character { Buttons, Events, Tuning }
 import /src/scene { PlatformKind }
 import /src/tile { Tile }
-import ./levels { Level, hero, tuning }
-
-const hold_right = Buttons { right: true }
+import ./levels { Level, hero, hold_right, tuning }
 
 test "a dive from a ledge that takes one tick is a landing" {
   var level = Level(10, 10, [(2, 5, Tile.solid)])

@@ -1,8 +1,8 @@
-// Builds levels with tiles of 16, and plays them with a hero that's 10 by 24.
+// What the tests in this folder share: levels, heroes, platforms, and ways to play.
 
 import random
 import /platformer { Report, World }
-import /src/character { Buttons, Tuning }
+import /src/character { Buttons, Events, Tuning }
 import /src/jump { JumpWindows }
 import /src/platform { Waypoint }
 import /src/scene { PlatformKind }
@@ -22,20 +22,28 @@ pub const tuning = Tuning {
 // The id of the first character that's added.
 pub const hero = 0
 
+pub const hold_jump = Buttons { jump: true }
+pub const hold_right = Buttons { right: true }
+
 pub data Level { world: World }
 
-// The map is empty, except for these tiles at their columns and rows.
+// The map has tiles of 16. It's empty, except for these tiles at their columns and rows.
 pub fn Level.new(columns: Int, rows: Int, tiles: [(Int, Int, Tile)] = []) -> Level {
   var map = List.filled(columns * rows, Tile.empty)
   for (column, row, tile) in tiles { map[row * columns + column] = tile }
   Level { world: World.new(map, columns, 16) }
 }
 
-pub fn Level.add_hero(edit self, x: Int, y: Int, handling: Tuning = tuning) {
-  _ = @world.add_character(x, y, 10, 24, handling)
+// The hero is 10 wide.
+pub fn Level.add_hero(edit self, x: Int, y: Int, handling: Tuning = tuning, height: Int = 24) {
+  _ = @world.add_character(x, y, 10, height, handling)
 }
 
 // Each stop is a waypoint's x, y and ticks.
+pub fn path_of(stops: [(Int, Int, Int)]) -> List<Waypoint> {
+  stops.map(((x, y, ticks)) => Waypoint { x, y, ticks })
+}
+
 pub fn Level.add_slab(
   edit self,
   stops: [(Int, Int, Int)],
@@ -43,20 +51,35 @@ pub fn Level.add_slab(
   width: Int = 32,
   height: Int = 8,
 ) {
-  path = stops.map(((x, y, ticks)) => Waypoint { x, y, ticks })
-  _ = @world.add_platform(kind, width, height, path)
+  _ = @world.add_platform(kind, width, height, path_of(stops))
+}
+
+pub fn Level.report(self, id: Int = hero) -> Report { @world.character(id) }
+
+// Plays one tick with the buttons as they are, and returns the hero's report.
+pub fn Level.tick(edit self) -> Report {
+  @world.tick()
+  @report()
 }
 
 // Returns the hero's report after each tick.
 pub fn Level.play(edit self, ticks: Int, buttons: Buttons = Buttons {}) -> List<Report> {
   @world.set_buttons(hero, buttons)
   var reports = List<Report>()
-  for _ in 0..ticks {
-    @world.tick()
-    reports.push(@world.character(hero))
-  }
-
+  for _ in 0..ticks { reports.push(@tick()) }
   reports
+}
+
+// The same with a tick for each letter, and jump down for a J.
+pub fn Level.play_keys(edit self, keys: Str) -> List<Report> {
+  var reports = List<Report>()
+  for key in keys.bytes { reports += @play(1, Buttons { jump: key == 'J' }) }
+  reports
+}
+
+// The ticks whose events pass a test, counting from 1.
+pub fn ticks_when(reports: [Report], happened: fn(Events) -> Bool) -> List<Int> {
+  List.filled_by(reports.size, at => at + 1).filter(tick => happened(reports[tick - 1].events))
 }
 
 // Returns a number from `-limit` to `limit`.
