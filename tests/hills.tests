@@ -6,11 +6,10 @@ import /platformer { World }
 import /src/character { Buttons, Events, Tuning }
 import /src/jump { JumpWindows }
 import /src/model { thickness }
-import /src/platform { Waypoint }
 import /src/rect { Rect }
 import /src/scene { PlatformKind }
 import /src/tile { Tile }
-import ./levels { signed }
+import ./levels { Level, signed, weightless }
 
 const rows = 16
 
@@ -93,34 +92,17 @@ test "a runner keeps its speed and stays on the ground over any hills" (seed: u3
   }
 }
 
-const weightless = Tuning {
-  run_speed: 0,
-  ground_acceleration: 0,
-  air_acceleration: 0,
-  gravity: 0,
-  fall_speed: 0,
-  jump_speed: 0,
-  released_jump_speed: 0,
-  windows: JumpWindows { grace_ticks: 0, buffer_ticks: 0 },
-}
-
-// Adds a platform that moves across by `dx` in each of `ticks` ticks.
-fn World.add_slider(edit self, kind: PlatformKind, box: Rect, dx: Int, ticks: Int) {
-  path = [0, dx * ticks].map(shift => Waypoint { x: box.left + shift, y: box.top, ticks })
-  _ = @add_platform(kind, box.width(), box.height(), path)
-}
-
 // Returns a level with this ground, in which some of the level stretches are platforms.
-fn with_bridges(edit rng: random.Rng, ground: [Surface], tile_size: Int) -> World {
-  var world = World.new(tiles_of(ground), ground.size, tile_size)
+fn with_bridges(edit rng: random.Rng, ground: [Surface], tile_size: Int) -> Level {
+  var level = Level { world: World.new(tiles_of(ground), ground.size, tile_size) }
   for column, surface in ground {
     if surface.tile is not :solid or rng.below(3) == 0 { continue }
-    world.replace_tiles(column, surface.row, 1, [:empty])
+    level.world.replace_tiles(column, surface.row, 1, [:empty])
     box = Rect.at(column * tile_size, surface.row * tile_size, tile_size, tile_size)
-    world.add_slider(PlatformKind.all[rng.below(2)], box, 0, 1)
+    level.add_shuttle(PlatformKind.all[rng.below(2)], box, 0, 0, 1)
   }
 
-  world
+  level
 }
 
 test "a hero that's pushed or carried stays on any unbroken ground of tiles and platforms" (
@@ -134,23 +116,22 @@ test "a hero that's pushed or carried stays on any unbroken ground of tiles and 
     (extent, ticks) = (ground.size * tile_size, 1 + rng.below(12))
     (first_x, last_x) = (rng.below(extent - width + 1), rng.below(extent - width + 1))
     dx = (last_x - first_x) / ticks
-    var world = with_bridges(edit rng, ground, tile_size)
+    var level = with_bridges(edit rng, ground, tile_size)
 
     // A belt may run through the hills and over the valleys, at the hero's speed or another.
     belt_y = [rows, 9, 8][rng.below(3)] * tile_size
     belt_dx = [dx, signed(edit rng, extent / ticks)][rng.below(2)]
-    world.add_slider(:one_way, Rect.at(-extent, belt_y, 3 * extent, 1), belt_dx, ticks)
+    level.add_shuttle(:one_way, Rect.at(-extent, belt_y, 3 * extent, 1), belt_dx, 0, ticks)
 
     // Walls on both sides of the hero set its speed.
     for x in [first_x - 1, first_x + width] {
-      world.add_slider(:solid, Rect.at(x, 0, 1, rows * tile_size), dx, ticks)
+      level.add_shuttle(:solid, Rect.at(x, 0, 1, rows * tile_size), dx, 0, ticks)
     }
 
     feet = min(crest(ground, tile_size, first_x, first_x + width), belt_y)
-    hero = world.add_character(first_x, feet - height, width, height, weightless)
+    _ = level.world.add_character(first_x, feet - height, width, height, weightless)
     for tick in 1..=ticks {
-      world.tick()
-      (report, x) = (world.character(hero), first_x + tick * dx)
+      (report, x) = (level.tick(), first_x + tick * dx)
       expect report.x == x
       expect report.y + height == min(crest(ground, tile_size, x, x + width), belt_y)
       expect report.footing is not :air and report.events == Events {}

@@ -3,8 +3,10 @@
 import random
 import /platformer { Report, World }
 import /src/character { Buttons, Events, Tuning }
+import /src/drawing { tiles_from }
 import /src/jump { JumpWindows }
 import /src/platform { Waypoint }
+import /src/rect { Rect }
 import /src/scene { PlatformKind }
 import /src/tile { Tile }
 
@@ -17,6 +19,18 @@ pub const tuning = Tuning {
   jump_speed: 8,
   released_jump_speed: 3,
   windows: JumpWindows { grace_ticks: 3, buffer_ticks: 3 },
+}
+
+// Such a hero keeps whatever velocity it's given.
+pub const weightless = Tuning {
+  run_speed: 0,
+  ground_acceleration: 0,
+  air_acceleration: 0,
+  gravity: 0,
+  fall_speed: 0,
+  jump_speed: 0,
+  released_jump_speed: 0,
+  windows: JumpWindows { grace_ticks: 0, buffer_ticks: 0 },
 }
 
 // The id of the first character that's added.
@@ -32,6 +46,11 @@ pub fn Level.new(columns: Int, rows: Int, tiles: [(Int, Int, Tile)] = []) -> Lev
   var map = List.filled(columns * rows, Tile.empty)
   for (column, row, tile) in tiles { map[row * columns + column] = tile }
   Level { world: World.new(map, columns, 16) }
+}
+
+// The map has a letter for each tile, as in src/drawing.tests.
+pub fn Level.drawn(rows: [Str], tile_size: Int = 10) -> Level {
+  Level { world: World.new(tiles_from(rows), rows[0].size, tile_size) }
 }
 
 // The hero is 10 wide.
@@ -52,6 +71,19 @@ pub fn Level.add_slab(
   height: Int = 8,
 ) {
   _ = @world.add_platform(kind, width, height, path_of(stops))
+}
+
+// Adds a platform that moves by (dx, dy) in each of `ticks` ticks, and then comes back.
+pub fn Level.add_shuttle(
+  edit self,
+  kind: PlatformKind,
+  box: Rect,
+  dx: Int,
+  dy: Int,
+  ticks: Int = 10,
+) {
+  stops = [(box.left, box.top, ticks), (box.left + dx * ticks, box.top + dy * ticks, ticks)]
+  @add_slab(stops, kind, box.width(), box.height())
 }
 
 pub fn Level.report(self, id: Int = hero) -> Report { @world.character(id) }

@@ -1,13 +1,12 @@
 // A hero that keeps pace with a platform, and so is in line with it all through a tick.
 
 import random
-import /platformer { Report, World }
-import /src/character { Buttons, Events, Footing, Tuning }
-import /src/platform { Waypoint }
+import /platformer { Report }
+import /src/character { Events, Footing, Tuning }
 import /src/rect { Rect }
 import /src/scene { PlatformKind }
 import /src/tile { Tile }
-import ./levels { Level, hero, signed, tuning }
+import ./levels { Level, hero, hold_jump, signed, tuning, weightless }
 
 const landed = Events { landed: true }
 
@@ -61,10 +60,10 @@ test "a hero that jumps on a ferry and is given its speed lands on it again" {
   var level = Level(300, 20)
   level.add_slab([(16, 100, 50), (3216, 100, 50)], :one_way)
   level.add_hero(27, 76, Tuning { ..tuning, air_acceleration: 0 })
-  expect level.play(1, Buttons { jump: true })[0].events.jumped
+  expect level.play(1, hold_jump)[0].events.jumped
 
   level.world.set_velocity_x(hero, 64)
-  reports = level.play(17, Buttons { jump: true })
+  reports = level.play(17, hold_jump)
   expect reports[..16].all(report => report.events == Events {})
   expect (reports[16].x, reports[16].y) == (1179, 76) and reports[16].events == landed
 }
@@ -135,25 +134,13 @@ fn Mover.turned(self) -> Mover {
 
 // Plays one tick of a weightless hero among these platforms, in the middle of an empty map.
 fn meet(flier: Mover, platforms: [Mover], kind: PlatformKind) -> Report {
-  var world = World.new([:empty], 1, 1_000_000_000)
-  for Mover { box, dx, dy } in platforms {
-    path = [box, box.shifted(dx, dy)].map(stop => Waypoint { x: stop.left, y: stop.top, ticks: 1 })
-    _ = world.add_platform(kind, box.width(), box.height(), path)
-  }
-
-  weightless = Tuning {
-    ..tuning,
-    ground_acceleration: 0,
-    air_acceleration: 0,
-    gravity: 0,
-    fall_speed: 0,
-  }
+  var level = Level.drawn(["."], 1_000_000_000)
+  for Mover { box, dx, dy } in platforms { level.add_shuttle(kind, box, dx, dy, ticks: 1) }
 
   box = flier.box
-  id = world.add_character(box.left, box.top, box.width(), box.height(), weightless)
-  world.set_velocity(id, flier.dx, flier.dy)
-  world.tick()
-  world.character(id)
+  _ = level.world.add_character(box.left, box.top, box.width(), box.height(), weightless)
+  level.world.set_velocity(hero, flier.dx, flier.dy)
+  level.tick()
 }
 
 // A hero that's over or under a platform, and shares at least two columns with it all through a

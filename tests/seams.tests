@@ -21,11 +21,6 @@ test "a rider that a wall scrapes over the seam of a sinking lift stays on it" {
 
 const ticks = 6
 
-fn add_mover(edit level: Level, box: Rect, dx: Int, dy: Int, kind: PlatformKind) {
-  stops = [(box.left, box.top, ticks), (box.left + dx * ticks, box.top + dy * ticks, ticks)]
-  level.add_slab(stops, kind, box.width(), box.height())
-}
-
 // Cuts a box into upright strips, which come in any order.
 fn random_pieces(edit rng: random.Rng, whole: Rect) -> List<Rect> {
   var pieces = List<Rect>(), left = whole.left
@@ -51,10 +46,10 @@ fn random_pen(edit rng: random.Rng, speed: Int, shelf_y: Int) -> Level {
   var level = Level(75, 70, walls)
   (push, y) = (signed(edit rng, speed), if has_walls { -2000 } else { 0 })
   for x in [560, 580] {
-    add_mover(edit level, Rect.at(x, y, 2, 1120), push, 0, :solid)
+    level.add_shuttle(:solid, Rect.at(x, y, 2, 1120), push, 0, ticks)
   }
 
-  add_mover(edit level, Rect.at(0, shelf_y, 1200, 1), 0, 0, :one_way)
+  level.add_shuttle(:one_way, Rect.at(0, shelf_y, 1200, 1), 0, 0, ticks)
   level
 }
 
@@ -68,9 +63,9 @@ test "a lift carries a rider in the same way, however it's cut into pieces" (see
     shelf_y = lift.top - max(dy.abs(), 1) * (1 + rng.below(ticks))
     var whole = random_pen(edit rng, speed, shelf_y)
     var cut = copy whole
-    add_mover(edit whole, lift, dx, dy, PlatformKind.all[rng.below(2)])
+    whole.add_shuttle(PlatformKind.all[rng.below(2)], lift, dx, dy, ticks)
     for piece in random_pieces(edit rng, lift) {
-      add_mover(edit cut, piece, dx, dy, PlatformKind.all[rng.below(2)])
+      cut.add_shuttle(PlatformKind.all[rng.below(2)], piece, dx, dy, ticks)
     }
 
     whole.add_hero(566, lift.top - 24)
@@ -87,8 +82,8 @@ test "a lift carries a rider in the same way, however it's cut into pieces" (see
 test "a rider isn't taken over a gap that it would fall into, or by a piece that sinks faster" {
   (gap, dy, y) = each((9, 3, 79), (10, 3, 77), (0, 5, 77))
   var level = Level(20, 10, List.filled_by(10, row => (5, row, Tile.solid)))
-  add_mover(edit level, Rect.at(70, 100, 32, 8), 30, 3, :solid)
-  add_mover(edit level, Rect.at(38 - gap, 100, 32, 8), 30, dy, :solid)
+  level.add_shuttle(:solid, Rect.at(70, 100, 32, 8), 30, 3)
+  level.add_shuttle(:solid, Rect.at(38 - gap, 100, 32, 8), 30, dy)
   level.add_hero(70, 76)
   report = level.play(1)[0]
   expect (report.x, report.y) == (70, y) and (report.footing is :air) == (y == 77)
@@ -97,9 +92,9 @@ test "a rider isn't taken over a gap that it would fall into, or by a piece that
 test "a rider that's pushed up or down a step of one subpixel sinks with the next piece" {
   step = each(-1, 1)
   var level = Level(20, 20)
-  add_mover(edit level, Rect.at(68, 100, 32, 8), 0, 3, :solid)
-  add_mover(edit level, Rect.at(100, 100 + step, 32, 8), 0, 3, :solid)
-  add_mover(edit level, Rect.at(80, 0, 8, 320), 16, 0, :solid)
+  level.add_shuttle(:solid, Rect.at(68, 100, 32, 8), 0, 3)
+  level.add_shuttle(:solid, Rect.at(100, 100 + step, 32, 8), 0, 3)
+  level.add_shuttle(:solid, Rect.at(80, 0, 8, 320), 16, 0)
   level.add_hero(88, 76)
   report = level.play(1)[0]
   expect (report.x, report.y) == (104, 79 + step) and report.events == Events {}

@@ -3,28 +3,15 @@
 
 import random
 import /platformer { World }
-import /src/character { Tuning }
-import /src/jump { JumpWindows }
-import /src/platform { Waypoint }
 import /src/rect { Rect }
 import /src/scene { PlatformKind }
 import /src/tile { Tile }
+import ./levels { Level, weightless }
 
 const side = 100
 
 // The largest leaves room for a platform just outside the map, within the range of a coordinate.
 const tile_sizes = [7, 8, 16, 100, 4096, 9_000_000]
-
-const weightless = Tuning {
-  run_speed: 0,
-  ground_acceleration: 0,
-  air_acceleration: 0,
-  gravity: 0,
-  fall_speed: 0,
-  jump_speed: 0,
-  released_jump_speed: 0,
-  windows: JumpWindows { grace_ticks: 0, buffer_ticks: 0 },
-}
 
 data Throw { start: Rect, dx: Int, dy: Int }
 
@@ -101,10 +88,9 @@ test "a throw meets a tile on its line, and none that's a quarter of a tile off 
 }
 
 fn level_with(kind: PlatformKind, deck: Rect, tile_size: Int) -> World {
-  var world = World.new([:empty], 1, side * tile_size)
-  path = [Waypoint { x: deck.left, y: deck.top, ticks: 1 }]
-  _ = world.add_platform(kind, deck.width(), deck.height(), path)
-  world
+  var level = Level.drawn(["."], side * tile_size)
+  level.add_shuttle(kind, deck, 0, 0)
+  level.world
 }
 
 test "a throw meets a platform in the way of its middle, and none that's well off it" (seed: u32) {
