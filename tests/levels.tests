@@ -21,6 +21,18 @@ pub const tuning = Tuning {
   windows: JumpWindows { grace_ticks: 3, buffer_ticks: 3 },
 }
 
+// This suits a small hero among tiles of 10.
+pub const small_tuning = Tuning {
+  run_speed: 3,
+  ground_acceleration: 3,
+  air_acceleration: 1,
+  gravity: 1,
+  fall_speed: 5,
+  jump_speed: 5,
+  released_jump_speed: 5,
+  windows: JumpWindows { grace_ticks: 3, buffer_ticks: 3 },
+}
+
 // Such a hero keeps whatever velocity it's given.
 pub const weightless = Tuning {
   run_speed: 0,
@@ -56,6 +68,11 @@ pub fn Level.drawn(rows: [Str], tile_size: Int = 10) -> Level {
 // The hero is 10 wide.
 pub fn Level.add_hero(edit self, x: Int, y: Int, handling: Tuning = tuning, height: Int = 24) {
   _ = @world.add_character(x, y, 10, height, handling)
+}
+
+// The hero is 4 by 4.
+pub fn Level.add_small_hero(edit self, x: Int, y: Int, handling: Tuning = small_tuning) {
+  _ = @world.add_character(x, y, 4, 4, handling)
 }
 
 // Each stop is a waypoint's x, y and ticks.
