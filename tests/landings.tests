@@ -1,10 +1,42 @@
-// Falls that begin on a floor, and what isn't a fall.
+// What's a landing and what isn't, and which floor a hero lands on.
 
 import random
 import /src/character { Buttons, Events, Tuning }
+import /src/rect { Rect }
 import /src/scene { PlatformKind }
 import /src/tile { Tile }
-import ./levels { Level, hero, hold_right, tuning }
+import ./levels { Level, hero, hold_jump, hold_right, tuning }
+
+test "on landing, a platform wins over tiles, and an older platform over a newer" {
+  var level = Level.drawn([".", each("#", "-")])
+  for x in [9, 5, 0] { level.add_shuttle(:one_way, Rect.at(x, 10, 4, 1), 0, 0) }
+  level.add_small_hero(2, 5)
+  report = level.tick()
+  expect report.footing == :platform(1) and report.events.landed
+}
+
+test "a hero that's rising past a one-way floor doesn't stand or land on it" {
+  is_tile = each(true, false)
+  var level = Level.drawn([".", if is_tile { "-" } else { "." }, "."])
+  if not is_tile { level.add_shuttle(:one_way, Rect.at(0, 10, 10, 1), 0, 0) }
+  level.add_small_hero(3, 9)
+  level.world.set_velocity(hero, 0, -4)
+  report = level.tick()
+  expect report.y + 4 == 10 and report.velocity_y == -3
+  expect report.footing is :air and report.events == Events {}
+}
+
+test "grazing a ledge, or running straight off a lift that has just come up, is a landing" {
+  var level = Level.drawn(["....", "-...", "...."], 40)
+  level.add_shuttle(:one_way, Rect.at(100, 20, 4, 1), 0, -10)
+  (x, y, velocity_x, velocity_y) = each((29, 26, 21, 20), (100, 10, 9, 0))
+  level.add_small_hero(x, y)
+  level.world.set_velocity(hero, velocity_x, velocity_y)
+  report = level.tick()
+  expect report.footing is :air and report.events == Events { landed: true }
+  level.world.set_buttons(hero, hold_jump)
+  expect level.tick().events.jumped
+}
 
 test "a dive from a ledge that takes one tick is a landing" {
   var level = Level(10, 10, [(2, 5, Tile.solid)])

@@ -123,6 +123,35 @@ test "a hero on a ledge walks onto a lift that has sunk to a step of one subpixe
   expect (report.x, report.y) == (88, 87) and report.footing == :platform(0)
 }
 
+test "a hero that's pushed downhill lands on a platform that keeps pace under it" {
+  var level = Level.drawn(["....", "....", "#D..", "##D."])
+  level.add_small_hero(10, 16)
+  level.add_shuttle(:solid, Rect.at(6, 10, 4, 10), 12, 0)
+  level.add_shuttle(each(PlatformKind.all), Rect.at(11, 21, 3, 1), 12, 0)
+  report = level.tick()
+  expect (report.x, report.y + 4) == (22, 21) and report.footing == :platform(1)
+  expect report.events == Events {}
+}
+
+test "a rider that's carried uphill doesn't pass a roof that keeps pace over it" {
+  var level = Level.drawn(["....", "....", "..U#", ".U##", "####"])
+  level.add_shuttle(:solid, Rect.at(6, 40, 4, 1), 16, 0)
+  level.add_shuttle(:solid, Rect.at(6, 34, 4, 1), 16, 0)
+  level.add_small_hero(6, 36)
+  report = level.tick()
+  expect (report.x, report.y) == (7, 35) and report.footing is :tiles
+  expect report.events == Events {}
+}
+
+test "a roof that outruns a hero doesn't keep it from being pushed uphill" {
+  var level = Level.drawn(["....", "....", ".U##"])
+  level.add_small_hero(6, 26)
+  level.add_shuttle(:solid, Rect.at(2, 10, 4, 20), 8, 0)
+  level.add_shuttle(:solid, Rect.at(6, 24, 4, 1), 30, 0)
+  report = level.tick()
+  expect (report.x, report.y) == (14, 18) and report.events == Events {}
+}
+
 // A box, and how far it's to move in a tick.
 data Mover { box: Rect, dx: Int, dy: Int }
 

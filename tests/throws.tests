@@ -1,17 +1,59 @@
-// Throws a weightless hero through an empty level with one thing in it. What it has to meet is
-// worked out from the straight line of the throw, and not from the library's slices.
+// Fast throws at floors and platforms. What a random throw has to meet is worked out from its
+// straight line, and not from the library's slices.
 
 import random
 import /platformer { World }
-import /src/rect { Rect }
+import /src/character { Tuning }
+import /src/rect { Rect, max_number }
 import /src/scene { PlatformKind }
 import /src/tile { Tile }
-import ./levels { Level, weightless }
+import ./levels { Level, hero, small_tuning, weightless }
 
 const side = 100
 
 // The largest leaves room for a platform just outside the map, within the range of a coordinate.
 const tile_sizes = [7, 8, 16, 100, 4096, 9_000_000]
+
+test "no kind of floor lets a hero through at top speed" {
+  (floor, feet) = each(("#", 20), ("-", 20), ("U", 26), ("D", 20), ("a", 28), ("d", 25))
+  var level = Level.drawn([".", ".", floor, "."])
+  level.add_small_hero(0, 0)
+  level.world.set_velocity(hero, 0, max_number)
+  report = level.tick()
+  expect report.y + 4 == feet and report.velocity_y == 0 and report.events.landed
+}
+
+test "a hero that's thrown a long way lands on the floor that lies on its line" {
+  var tiles = List.filled(60 * 90, Tile.empty)
+  tiles[40 * 60 + 24] = each(Tile.solid, Tile.one_way)
+  var level = Level { world: World.new(tiles, 60, 16) }
+  _ = level.world.add_character(0, 0, 8, 8, Tuning { ..small_tuning, air_acceleration: 0 })
+  level.world.set_velocity(hero, 800, 1300)
+  report = level.tick()
+  expect report.y + 8 == 40 * 16 and report.events.landed
+}
+
+test "a small hero lands on a platform on its line, however large the tiles are" {
+  var level = Level.drawn(["."], each(200, 1000, max_number))
+  level.add_shuttle(each(PlatformKind.all), Rect.at(40, 50, 20, 2), 0, 0)
+  level.add_small_hero(0, 0, Tuning { ..small_tuning, air_acceleration: 0 })
+  level.world.set_velocity(hero, 100, 100)
+  report = level.tick()
+  expect report.y + 4 == 50 and report.events.landed
+}
+
+test "a speck crosses the largest map at once, past the corners of platforms or inside one" {
+  var level = Level.drawn(["."], max_number)
+  _ = level.world.add_character(0, 0, 1, 1, Tuning { ..small_tuning, air_acceleration: 0 })
+  for at in 1..100 {
+    level.add_shuttle(:solid, Rect.at(at * 10_000_000 + 3, 0, 9, at * 10_000_000), 0, 0)
+  }
+
+  level.add_shuttle(each(PlatformKind.all), Rect.at(0, 0, max_number, max_number), 0, 0)
+  level.world.set_velocity(hero, max_number, max_number)
+  report = level.tick()
+  expect (report.x, report.y) == (max_number - 1, max_number - 1)
+}
 
 data Throw { start: Rect, dx: Int, dy: Int }
 
@@ -31,7 +73,7 @@ fn Throw.box_at(self, thousandths: Int) -> Rect {
 
 // Whether the hero goes the whole way, and nothing happens to it.
 fn Throw.flies_free(self, take world: World) -> Bool {
-  hero = world.add_character(@start.left, @start.top, @start.width(), @start.height(), weightless)
+  _ = world.add_character(@start.left, @start.top, @start.width(), @start.height(), weightless)
   world.set_velocity(hero, @dx, @dy)
   world.tick()
   report = world.character(hero)
