@@ -69,6 +69,17 @@ test "a low platform that pushes a hero uphill and then passes under it doesn't 
   expect (report.x, report.y) == (26, 6) and report.events == Events {}
 }
 
+test "platforms move first, so one crushes a hero whose own fall would have cleared it" {
+  var level = Level(10, 10, List.filled_by(10, row => (5, row, Tile.solid)))
+  level.add_slab([(37, 50, 20), (77, 50, 20)])
+  level.add_hero(70, 57)
+  level.world.set_velocity(hero, 0, 6)
+  reports = level.play(2)
+  expect reports.map(report => (report.x, report.y, report.events))
+    == [(70, 63, crushed), (70, 69, nothing)]
+  expect reports.all(report => report.footing is :air)
+}
+
 test "a crush is reported up to the tick in which the platform leaves the hero" {
   var level = Level.drawn(["."])
   level.add_shuttle(:solid, Rect.at(0, 5, 10, 1), 0, 2)

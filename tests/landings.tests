@@ -1,7 +1,7 @@
 // What's a landing and what isn't, and which floor a hero lands on.
 
 import random
-import /src/character { Buttons, Events, Tuning }
+import /src/character { Buttons, Events, Footing, Tuning }
 import /src/rect { Rect }
 import /src/scene { PlatformKind }
 import /src/tile { Tile }
@@ -63,6 +63,17 @@ test "being set down by a sinking platform is no landing" {
   level.add_hero(40, 76)
   reports = level.play(7)
   expect reports[6].y == 136 and reports.all(report => report.events == Events {})
+}
+
+test "a sinking one-way platform catches a hero that it passes, if it ends under the feet" {
+  (y, end, footing) = each((78, 80, Footing.platform(0)), (81, 87, Footing.air))
+  var level = Level(30, 30)
+  level.add_slab([(50, 100, 10), (50, 140, 10)], :one_way)
+  level.add_hero(61, y)
+  level.world.set_velocity(hero, 0, 6)
+  report = level.tick()
+  expect (report.x, report.y) == (61, end) and report.footing == footing
+  expect report.events == Events { landed: footing is not :air }
 }
 
 type Exit = runs_off | is_pushed_off | is_scraped_off

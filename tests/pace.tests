@@ -40,6 +40,35 @@ test "a dive doesn't go through a fast solid ferry" {
   expect (report.x, report.y) == (161, 76) and report.events == landed
 }
 
+test "a dive misses a ferry that leaves from under it" {
+  report = throw(with_ferry(each(PlatformKind.all), 350, 3), 61, 75, 0, 100)
+  expect (report.x, report.y) == (61, 175) and (report.velocity_x, report.velocity_y) == (0, 100)
+  expect report.footing is :air and report.events == Events {}
+}
+
+test "a ferry is stretched only for the hero that keeps pace with it" {
+  var level = with_ferry(:solid, 370, 10)
+  for y in [75, 75, 76] { level.add_hero(61, y) }
+  (pacer, dropper, rider) = (0, 1, 2)
+  level.world.set_velocity(pacer, 34, 12)
+  level.world.set_velocity(dropper, 0, 12)
+  level.world.tick()
+
+  aboard = Report {
+    x: 93,
+    y: 76,
+    velocity_x: 0,
+    velocity_y: 0,
+    footing: :platform(0),
+    events: Events {},
+    height: 24,
+  }
+
+  expect level.report(rider) == aboard
+  expect level.report(pacer) == Report { ..aboard, velocity_x: 32, events: landed }
+  expect level.report(dropper) == Report { ..aboard, x: 61, y: 87, velocity_y: 12, footing: :air }
+}
+
 test "a hero that rises under a fast ferry hits it, unless it's one-way" {
   (kind, y, velocity_y) = each((PlatformKind.solid, 108, 0), (PlatformKind.one_way, 10, -99))
   report = throw(with_ferry(kind, 350, 3), 61, 109, 102, -100)
@@ -114,6 +143,15 @@ test "a hero that falls beside a sinking lift steps onto it from one subpixel do
   level.add_slab([(100, 100, 10), (100, 130, 10)])
   report = throw(level, 89, y, 4, 2)
   expect (report.x, report.y) == end
+}
+
+test "a hero gets right over a sinking lift from one subpixel down, and meets its side from two" {
+  (y, end, velocity_x) = each((77, (119, 83), 30), (78, (90, 84), 0))
+  var level = Level(30, 30)
+  level.add_slab([(100, 100, 10), (100, 120, 10)], width: 8, height: 32)
+  report = throw(level, 89, y, 32, 6)
+  expect (report.x, report.y) == end and (report.velocity_x, report.velocity_y) == (velocity_x, 6)
+  expect report.footing is :air and report.events == Events {}
 }
 
 test "a hero on a ledge walks onto a lift that has sunk to a step of one subpixel" {

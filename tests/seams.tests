@@ -6,7 +6,7 @@ import /src/character { Events, Footing }
 import /src/rect { Rect }
 import /src/scene { PlatformKind }
 import /src/tile { Tile }
-import ./levels { Level, signed }
+import ./levels { Level, hero, signed }
 
 test "a rider that a wall scrapes over the seam of a sinking lift stays on it" {
   var level = Level(10, 10, List.filled_by(10, row => (5, row, Tile.solid)))
@@ -17,6 +17,40 @@ test "a rider that a wall scrapes over the seam of a sinking lift stays on it" {
     expect (report.x, report.y) == (70, 29 + 3 * at) and report.events == Events {}
     expect report.footing == Footing.platform(if at < 8 { 1 } else { 0 })
   }
+}
+
+// A crouching hero has sunk for two ticks over the seam of a lift, on the older of its two pieces.
+fn astride_seam() -> Level {
+  var level = Level(10, 10)
+  for x in [30, 62] { level.add_slab([(x, 50, 20), (x, 110, 20)]) }
+  level.add_hero(57, 26)
+  level.world.set_height(hero, 12)
+  level.expect_ride(0, [41, 44])
+  level
+}
+
+// Plays a tick for each y, which has to leave the hero there on this piece, with no event.
+fn Level.expect_ride(edit self, piece: Int, ys: [Int]) {
+  for y in ys {
+    report = @tick()
+    expect (report.x, report.y) == (57, y) and report.events == Events {}
+    expect report.footing == :platform(piece)
+  }
+}
+
+test "a rider over a seam is at once on the other piece if its own is removed" {
+  var level = astride_seam()
+  level.world.remove_platform(0)
+  expect level.report().footing == :platform(1)
+  level.expect_ride(1, [47, 50])
+}
+
+test "a rider over a seam stays with the piece that's paused, and goes on with it" {
+  var level = astride_seam()
+  level.world.pause_platform(1)
+  level.expect_ride(1, [44, 44])
+  level.world.resume_platform(1)
+  level.expect_ride(1, [47, 50])
 }
 
 const ticks = 6
