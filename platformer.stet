@@ -423,7 +423,7 @@ export fn World.tick(edit self) {
     ended = Scene { terrain: @terrain, decks: ends_of(planned) }
     @characters.get(id) is some(after)
       and after.passed_nothing(before, ended, planned)
-      and after.reports_landing(before, before.first_leg(ended, planned).box)
+      and after.reports_landing(before, before.carried_leg(ended, planned).box)
   }
 
   // Nobody gets through a platform's top or underside by keeping pace with it.

@@ -9,7 +9,8 @@ import ./terrain { Terrain }
 import ./travel { rise_or_fall, walk }
 import ./walls { side_holds, sweep_meets_walls, tile_walls_hold }
 
-pub data Carried {
+// The first leg of a tick, in which the platforms carry and push a box: where they left it.
+pub data CarriedLeg {
   box: Rect,
   is_crushed: Bool,
   // What the platforms' moves up or down added to its y, which leaves out slopes.
@@ -54,7 +55,7 @@ pub spec fn fastest(moves: [Move]) -> Int {
 // Carries the box on `ride`, which is the move of the platform that it's standing on, and pushes it
 // out of the way of all `moves`. It's crushed if it can't get out of the way, or if it starts
 // inside a solid platform.
-pub fn carry(terrain: Terrain, moves: [Move], start: Rect, ride: Move?) -> Carried {
+pub fn carry(terrain: Terrain, moves: [Move], start: Rect, ride: Move?) -> CarriedLeg {
   proved require terrain.is_clear(start.area())
   proved require if ride is some(own) { moves.has(own) }
   claim terrain.is_clear(result.box.area()) and result.box.has_size_of(start)
@@ -66,7 +67,7 @@ pub fn carry(terrain: Terrain, moves: [Move], start: Rect, ride: Move?) -> Carri
 
   // A box that isn't riding, and that no platform comes into, is neither moved nor crushed.
   claim if ride is none and all_avoid(moves, start) {
-    result == Carried { box: start, is_crushed: false }
+    result == CarriedLeg { box: start, is_crushed: false }
   }
 
   claim tiles_hold(terrain, start, result.box)
@@ -81,7 +82,7 @@ pub fn carry(terrain: Terrain, moves: [Move], start: Rect, ride: Move?) -> Carri
   })
 
   prove if is_inside and end.box == start { not all_avoid(moves, start) }
-  Carried { ..end, is_crushed: across.is_crushed or end.is_crushed or is_inside }
+  CarriedLeg { ..end, is_crushed: across.is_crushed or end.is_crushed or is_inside }
 }
 
 // Returns the platform that a rider is on once all have moved across, and it has gone from `start`
@@ -120,7 +121,7 @@ fn Leeway.to_walk(self, wanted: Int) -> Int {
   @nearest(wanted)
 }
 
-fn carry_across(terrain: Terrain, moves: [Move], start: Rect, ride: Move?) -> Carried {
+fn carry_across(terrain: Terrain, moves: [Move], start: Rect, ride: Move?) -> CarriedLeg {
   proved require terrain.is_clear(start.area())
   proved require if ride is some(own) { moves.has(own) }
   claim terrain.is_clear(result.box.area()) and result.box.has_size_of(start)
@@ -131,7 +132,7 @@ fn carry_across(terrain: Terrain, moves: [Move], start: Rect, ride: Move?) -> Ca
   }
 
   claim if ride is none and all_avoid(moves, start) {
-    result == Carried { box: start, is_crushed: false }
+    result == CarriedLeg { box: start, is_crushed: false }
   }
 
   claim tiles_hold(terrain, start, result.box)
@@ -170,7 +171,7 @@ fn carry_across(terrain: Terrain, moves: [Move], start: Rect, ride: Move?) -> Ca
 
   dx = leeway.to_walk(ride?.dx else 0)
   if dx == 0 {
-    return Carried { box: start, is_crushed: not leeway.allows(0) }
+    return CarriedLeg { box: start, is_crushed: not leeway.allows(0) }
   }
 
   var decks =
@@ -214,7 +215,7 @@ fn carry_across(terrain: Terrain, moves: [Move], start: Rect, ride: Move?) -> Ca
     }
   }
 
-  Carried { box, is_crushed: moves.any(move => runs_into(move, start, dx, box)) }
+  CarriedLeg { box, is_crushed: moves.any(move => runs_into(move, start, dx, box)) }
 }
 
 // Whether a platform runs into a box that had to shift by `dx`, and got as far as `end`. A slope
@@ -258,7 +259,7 @@ spec fn Leeway.heeds(self, move: Move, box: Rect) -> Bool {
     and (not is_ceiling or box.top + @least >= deck.bottom + move.dy)
 }
 
-fn carry_up_or_down(terrain: Terrain, moves: [Move], start: Rect, ride: Move?) -> Carried {
+fn carry_up_or_down(terrain: Terrain, moves: [Move], start: Rect, ride: Move?) -> CarriedLeg {
   proved require terrain.is_clear(start.area())
   claim terrain.is_clear(result.box.area()) and result.box.has_size_of(start)
   spec is_free = ride is some(own)
@@ -271,7 +272,7 @@ fn carry_up_or_down(terrain: Terrain, moves: [Move], start: Rect, ride: Move?) -
   }
 
   claim if ride is none and all_avoid(moves, start) {
-    result == Carried { box: start, is_crushed: false }
+    result == CarriedLeg { box: start, is_crushed: false }
   }
 
   claim result.box.left == start.left and tiles_hold(terrain, start, result.box)
@@ -303,5 +304,5 @@ fn carry_up_or_down(terrain: Terrain, moves: [Move], start: Rect, ride: Move?) -
 
   box = rise_or_fall(Scene { terrain, decks: [] }, start, leeway.nearest(wanted))
   lift = box.top - start.top
-  Carried { box, is_crushed: not leeway.allows(lift), lift }
+  CarriedLeg { box, is_crushed: not leeway.allows(lift), lift }
 }

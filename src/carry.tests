@@ -82,7 +82,7 @@ test "a box is crushed from the side just when it's caught against something" (s
   var rng = random.new(seed)
   for _ in 0..300 {
     jam = random_jam(edit rng) else continue
-    Carried { box, is_crushed, .. } =
+    CarriedLeg { box, is_crushed, .. } =
       carry_across(jam.level.terrain(), jam.moves, jam.box, jam.ride)
     if is_crushed {
       pushers = jam.moves.filter(move => move.sweeps(box))

@@ -4,7 +4,7 @@
 part proofs/character
 
 import ./jump { JumpTimer, JumpWindows }
-import ./pace { Passage, Plan }
+import ./pace { PlayedTick, PlannedTick }
 import ./platform { Move }
 import ./problem { Problem }
 import ./rect { Area, Coordinate, Length, Rect, max_number }
@@ -87,15 +87,15 @@ pub fn Character.tick(edit self, scene: Scene, moves: [Move]) {
   claim scene.terrain.is_clear(@box.area()) and @has_true_footing(scene.terrain, scene.decks)
   claim @rode_along(old self, scene.terrain, moves)
   claim @obeyed_timer(old self) and @kept_launch(old self)
-  claim @reports_landing(old self, (old self).first_leg(scene, moves).box)
+  claim @reports_landing(old self, (old self).carried_leg(scene, moves).box)
   claim @passed_nothing(old self, scene, moves)
   claim @reports_overlap(old self, moves)
   claim @kept_sides(old self, moves)
 
   ride = @ride(moves)
   jumped = @change_speed()
-  plan = Plan { scene, moves, start: @box, ride, dx: @velocity_x, dy: @velocity_y }
-  @arrive(scene, moves, plan.play(), jumped)
+  planned = PlannedTick { scene, moves, start: @box, ride, dx: @velocity_x, dy: @velocity_y }
+  @arrive(scene, moves, planned.play(), jumped)
 }
 
 // The move of the platform that it's standing on, or that it has come to rest on since the last
@@ -147,28 +147,37 @@ fn Character.apply_gravity(edit self) {
   }
 }
 
-// Goes to where a passage ended, and works out its speed, footing and events there.
-fn Character.arrive(edit self, scene: Scene, moves: [Move], passage: Passage, jumped: Bool) {
-  proved require scene.terrain.is_clear(passage.carried.box.area())
-  proved require scene.terrain.is_clear(passage.trip.box.area())
+// Goes to where the tick ended, and works out its speed, footing and events there.
+fn Character.arrive(edit self, scene: Scene, moves: [Move], played: PlayedTick, jumped: Bool) {
+  proved require scene.terrain.is_clear(played.carried_leg.box.area())
+  proved require scene.terrain.is_clear(played.own_leg.box.area())
 
-  Passage { carried, trip, .. } = passage
-  @box = trip.box
-  if trip.hit_wall { @velocity_x = 0 }
-  if trip.hit_ceiling { (@velocity_y, @launch_speed) = (0, 0) }
+  PlayedTick { carried_leg, own_leg, .. } = played
+  @box = own_leg.box
+  if own_leg.hit_wall { @velocity_x = 0 }
+  if own_leg.hit_ceiling { (@velocity_y, @launch_speed) = (0, 0) }
 
   was_airborne = @footing is :air or jumped
   previous = across_seam(scene, moves, @box, @footing)
   @footing = if @velocity_y < 0 { :air } else { find_footing(scene, @box, previous) }
-  is_stopped = trip.hit_floor or @footing is not :air
+  is_stopped = own_leg.hit_floor or @footing is not :air
   landed = if was_airborne {
-    is_stopped or trip.slid_on_floor
+    is_stopped or own_leg.slid_on_floor
   } else {
-    is_fall(scene, carried.box, if is_stopped { trip.fall } else { trip.fall_before_slide })
+    is_fall(
+      scene,
+      carried_leg.box,
+      if is_stopped { own_leg.fall } else { own_leg.fall_before_slide },
+    )
   }
 
   if is_stopped or landed { @velocity_y = 0 }
-  @events = Events { jumped, landed, hit_ceiling: trip.hit_ceiling, crushed: carried.is_crushed }
+  @events = Events {
+    jumped,
+    landed,
+    hit_ceiling: own_leg.hit_ceiling,
+    crushed: carried_leg.is_crushed,
+  }
 }
 
 // Whether it's a fall for a box that was standing to drop this far. It isn't if the platforms only

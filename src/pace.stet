@@ -5,17 +5,17 @@
 
 part proofs/pace
 
-import ./carry { Carried, all_avoid, carry, fastest, is_unobstructed, platforms_hold }
+import ./carry { CarriedLeg, all_avoid, carry, fastest, is_unobstructed, platforms_hold }
 import ./platform { Move, ends_of }
 import ./rect { Coordinate, Direction, Rect, is_bridged }
 import ./scene { Deck, Scene }
 import ./slipping { deck_holds, scene_holds, tiles_hold }
-import ./travel { Trip, travel }
+import ./travel { OwnLeg, travel }
 import ./walls { tile_walls_hold, walls_hold }
 
-// A box's tick. The platforms make `moves`, and `scene` has them where they end. The box starts on
-// `ride`, and its own move is by (dx, dy).
-pub data Plan {
+// A box's tick before it's played. The platforms make `moves`, and `scene` has them where they end.
+// The box starts on `ride`, and its own move is by (dx, dy).
+pub data PlannedTick {
   scene: Scene,
   moves: [Move],
   start: Rect,
@@ -24,63 +24,64 @@ pub data Plan {
   dy: Coordinate,
 }
 
-// How the two legs went, among the platforms and these stand-ins.
-pub data Passage { carried: Carried, trip: Trip, stand_ins: List<Move> = [] }
+// The same tick once it has been played: how its two legs went, among the platforms and these
+// stand-ins.
+pub data PlayedTick { carried_leg: CarriedLeg, own_leg: OwnLeg, stand_ins: List<Move> = [] }
 
-pub fn Plan.play(self) -> Passage {
+pub fn PlannedTick.play(self) -> PlayedTick {
   proved require @is_sound()
   claim @is_kept_by(result) and @keeps_sides(result) and @leaves_alone(result)
   claim if @is_idle_ride() { @rides_along(result) }
 
-  var passage = @play_legs()
+  var played = @play_legs()
   loop {
     // Every replay keeps the rules for the two legs, so only the whole tick is left to get right.
-    invariant @is_draft(passage)
+    invariant @has_sound_legs(played)
 
-    passage = @mend(passage) else return passage
+    played = @mend(played) else return played
   }
 }
 
-fn Plan.play_legs(self) -> Passage {
+fn PlannedTick.play_legs(self) -> PlayedTick {
   proved require @is_sound()
-  claim @is_draft(result)
+  claim @has_sound_legs(result)
 
-  carried = carry(@scene.terrain, @moves, @start, @ride)
-  Passage { carried, trip: travel(@scene, carried.box, @dx, @dy) }
+  carried_leg = carry(@scene.terrain, @moves, @start, @ride)
+  PlayedTick { carried_leg, own_leg: travel(@scene, carried_leg.box, @dx, @dy) }
 }
 
-fn Plan.play_with(self, stand_ins: [Move]) -> Passage {
+fn PlannedTick.play_with(self, stand_ins: [Move]) -> PlayedTick {
   proved require @is_sound() and @allows(stand_ins) and not @is_idle_ride()
-  claim @is_draft(result)
+  claim @has_sound_legs(result)
 
   moves = @moves + stand_ins
   decks = ends_of(moves)
-  plan = Plan { ..self, moves, scene: Scene { terrain: @scene.terrain, decks } }
+  planned = PlannedTick { ..self, moves, scene: Scene { terrain: @scene.terrain, decks } }
   prove fastest(moves) == fastest(@moves)
-  Passage { ..plan.play_legs(), stand_ins }
+  PlayedTick { ..planned.play_legs(), stand_ins }
 }
 
 // Plays the tick again with one more stand-in, or returns none if the box got past no platform that
 // it keeps pace with. The nearest comes first, since it keeps the box from those beyond.
-fn Plan.mend(self, passage: Passage) -> Passage? {
-  proved require @is_sound() and @is_draft(passage)
-  claim if result is some(replay) { @is_draft(replay) } else { @keeps_sides(passage) }
+fn PlannedTick.mend(self, played: PlayedTick) -> PlayedTick? {
+  proved require @is_sound() and @has_sound_legs(played)
+  claim if result is some(replay) { @has_sound_legs(replay) } else { @keeps_sides(played) }
 
-  var crossings = @moves.filter_map(move => @crossing(move, passage))
+  var crossings = @moves.filter_map(move => @crossing(move, played))
   crossings.sort_by(crossing => @start.gap_to(crossing.move.deck.box, crossing.toward))
 
   for at, crossing in crossings {
-    invariant every earlier in crossings[..at] { @keeps_side(earlier.move, passage) }
+    invariant every earlier in crossings[..at] { @keeps_side(earlier.move, played) }
 
     stand_in = crossing.stand_in()
-    if passage.stand_ins.has(stand_in) { continue }
+    if played.stand_ins.has(stand_in) { continue }
 
     // The box may have been stopped short only because it was on the wrong side.
-    unstopped = passage.carried.box.shifted(@dx, @dy)
-    if not @keeps_pace(crossing, @closest(crossing, passage.trip.box, unstopped)) { continue }
+    unstopped = played.carried_leg.box.shifted(@dx, @dy)
+    if not @keeps_pace(crossing, @closest(crossing, played.own_leg.box, unstopped)) { continue }
 
-    replay = @play_with(copy passage.stand_ins + [stand_in])
-    if @keeps_pace(crossing, passage.trip.box) or @keeps_pace(crossing, replay.trip.box) {
+    replay = @play_with(copy played.stand_ins + [stand_in])
+    if @keeps_pace(crossing, played.own_leg.box) or @keeps_pace(crossing, replay.own_leg.box) {
       return replay
     }
   }
@@ -97,17 +98,17 @@ data Crossing {
   carried_by: Int,
 }
 
-fn Plan.crossing(self, move: Move, passage: Passage) -> Crossing? {
+fn PlannedTick.crossing(self, move: Move, played: PlayedTick) -> Crossing? {
   toward = try way_to(move.deck, @start)
   end = move.end().box
-  midway = passage.carried.box
-  if midway.gap_to(end, toward) >= 0 and passage.trip.box.gap_to(end, toward) >= 0 { return none }
+  midway = played.carried_leg.box
+  if midway.gap_to(end, toward) >= 0 and played.own_leg.box.gap_to(end, toward) >= 0 { return none }
   if toward is :up | :down {
     return Crossing { move, toward, carried_by: midway.left - @start.left }
   }
 
   // A step of one subpixel is no wall, so the box may go over one that sinks.
-  lift = passage.carried.lift
+  lift = played.carried_leg.lift
   if move.deck.box.top + 1 == @start.bottom and move.dy > lift { return none }
   Crossing { move, toward, carried_by: lift }
 }
@@ -142,7 +143,7 @@ fn Crossing.stand_in(self) -> Move {
 }
 
 // Returns the place from `first` to `last` that's closest to going just as far as the platform.
-fn Plan.closest(self, crossing: Crossing, first: Rect, last: Rect) -> Rect {
+fn PlannedTick.closest(self, crossing: Crossing, first: Rect, last: Rect) -> Rect {
   (wanted, way) = (@start.shifted(crossing.move.dx, crossing.move.dy), first.joined(last))
   wanted.shifted(
     0.clamp(way.left - wanted.left, way.right - wanted.right),
@@ -151,7 +152,7 @@ fn Plan.closest(self, crossing: Crossing, first: Rect, last: Rect) -> Rect {
 }
 
 // Whether a box that ends at `end` has gone after the platform, and is in line with it again.
-fn Plan.keeps_pace(self, crossing: Crossing, end: Rect) -> Bool {
+fn PlannedTick.keeps_pace(self, crossing: Crossing, end: Rect) -> Bool {
   Crossing { move, toward, carried_by } = crossing
   (from, to) = (crossing.along(@start.shifted(move.dx, move.dy)), crossing.along(end))
   carried_to = crossing.along(@start).left + carried_by

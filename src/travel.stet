@@ -5,8 +5,9 @@ import ./scene { Scene }
 import ./slipping { climb_holds, fall_holds, rise_holds, scene_holds }
 import ./walls { sweep_meets_walls, walls_hold }
 
-// Where a move ended, and what cut it short.
-pub data Trip {
+// The second leg of a tick, in which a box makes its own move: where it ended, and what cut it
+// short.
+pub data OwnLeg {
   box: Rect,
   hit_wall: Bool = false,
   hit_floor: Bool = false,
@@ -19,7 +20,7 @@ pub data Trip {
 }
 
 // Whether `fall` is how far the box went down, give or take the `slopes` that it may have followed.
-pub spec fn Trip.fell_from(self, start: Rect, slopes: Int, dy: Int) -> Bool {
+pub spec fn OwnLeg.fell_from(self, start: Rect, slopes: Int, dy: Int) -> Bool {
   drop = @box.top - start.top
   0 <= @fall_before_slide <= @fall
     and drop <= @fall + slopes
@@ -28,7 +29,7 @@ pub spec fn Trip.fell_from(self, start: Rect, slopes: Int, dy: Int) -> Bool {
 
 // Moves the box by up to (dx, dy), and lets it slide along whatever it hits. It goes across and
 // then up or down, in slices that keep it close to the straight line.
-pub fn travel(scene: Scene, start: Rect, dx: Coordinate, dy: Coordinate) -> Trip {
+pub fn travel(scene: Scene, start: Rect, dx: Coordinate, dy: Coordinate) -> OwnLeg {
   proved require scene.terrain.is_clear(start.area())
   claim scene.terrain.is_clear(result.box.area()) and result.box.has_size_of(start)
   claim if dx == 0 and dy >= 0 and any deck in scene.decks { deck.supports(start) } {
@@ -40,50 +41,50 @@ pub fn travel(scene: Scene, start: Rect, dx: Coordinate, dy: Coordinate) -> Trip
   claim walls_hold(scene, start, result.box, dx.abs() + dy.abs())
   claim result.fell_from(start, dx.abs(), dy)
 
-  var trip = Trip { box: start }, remaining_x: Int = dx, remaining_y: Int = dy
+  var leg = OwnLeg { box: start }, remaining_x: Int = dx, remaining_y: Int = dy
   while remaining_x != 0 or remaining_y != 0 {
     spec spent = dx.abs() + dy.abs() - remaining_x.abs() - remaining_y.abs()
 
-    invariant walls_hold(scene, start, trip.box, spent)
+    invariant walls_hold(scene, start, leg.box, spent)
 
     // The slices so far have passed no floor or ceiling.
-    invariant scene_holds(scene, start, trip.box)
-    invariant trip.fell_from(start, dx.abs() - remaining_x.abs(), dy)
+    invariant scene_holds(scene, start, leg.box)
+    invariant leg.fell_from(start, dx.abs() - remaining_x.abs(), dy)
     invariant if dx < 0 {
-      remaining_x <= 0 and trip.box.left <= start.left
+      remaining_x <= 0 and leg.box.left <= start.left
     } else {
-      remaining_x >= 0 and trip.box.left >= start.left
+      remaining_x >= 0 and leg.box.left >= start.left
     }
 
     invariant if dx == 0 and dy >= 0 and any deck in scene.decks { deck.supports(start) } {
-      trip.box == start and remaining_x == 0 and remaining_y >= 0
+      leg.box == start and remaining_x == 0 and remaining_y >= 0
     }
 
     invariant if dy < 0 {
-      remaining_y <= 0 and not (trip.hit_floor or trip.slid_on_floor)
+      remaining_y <= 0 and not (leg.hit_floor or leg.slid_on_floor)
     } else {
-      remaining_y >= 0 and not trip.hit_ceiling
+      remaining_y >= 0 and not leg.hit_ceiling
     }
 
     course = Course { dx, dy, remaining_x, remaining_y }
-    (step_x, step_y) = course.slice(slice_length(scene, trip.box, course))
-    (across, hugged) = walk(scene, trip.box, step_x, hugs_ground: dy >= 0)
+    (step_x, step_y) = course.slice(slice_length(scene, leg.box, course))
+    (across, hugged) = walk(scene, leg.box, step_x, hugs_ground: dy >= 0)
     next = rise_or_fall(scene, across, step_y)
     if hugged {
-      (trip.slid_on_floor, trip.fall_before_slide) = (true, trip.fall)
+      (leg.slid_on_floor, leg.fall_before_slide) = (true, leg.fall)
     }
 
-    trip.fall += max(next.top - across.top, 0)
-    if across.left != trip.box.left + step_x { trip.hit_wall = true }
-    if next.top < across.top + step_y { trip.hit_floor = true }
-    if next.top > across.top + step_y { trip.hit_ceiling = true }
+    leg.fall += max(next.top - across.top, 0)
+    if across.left != leg.box.left + step_x { leg.hit_wall = true }
+    if next.top < across.top + step_y { leg.hit_floor = true }
+    if next.top > across.top + step_y { leg.hit_ceiling = true }
 
-    trip.box = next
-    remaining_x = if trip.hit_wall { 0 } else { remaining_x - step_x }
-    remaining_y = if trip.hit_floor or trip.hit_ceiling { 0 } else { remaining_y - step_y }
+    leg.box = next
+    remaining_x = if leg.hit_wall { 0 } else { remaining_x - step_x }
+    remaining_y = if leg.hit_floor or leg.hit_ceiling { 0 } else { remaining_y - step_y }
   }
 
-  trip
+  leg
 }
 
 // A move by (dx, dy), and how much of it is left.

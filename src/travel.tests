@@ -41,16 +41,17 @@ test "a walker isn't pulled down over a ledge" {
 
 test "a fast diagonal fall hits the ledge that lies on its line" {
   terrain = drawn([".....", ".....", "..-..", ".....", "....."])
-  trip = travel(Scene { terrain, decks: [] }, Rect.at(5, 0, 4, 4), 40, 40)
+  leg = travel(Scene { terrain, decks: [] }, Rect.at(5, 0, 4, 4), 40, 40)
   box = Rect.at(45, 16, 4, 4)
-  expect trip == Trip { box, hit_floor: true, slid_on_floor: true, fall: 16, fall_before_slide: 16 }
+  expect leg
+    == OwnLeg { box, hit_floor: true, slid_on_floor: true, fall: 16, fall_before_slide: 16 }
 }
 
 test "a box slides into the corner that it's thrown at" {
   terrain = drawn(["...", "..."])
   scene = Scene { terrain, decks: [] }
-  trip = travel(scene, Rect.at(20, 5, 4, 4), -1_000_000_000, -1_000_000_000)
-  expect trip == Trip { box: Rect.at(0, 0, 4, 4), hit_wall: true, hit_ceiling: true }
+  leg = travel(scene, Rect.at(20, 5, 4, 4), -1_000_000_000, -1_000_000_000)
+  expect leg == OwnLeg { box: Rect.at(0, 0, 4, 4), hit_wall: true, hit_ceiling: true }
 }
 
 test "strides end just where steps of one subpixel do" (seed: u32) {

@@ -9,7 +9,7 @@ import /platformer { Report, World }
 import /src/character { Buttons, Events, Footing, Tuning }
 import /src/jump { JumpWindows }
 import /src/model { Model, Outcome, has_crossed, random_tiles }
-import /src/pace { Passage, Plan }
+import /src/pace { PlayedTick, PlannedTick }
 import /src/platform { Move, Waypoint }
 import /src/rect { Rect }
 import /src/scene { Deck, Scene }
@@ -144,20 +144,20 @@ fn stands_in_for(stand_in: Move, move: Move, box: Rect) -> Bool {
 fn Hero.be_carried(edit self, before: Model, moves: [Move], ride: Move?) -> (Bool, List<Move>) {
   (terrain, decks) = (before.terrain(), moves.map(move => move.end()))
   scene = Scene { terrain, decks }
-  Passage { carried, stand_ins, .. } =
-    Plan { scene, moves, start: @box, ride, dx: @velocity_x, dy: @velocity_y }.play()
+  PlayedTick { carried_leg, stand_ins, .. } =
+    PlannedTick { scene, moves, start: @box, ride, dx: @velocity_x, dy: @velocity_y }.play()
   expect stand_ins.all(stand_in => moves.any(move => stands_in_for(stand_in, move, @box)))
-  expect not before.has_floor_between(@box, carried.box)
+  expect not before.has_floor_between(@box, carried_leg.box)
   if before.met_by(@box) != before {
-    expect carried.is_crushed
-  } else if carried.is_crushed {
-    expect (moves + stand_ins).any(move => reaches(move, @box, carried.box))
+    expect carried_leg.is_crushed
+  } else if carried_leg.is_crushed {
+    expect (moves + stand_ins).any(move => reaches(move, @box, carried_leg.box))
   } else {
-    expect not moves.any(move => has_crossed(move.deck, @box, move.end().box, carried.box))
+    expect not moves.any(move => has_crossed(move.deck, @box, move.end().box, carried_leg.box))
   }
 
-  @box = carried.box
-  (carried.is_crushed, stand_ins)
+  @box = carried_leg.box
+  (carried_leg.is_crushed, stand_ins)
 }
 
 fn Hero.act(edit self, level: Model, moves: [Move], stand_ins: [Move], jumped: Bool) {

@@ -2,7 +2,7 @@
 
 part of character
 
-import ../carry { Carried, fastest, is_unobstructed, platforms_hold }
+import ../carry { CarriedLeg, fastest, is_unobstructed, platforms_hold }
 import ../scene { Deck }
 import ../slipping { deck_holds, tiles_hold }
 import ../terrain { Terrain }
@@ -101,12 +101,12 @@ pub spec fn Character.reports_landing(self, before: Character, midway: Rect) -> 
   }
 }
 
-// How the first leg of its next tick goes.
-pub spec fn Character.first_leg(self, scene: Scene, moves: [Move]) -> Carried {
+// How the carried leg of its next tick goes.
+pub spec fn Character.carried_leg(self, scene: Scene, moves: [Move]) -> CarriedLeg {
   var next = self
   _ = next.change_speed()
   (dx, dy) = (next.velocity_x, next.velocity_y)
-  Plan { scene, moves, start: @box, ride: @ride(moves), dx, dy }.play().carried
+  PlannedTick { scene, moves, start: @box, ride: @ride(moves), dx, dy }.play().carried_leg
 }
 
 // Whether it's said to be crushed if the tick began with a solid platform inside it. No side of
@@ -126,7 +126,7 @@ pub spec fn Character.kept_sides(self, before: Character, moves: [Move]) -> Bool
 // then moves itself. They're judged apart, since it may be pushed off tiles and run back under.
 pub spec fn Character.passed_nothing(self, before: Character, scene: Scene, moves: [Move]) -> Bool {
   opaque
-  carried = before.first_leg(scene, moves)
+  carried = before.carried_leg(scene, moves)
   (terrain, midway) = (scene.terrain, carried.box)
   @box.has_size_of(before.box)
     and @events.crushed == carried.is_crushed
