@@ -189,7 +189,7 @@ fn carry_across(terrain: Terrain, moves: [Move], start: Rect, ride: Move?) -> Ca
   // Unless it rides a clear way, the box walks. So it's pushed up a slope and not crushed against
   // it, and follows one down.
   scene = Scene { terrain, decks }
-  box = if is_level { goal } else { walk(scene, start, dx, hugs_ground: true).0 }
+  box = if is_level { goal } else { walk(scene, start, dx, hugs_ground: true).box }
   proof if is_level {
     level_holds(terrain, start, goal)
     sweep_meets_walls(scene, start, goal)

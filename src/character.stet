@@ -160,18 +160,9 @@ fn Character.arrive(edit self, scene: Scene, moves: [Move], played: PlayedTick, 
   was_airborne = @footing is :air or jumped
   previous = across_seam(scene, moves, @box, @footing)
   @footing = if @velocity_y < 0 { :air } else { find_footing(scene, @box, previous) }
-  is_stopped = own_leg.hit_floor or @footing is not :air
-  landed = if was_airborne {
-    is_stopped or own_leg.slid_on_floor
-  } else {
-    is_fall(
-      scene,
-      carried_leg.box,
-      if is_stopped { own_leg.fall } else { own_leg.fall_before_slide },
-    )
-  }
-
-  if is_stopped or landed { @velocity_y = 0 }
+  is_standing = @footing is not :air
+  landed = has_landed(scene, played, was_airborne, is_standing)
+  if is_standing or landed or own_leg.hit_floor { @velocity_y = 0 }
   @events = Events {
     jumped,
     landed,
@@ -180,12 +171,18 @@ fn Character.arrive(edit self, scene: Scene, moves: [Move], played: PlayedTick, 
   }
 }
 
-// Whether it's a fall for a box that was standing to drop this far. It isn't if the platforms only
-// left the box at `start`, over a step of one subpixel.
-fn is_fall(scene: Scene, start: Rect, drop: Int) -> Bool {
-  proved require scene.terrain.is_clear(start.area())
+// Whether a box came down on a floor in a tick, from the air or from a floor that it fell off.
+fn has_landed(scene: Scene, played: PlayedTick, was_airborne: Bool, is_standing: Bool) -> Bool {
+  proved require scene.terrain.is_clear(played.carried_leg.box.area())
 
-  drop > 1 or (drop == 1 and scene.room_to_fall(start, 2) != 1)
+  // It may end on a floor that didn't have to stop it, or touch one and slide off again.
+  leg = played.own_leg
+  fall_to_floor: Int? = if is_standing { leg.fall } else { leg.fall_to_floor }
+  fall = fall_to_floor else return false
+  if was_airborne or fall > 1 { return true }
+
+  // One subpixel is no fall if the platforms left the box just over a step of that height.
+  fall == 1 and scene.room_to_fall(played.carried_leg.box, 2) != 1
 }
 
 // Pieces that are level and move together are one platform. So if the box has left the one that it

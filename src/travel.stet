@@ -12,17 +12,19 @@ pub data OwnLeg {
   hit_wall: Bool = false,
   hit_floor: Bool = false,
   hit_ceiling: Bool = false,
-  // It wasn't rising, and went sideways with its feet on a floor, which needn't have stopped it.
-  slid_on_floor: Bool = false,
-  // How far it fell, which leaves out slopes and steps, and how much of that came before a slide.
+  // How far it fell, which leaves out slopes and steps.
   fall: Int = 0,
-  fall_before_slide: Int = 0,
+  // How far it had fallen when it was last stopped by a floor or went sideways on one. This is none
+  // if it did neither, as when it's rising.
+  fall_to_floor: Int? = none,
 }
 
-// Whether `fall` is how far the box went down, give or take the `slopes` that it may have followed.
+// Whether `fall` is how far the box went down, give or take the `slopes` that it may have followed,
+// and `fall_to_floor` is part of that, or all of it if a floor stopped the box.
 pub spec fn OwnLeg.fell_from(self, start: Rect, slopes: Int, dy: Int) -> Bool {
   drop = @box.top - start.top
-  0 <= @fall_before_slide <= @fall
+  0 <= (@fall_to_floor else 0) <= @fall
+    and (not @hit_floor or @fall_to_floor == @fall)
     and drop <= @fall + slopes
     and if dy < 0 { @fall == 0 } else { drop >= @fall - slopes }
 }
@@ -36,7 +38,12 @@ pub fn travel(scene: Scene, start: Rect, dx: Coordinate, dy: Coordinate) -> OwnL
     result.box == start
   }
 
-  claim if dy < 0 { not (result.hit_floor or result.slid_on_floor) } else { not result.hit_ceiling }
+  claim if dy < 0 {
+    not result.hit_floor and result.fall_to_floor is none
+  } else {
+    not result.hit_ceiling
+  }
+
   claim scene_holds(scene, start, result.box)
   claim walls_hold(scene, start, result.box, dx.abs() + dy.abs())
   claim result.fell_from(start, dx.abs(), dy)
@@ -61,22 +68,20 @@ pub fn travel(scene: Scene, start: Rect, dx: Coordinate, dy: Coordinate) -> OwnL
     }
 
     invariant if dy < 0 {
-      remaining_y <= 0 and not (leg.hit_floor or leg.slid_on_floor)
+      remaining_y <= 0 and not leg.hit_floor and leg.fall_to_floor is none
     } else {
-      remaining_y >= 0 and not leg.hit_ceiling
+      remaining_y >= 0 and not leg.hit_ceiling and (remaining_y == 0 or not leg.hit_floor)
     }
 
     course = Course { dx, dy, remaining_x, remaining_y }
     (step_x, step_y) = course.slice(slice_length(scene, leg.box, course))
-    (across, hugged) = walk(scene, leg.box, step_x, hugs_ground: dy >= 0)
-    next = rise_or_fall(scene, across, step_y)
-    if hugged {
-      (leg.slid_on_floor, leg.fall_before_slide) = (true, leg.fall)
-    }
+    Walk { box: across, was_on_floor } = walk(scene, leg.box, step_x, hugs_ground: dy >= 0)
+    if was_on_floor { leg.fall_to_floor = leg.fall }
 
+    next = rise_or_fall(scene, across, step_y)
     leg.fall += max(next.top - across.top, 0)
     if across.left != leg.box.left + step_x { leg.hit_wall = true }
-    if next.top < across.top + step_y { leg.hit_floor = true }
+    if next.top < across.top + step_y { (leg.hit_floor, leg.fall_to_floor) = (true, leg.fall) }
     if next.top > across.top + step_y { leg.hit_ceiling = true }
 
     leg.box = next
@@ -154,17 +159,20 @@ pub fn rise_or_fall(scene: Scene, start: Rect, dy: Int) -> Rect {
   start.moved(:down, scene.room_to_fall(start, dy))
 }
 
+// Where a walk ended, and whether the box hugged a floor for any of the way.
+pub data Walk { box: Rect, was_on_floor: Bool }
+
 // Moves the box sideways by up to `dx`, climbing slopes on the way. With `hugs_ground`, a box
-// that's standing also follows them downhill. Returns where it ends, and whether it ever hugged.
-pub fn walk(scene: Scene, start: Rect, dx: Int, hugs_ground: Bool) -> (Rect, Bool) {
+// that's standing also follows them downhill.
+pub fn walk(scene: Scene, start: Rect, dx: Int, hugs_ground: Bool) -> Walk {
   proved require scene.terrain.is_clear(start.area())
-  claim scene.terrain.is_clear(result.0.area()) and result.0.has_size_of(start)
-  claim min(dx, 0) <= result.0.left - start.left <= max(dx, 0)
-    and scene_holds(scene, start, result.0)
-  claim walls_hold(scene, start, result.0, dx.abs())
-  claim hugs_ground or not result.1
+  claim scene.terrain.is_clear(result.box.area()) and result.box.has_size_of(start)
+  claim min(dx, 0) <= result.box.left - start.left <= max(dx, 0)
+    and scene_holds(scene, start, result.box)
+  claim walls_hold(scene, start, result.box, dx.abs())
+  claim hugs_ground or not result.was_on_floor
   claim if dx == 0 or (not hugs_ground and scene.is_open(start.span(dx, 0))) {
-    result.0.is_shift_of(start, dx, 0)
+    result.box.is_shift_of(start, dx, 0)
   }
 
   // A climb lifts the box and lowers it again, which mustn't leave it on a platform that it's in.
@@ -172,7 +180,7 @@ pub fn walk(scene: Scene, start: Rect, dx: Int, hugs_ground: Bool) -> (Rect, Boo
   met = Scene { terrain: scene.terrain, decks }
 
   direction: Direction = if dx < 0 { :left } else { :right }
-  var box = start, remaining = dx.abs(), has_hugged = false
+  var box = start, remaining = dx.abs(), was_on_floor = false
   while remaining > 0 {
     // The strides so far have passed nothing, and have risen or sunk no more than they advanced.
     invariant scene_holds(met, start, box) and walls_hold(met, start, box, dx.abs() - remaining)
@@ -184,14 +192,14 @@ pub fn walk(scene: Scene, start: Rect, dx: Int, hugs_ground: Bool) -> (Rect, Boo
 
     length = stride_length(met, box, direction, remaining)
     hugs = hugs_ground and met.room_to_fall(box, 1) == 0
-    if hugs { has_hugged = true }
+    if hugs { was_on_floor = true }
     next = stride(met, box, direction, length, hugs)
-    if (next.left - box.left).abs() < length { return (next, has_hugged) }
+    if (next.left - box.left).abs() < length { return Walk { box: next, was_on_floor } }
     box = next
     remaining -= length
   }
 
-  (box, has_hugged)
+  Walk { box, was_on_floor }
 }
 
 // Returns how far the box can go before one of its sides crosses the edge of a tile or a nearby

@@ -18,7 +18,7 @@ test "a walker crosses hills at any pace, without slowing or leaving the ground"
   sign = each(1, -1)
   var box = Rect.at(if sign > 0 { 0 } else { 140 }, 22, each(1, 6, 10), 8)
   for _ in 0..140 / pace {
-    next = walk(scene, box, sign * pace, true).0
+    next = walk(scene, box, sign * pace, true).box
     expect next.left == box.left + sign * pace
     expect scene.room_to_fall(next, 1) == 0
     box = next
@@ -31,20 +31,20 @@ test "a wall on a slope stops a walker, and so does a low ceiling" {
   (rows, end) =
     each((["...", ".a#"], Rect.at(16, 11, 4, 4)), (["###", ".U#"], Rect.at(12, 10, 4, 4)))
   terrain = drawn(rows)
-  expect walk(Scene { terrain, decks: [] }, Rect.at(0, 16, 4, 4), 1000, true).0 == end
+  expect walk(Scene { terrain, decks: [] }, Rect.at(0, 16, 4, 4), 1000, true).box == end
 }
 
 test "a walker isn't pulled down over a ledge" {
   terrain = drawn(["...", "#.."])
-  expect walk(Scene { terrain, decks: [] }, Rect.at(0, 6, 4, 4), 25, true).0 == Rect.at(25, 6, 4, 4)
+  expect walk(Scene { terrain, decks: [] }, Rect.at(0, 6, 4, 4), 25, true).box
+    == Rect.at(25, 6, 4, 4)
 }
 
 test "a fast diagonal fall hits the ledge that lies on its line" {
   terrain = drawn([".....", ".....", "..-..", ".....", "....."])
   leg = travel(Scene { terrain, decks: [] }, Rect.at(5, 0, 4, 4), 40, 40)
   box = Rect.at(45, 16, 4, 4)
-  expect leg
-    == OwnLeg { box, hit_floor: true, slid_on_floor: true, fall: 16, fall_before_slide: 16 }
+  expect leg == OwnLeg { box, hit_floor: true, fall: 16, fall_to_floor: 16 }
 }
 
 test "a box slides into the corner that it's thrown at" {
@@ -72,7 +72,7 @@ test "strides end just where steps of one subpixel do" (seed: u32) {
 
     dx = rng.below(6 * size + 1) - 3 * size
     for hugs_ground in [false, true] {
-      expect walk(scene, box, dx, hugs_ground).0 == model.walk(box, dx, hugs_ground)
+      expect walk(scene, box, dx, hugs_ground).box == model.walk(box, dx, hugs_ground)
     }
   }
 }
@@ -80,7 +80,7 @@ test "strides end just where steps of one subpixel do" (seed: u32) {
 test "a walker with its head in a platform isn't stopped by it after dipping into a valley" {
   decks = [Deck { box: Rect.at(0, 0, 20, 13), kind: :solid }]
   scene = Scene { terrain: drawn(["..", "DU"]), decks }
-  expect walk(scene, Rect.at(5, 11, 4, 4), 6, true).0 == Rect.at(11, 11, 4, 4)
+  expect walk(scene, Rect.at(5, 11, 4, 4), 6, true).box == Rect.at(11, 11, 4, 4)
 }
 
 // Each stride looks at every deck, so if every deck could cost a stride, time would be quadratic.

@@ -24,7 +24,7 @@ pub spec fn PlannedTick.is_kept_by(self, played: PlayedTick) -> Bool {
     and walls_hold(@scene, midway, own_leg.box, @dx.abs() + @dy.abs())
     and own_leg.fell_from(midway, @dx.abs(), @dy)
     and if @dy < 0 {
-      not (own_leg.hit_floor or own_leg.slid_on_floor)
+      not own_leg.hit_floor and own_leg.fall_to_floor is none
     } else {
       not own_leg.hit_ceiling
     }
