@@ -1,8 +1,9 @@
 // What the platforms' moves do to a character. All of them move across, and then all of them move
 // up or down, so platforms that travel together never squeeze what's between them.
 
+import ./pieces { is_bridged, is_same_ground }
 import ./platform { Move }
-import ./rect { Area, Rect, is_bridged }
+import ./rect { Area, Rect }
 import ./scene { Deck, Scene }
 import ./slipping { deck_holds, level_holds, tiles_hold }
 import ./terrain { Terrain }
@@ -91,9 +92,7 @@ fn ride_at(moves: [Move], ride: Move?, start: Rect, box: Rect) -> Move? {
   own = try ride
   if own.corner().box.shares_columns(box) { return own }
 
-  // Steps of one subpixel may have taken it up or down.
-  (highest, lowest) = (min(start.bottom, box.bottom), max(start.bottom, box.bottom))
-  pieces = moves.filter(move => move.dy == own.dy and highest <= move.deck.box.top <= lowest)
+  pieces = moves.filter(move => is_same_ground(move, own, start, box))
   if not is_bridged(pieces.map(move => move.corner().box), start.shifted(own.dx, 0), box) {
     return none
   }

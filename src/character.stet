@@ -5,6 +5,7 @@ part proofs/character
 
 import ./jump { JumpTimer, JumpWindows }
 import ./pace { PlayedTick, PlannedTick }
+import ./pieces { is_same_face }
 import ./platform { Move }
 import ./problem { Problem }
 import ./rect { Area, Coordinate, Length, Rect, max_number }
@@ -185,17 +186,14 @@ fn has_landed(scene: Scene, played: PlayedTick, was_airborne: Bool, is_standing:
   fall == 1 and scene.room_to_fall(played.carried_leg.box, 2) != 1
 }
 
-// Pieces that are level and move together are one platform. So if the box has left the one that it
-// was on, this returns the oldest such piece under its feet, and otherwise `footing` as it is.
+// If the box has left the piece of a platform that it was on, this returns the oldest other piece
+// under its feet, and otherwise `footing` as it is.
 fn across_seam(scene: Scene, moves: [Move], box: Rect, footing: Support) -> Support {
   :platform(own) = footing else return footing
   if scene.decks[own].supports(box) { return footing }
 
-  ride = moves[own]
-  next = moves.find_where(move => {
-    move.travels_with(ride) and move.deck.box.top == ride.deck.box.top and move.end().supports(box)
-  })
-
+  next =
+    moves.find_where(move => is_same_face(move, moves[own], :down) and move.end().supports(box))
   if next is some(at) { :platform(at) } else { footing }
 }
 

@@ -6,8 +6,9 @@
 part proofs/pace
 
 import ./carry { CarriedLeg, all_avoid, carry, fastest, is_unobstructed, platforms_hold }
+import ./pieces { is_bridged, is_same_face }
 import ./platform { Move, ends_of }
-import ./rect { Coordinate, Direction, Rect, is_bridged }
+import ./rect { Coordinate, Direction, Rect }
 import ./scene { Deck, Scene }
 import ./slipping { deck_holds, scene_holds, tiles_hold }
 import ./travel { OwnLeg, travel }
@@ -160,12 +161,6 @@ fn PlannedTick.keeps_pace(self, crossing: Crossing, end: Rect) -> Bool {
     return false
   }
 
-  // Pieces that are flush with it and move with it are the same platform.
-  pieces = @moves.filter(piece => {
-    piece.travels_with(move)
-      and (piece.deck.kind is :solid or toward is :down)
-      and @start.gap_to(piece.deck.box, toward) == @start.gap_to(move.deck.box, toward)
-  })
-
+  pieces = @moves.filter(piece => is_same_face(piece, move, toward))
   is_bridged(pieces.map(piece => crossing.along(piece.end().box)), from, to)
 }

@@ -38,8 +38,6 @@ pub fn ends_of(moves: [Move]) -> List<Deck> {
   moves.map(move => move.end())
 }
 
-pub fn Move.travels_with(self, other: Move) -> Bool { @dx == other.dx and @dy == other.dy }
-
 // Claims compare a rider's shift with `dx` and `dy`, so those have to be how far the platform goes.
 pub proof fn move_ends_shifted(move: Move) {
   claim move.end().kind == move.deck.kind

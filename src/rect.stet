@@ -92,24 +92,6 @@ pub fn Rect.room_before(self, obstacle: Rect, direction: Direction, distance: Si
   if is_in_line and 0 <= gap < distance { gap } else { distance }
 }
 
-// Whether a box that slides across from `from` to `to` shares columns with a piece all the way.
-pub fn is_bridged(pieces: [Rect], from: Rect, to: Rect) -> Bool {
-  claim if from.has_size_of(to)
-      and any piece in pieces { piece.shares_columns(from) and piece.shares_columns(to) } {
-    result
-  }
-
-  var box = if from.left < to.left { from } else { to }
-  loop {
-    invariant min(from.left, to.left) <= box.left <= max(from.left, to.left)
-    invariant box.has_size_of(from) or box.has_size_of(to)
-
-    piece = pieces.first_where(each => each.shares_columns(box)) else return false
-    if max(from.left, to.left) < piece.right { return true }
-    box = box.shifted(piece.right - box.left, 0)
-  }
-}
-
 // A rectangle for claims, whose numbers can't overflow.
 pub spec data Area { left: Int, top: Int, right: Int, bottom: Int }
 

@@ -114,6 +114,22 @@ test "a hero that's thrown through a stack of ferries lands on the first" {
   expect (report.x, report.y) == (161, 76) and report.footing == :platform(1)
 }
 
+test "a dive that outruns a ferry lands on the next piece, if that moves just as the ferry does" {
+  (dx, y) = each((100, 76), (99, 175))
+  var level = with_ferry(:solid, 350, 3)
+  level.add_shuttle(:solid, Rect.at(82, 100, 32, 8), dx, 0)
+  report = throw(level, 61, 75, 132, 100)
+  expect (report.x, report.y) == (191, y)
+}
+
+test "a one-way piece is no part of a ferry's underside" {
+  (kind, y) = each((PlatformKind.solid, 108), (PlatformKind.one_way, 10))
+  var level = with_ferry(:solid, 350, 3)
+  level.add_shuttle(kind, Rect.at(82, 100, 32, 8), 100, 0)
+  report = throw(level, 61, 109, 132, -100)
+  expect (report.x, report.y) == (191, y)
+}
+
 test "a press crushes a hero that keeps pace under it" {
   var level = Level(30, 10)
   level.add_slab([(50, 120, 1), (150, 200, 1)])

@@ -134,3 +134,14 @@ test "a rider that's pushed up or down a step of one subpixel sinks with the nex
   expect (report.x, report.y) == (104, 79 + step) and report.events == Events {}
   expect report.footing == Footing.platform(1)
 }
+
+test "a rider that's pushed onto a belt sinks with it, whatever the belt's speed across" {
+  var level = Level(20, 20)
+  level.add_shuttle(:solid, Rect.at(68, 100, 32, 8), 0, 3)
+  level.add_shuttle(:solid, Rect.at(100, 100, 32, 8), each(-5, 0, 5), 3)
+  level.add_shuttle(:solid, Rect.at(80, 0, 8, 320), 16, 0)
+  level.add_hero(88, 76)
+  report = level.tick()
+  expect (report.x, report.y) == (104, 79) and report.events == Events {}
+  expect report.footing == Footing.platform(1)
+}
