@@ -244,8 +244,9 @@ fn as_met(move: Move, box: Rect, dx: Int) -> Deck {
   (start, end) = (move.deck.box, move.corner().box)
   is_caught_up = box.right <= end.left < box.right + dx or box.left + dx < end.right <= box.left
   if not (is_caught_up and start.shares_columns(box)) { return move.corner() }
-  stretched = Rect { ..end, left: min(start.left, end.left), right: max(start.right, end.right) }
-  Deck { ..move.deck, box: stretched }
+
+  // Unlike a replay's stand-in, it isn't stretched over the box's shift, which may outrun it.
+  move.stretched_across(carried_by: 0).deck
 }
 
 // Whether the shifts up or down that it allows keep the box clear of this platform.

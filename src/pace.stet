@@ -129,18 +129,12 @@ fn Crossing.along(self, box: Rect) -> Rect {
   Rect { left: box.top, top: box.left, right: box.bottom, bottom: box.right }
 }
 
-// The platform, stretched over all that it and the carried box go along the line, and moving only
-// toward the box or away from it.
+// The stand-in covers the carried leg too, which may take the box out of line with the platform.
 fn Crossing.stand_in(self) -> Move {
-  Move { deck, dx, dy } = @move
-  box = deck.box
-  if @toward is :up | :down {
-    stretched = box.joined(box.shifted(dx, 0)).joined(box.shifted(@carried_by, 0))
-    return Move { deck: Deck { ..deck, box: stretched }, dx: 0, dy }
+  match @toward {
+    :up | :down => @move.stretched_across(@carried_by)
+    :left | :right => @move.stretched_up_and_down(@carried_by)
   }
-
-  stretched = box.joined(box.shifted(0, dy)).joined(box.shifted(0, @carried_by))
-  Move { deck: Deck { ..deck, box: stretched }, dx, dy: 0 }
 }
 
 // Returns the place from `first` to `last` that's closest to going just as far as the platform.

@@ -32,6 +32,20 @@ pub fn Move.corner(self) -> Deck { Deck { ..@deck, box: @deck.box.shifted(@dx, 0
 
 pub fn Move.end(self) -> Deck { Deck { ..@deck, box: @deck.box.shifted(@dx, @dy) } }
 
+// Returns a stand-in for the platform, as it's met by a box that stays over or under it. That's
+// stretched over all that the platform goes across, and over a shift by `carried_by`, so it's in
+// line with the box all the way and only has to move up or down.
+pub fn Move.stretched_across(self, carried_by: Int) -> Move {
+  box = @deck.box.joined(@corner().box).joined(@deck.box.shifted(carried_by, 0))
+  Move { deck: Deck { ..@deck, box }, dx: 0, dy: @dy }
+}
+
+// The same for a box that stays beside the platform.
+pub fn Move.stretched_up_and_down(self, carried_by: Int) -> Move {
+  box = @deck.box.joined(@deck.box.shifted(0, @dy)).joined(@deck.box.shifted(0, carried_by))
+  Move { deck: Deck { ..@deck, box }, dx: @dx, dy: 0 }
+}
+
 pub fn ends_of(moves: [Move]) -> List<Deck> {
   claim result.size == moves.size and every at, move in moves { result[at] == move.end() }
 

@@ -206,6 +206,15 @@ test "a roof that outruns a hero doesn't keep it from being pushed uphill" {
   expect (report.x, report.y) == (14, 18) and report.events == Events {}
 }
 
+test "a roof that a hero outruns doesn't keep it from being pushed uphill" {
+  var level = Level.drawn(["....", "....", "..U#"])
+  level.add_small_hero(4, 26)
+  level.add_shuttle(:solid, Rect.at(0, 10, 4, 20), 20, 0)
+  level.add_shuttle(:solid, Rect.at(4, 24, 4, 1), 5, 0)
+  report = level.tick()
+  expect (report.x, report.y) == (24, 18) and report.events == Events {}
+}
+
 // A box, and how far it's to move in a tick.
 data Mover { box: Rect, dx: Int, dy: Int }
 
