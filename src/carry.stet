@@ -1,14 +1,16 @@
 // What the platforms' moves do to a character. All of them move across, and then all of them move
 // up or down, so platforms that travel together never squeeze what's between them.
 
+part proofs/carry
+
 import ./pieces { is_bridged, is_same_ground }
 import ./platform { Move }
-import ./rect { Area, Rect }
+import ./rect { Rect }
 import ./scene { Deck, Scene }
-import ./slipping { deck_holds, level_holds, tiles_hold }
+import ./slipping { deck_holds, level_holds, scene_holds, tiles_hold }
 import ./terrain { Terrain }
 import ./travel { rise_or_fall, walk }
-import ./walls { side_holds, sweep_meets_walls, tile_walls_hold }
+import ./walls { side_holds, sweep_meets_walls, tile_walls_hold, walls_hold }
 
 // The first leg of a tick, in which the platforms carry and push a box: where they left it.
 pub data CarriedLeg {
@@ -16,41 +18,6 @@ pub data CarriedLeg {
   is_crushed: Bool,
   // What the platforms' moves up or down added to its y, which leaves out slopes.
   lift: Int = 0,
-}
-
-// Whether no tile and no other platform comes into the area that the rider's move spans.
-pub spec fn is_unobstructed(terrain: Terrain, moves: [Move], rider: Rect, ride: Move) -> Bool {
-  terrain.lets_through(rider, ride.dx, ride.dy)
-    and others_avoid(moves, ride, rider.span(ride.dx, ride.dy))
-}
-
-spec fn others_avoid(moves: [Move], ride: Move, area: Area) -> Bool {
-  every move in moves {
-    move == ride or not move.deck.box.span(move.dx, move.dy).overlaps(area)
-  }
-}
-
-pub spec fn all_avoid(moves: [Move], box: Rect) -> Bool {
-  every move in moves {
-    not move.deck.box.span(move.dx, move.dy).overlaps(box.area())
-  }
-}
-
-// Whether no platform has got into a box that it should have stopped or pushed, or past it.
-pub spec fn platforms_hold(moves: [Move], from: Rect, to: Rect) -> Bool {
-  every move in moves {
-    deck_holds(move.deck, move.end().box, from, to)
-      and side_holds(move.deck, move.end().box, from, to, fastest(moves))
-  }
-}
-
-// The most that any platform moves across, and so the most that slopes can lift a carried box.
-pub spec fn fastest(moves: [Move]) -> Int {
-  claim result >= 0 and every move in moves { move.dx.abs() <= result }
-  claim result == 0 or any move in moves { move.dx.abs() == result }
-
-  last = moves.last() else return 0
-  max(fastest(moves[..moves.size - 1]), last.dx.abs())
 }
 
 // Carries the box on `ride`, which is the move of the platform that it's standing on, and pushes it
@@ -120,6 +87,7 @@ fn Leeway.to_walk(self, wanted: Int) -> Int {
   @nearest(wanted)
 }
 
+// The first half of the leg, in which the platforms move across.
 fn carry_across(terrain: Terrain, moves: [Move], start: Rect, ride: Move?) -> CarriedLeg {
   proved require terrain.is_clear(start.area())
   proved require if ride is some(own) { moves.has(own) }
@@ -141,81 +109,105 @@ fn carry_across(terrain: Terrain, moves: [Move], start: Rect, ride: Move?) -> Ca
     side_holds(move.deck, move.corner().box, start, result.box, fastest(moves))
   }
 
-  var leeway = Leeway {}
-  for at, move in moves {
-    invariant if all_avoid(moves, start) { leeway.allows(0) }
-    invariant leeway.least <= fastest(moves) and leeway.most >= -fastest(moves)
-    invariant if leeway.allows(0) {
-      every earlier in moves[..at] {
-        side_holds(earlier.deck, earlier.corner().box, start, start, 0)
-      }
-    }
-
-    invariant if ride is some(own)
-        and own.deck.supports(start)
-        and is_unobstructed(terrain, moves, start, own) {
-      leeway.allows(own.dx)
-    }
-
-    deck = move.deck.box
-    if move.deck.kind is :one_way or not deck.shares_rows(start) { continue }
-    if deck.right <= start.left {
-      leeway.least = max(leeway.least, deck.right + move.dx - start.left)
-    }
-
-    if deck.left >= start.right {
-      leeway.most = min(leeway.most, deck.left + move.dx - start.right)
-    }
-  }
-
+  leeway = leeway_across(moves, start)
   dx = leeway.to_walk(ride?.dx else 0)
   if dx == 0 {
     return CarriedLeg { box: start, is_crushed: not leeway.allows(0) }
   }
 
-  var decks =
-    moves.filter(move => not stays_behind(move, start, dx)).map(move => as_met(move, start, dx))
-
-  // A rider that's to end on its platform has it underfoot all the way, even out over a slope.
-  goal = start.shifted(dx, 0)
-  way = start.joined(goal)
-  is_aboard = ride_at(moves, ride, start, goal) is not none
-  is_level = is_aboard and Scene { terrain, decks }.fits(way)
-  if is_aboard and not is_level {
-    decks.push(Deck { box: way.shifted(0, way.height()), kind: :one_way })
-  }
-
-  // Unless it rides a clear way, the box walks. So it's pushed up a slope and not crushed against
-  // it, and follows one down.
-  scene = Scene { terrain, decks }
-  box = if is_level { goal } else { walk(scene, start, dx, hugs_ground: true).box }
-  proof if is_level {
-    level_holds(terrain, start, goal)
-    sweep_meets_walls(scene, start, goal)
-  }
-
-  prove every move in moves { deck_holds(move.deck, move.corner().box, start, box) } by {
-    if not stays_behind(move, start, dx) {
-      spec met = as_met(move, start, dx)
-      prove decks.has(met)
-      prove deck_holds(met, met.box, start, box)
-    }
-  }
-
-  prove dx.abs() <= fastest(moves)
-  prove every move in moves {
-    runs_into(move, start, dx, box)
-      or side_holds(move.deck, move.corner().box, start, box, fastest(moves))
-  } by {
-    if not stays_behind(move, start, dx) {
-      spec met = as_met(move, start, dx)
-      prove decks.has(met)
-      prove side_holds(met, met.box, start, box, dx.abs())
-    }
-  }
-
+  decks = decks_met(moves, start, dx)
+  spec scene = Scene { terrain, decks }
+  is_aboard = ride_at(moves, ride, start, start.shifted(dx, 0)) is not none
+  box = shift_across(terrain, decks, start, dx, is_aboard)
+  proof met_platforms_hold(moves, scene, start, dx, box)
   CarriedLeg { box, is_crushed: moves.any(move => runs_into(move, start, dx, box)) }
 }
+
+// Returns the shifts across that keep a box clear of the solid platforms beside it.
+fn leeway_across(moves: [Move], box: Rect) -> Leeway {
+  claim result.least <= fastest(moves) and result.most >= -fastest(moves)
+  claim if all_avoid(moves, box) { result.allows(0) }
+  claim every own in moves {
+    if own.deck.supports(box) and others_avoid(moves, own, box.span(own.dx, own.dy)) {
+      result.allows(own.dx)
+    }
+  }
+
+  claim if result.allows(0) {
+    every move in moves { side_holds(move.deck, move.corner().box, box, box, 0) }
+  }
+
+  var leeway = Leeway {}
+  for at, move in moves {
+    invariant leeway.least <= fastest(moves) and leeway.most >= -fastest(moves)
+    invariant if all_avoid(moves, box) { leeway.allows(0) }
+    invariant every own in moves {
+      if own.deck.supports(box) and others_avoid(moves, own, box.span(own.dx, own.dy)) {
+        leeway.allows(own.dx)
+      }
+    }
+
+    invariant if leeway.allows(0) {
+      every earlier in moves[..at] { side_holds(earlier.deck, earlier.corner().box, box, box, 0) }
+    }
+
+    deck = move.deck.box
+    if move.deck.kind is :one_way or not deck.shares_rows(box) { continue }
+    if deck.right <= box.left {
+      leeway.least = max(leeway.least, deck.right + move.dx - box.left)
+    }
+
+    if deck.left >= box.right {
+      leeway.most = min(leeway.most, deck.left + move.dx - box.right)
+    }
+  }
+
+  leeway
+}
+
+// Returns the platforms that could be in the way of a box that shifts by `dx`, as it meets them.
+fn decks_met(moves: [Move], box: Rect, dx: Int) -> List<Deck> {
+  moves.filter(move => not stays_behind(move, box, dx)).map(move => as_met(move, box, dx))
+}
+
+// Returns where a shift by up to `dx` takes a box. It walks, so it's pushed up a slope and not
+// crushed against it, and follows one down. But a rider that's to end aboard its platform has that
+// underfoot all the way, even out over a slope.
+fn shift_across(
+  terrain: Terrain,
+  take decks: List<Deck>,
+  start: Rect,
+  dx: Int,
+  is_aboard: Bool,
+) -> Rect {
+  spec met = Scene { terrain, decks: old decks }
+
+  proved require terrain.is_clear(start.area())
+  claim terrain.is_clear(result.area()) and min(dx, 0) <= result.left - start.left <= max(dx, 0)
+  claim scene_holds(met, start, result) and walls_hold(met, start, result, dx.abs())
+  claim if is_aboard and met.is_open(start.span(dx, 0)) { result.is_shift_of(start, dx, 0) }
+
+  if is_aboard {
+    goal = start.shifted(dx, 0)
+    way = start.joined(goal)
+    if Scene { terrain, decks }.fits(way) {
+      proof {
+        level_holds(terrain, start, goal)
+        sweep_meets_walls(met, start, goal)
+      }
+
+      return goal
+    }
+
+    decks.push(floor_under(way))
+  }
+
+  walk(Scene { terrain, decks }, start, dx, hugs_ground: true).box
+}
+
+// Stands in for a rider's platform along its way, so that a walk doesn't take it down a slope. It's
+// one-way, so that it holds up the feet and blocks nothing.
+fn floor_under(way: Rect) -> Deck { Deck { box: way.shifted(0, way.height()), kind: :one_way } }
 
 // Whether a platform runs into a box that had to shift by `dx`, and got as far as `end`. A slope
 // may have taken the box out of the way of its pusher, or into the way of one that was following.
@@ -247,16 +239,6 @@ fn as_met(move: Move, box: Rect, dx: Int) -> Deck {
 
   // Unlike a replay's stand-in, it isn't stretched over the box's shift, which may outrun it.
   move.stretched_across(carried_by: 0).deck
-}
-
-// Whether the shifts up or down that it allows keep the box clear of this platform.
-spec fn Leeway.heeds(self, move: Move, box: Rect) -> Bool {
-  deck = move.deck.box
-  is_in_line = deck.left + move.dx < box.right and box.left < deck.right + move.dx
-  is_floor = is_in_line and deck.top >= box.bottom
-  is_ceiling = is_in_line and move.deck.kind is :solid and deck.bottom <= box.top
-  (not is_floor or box.bottom + @most <= deck.top + move.dy)
-    and (not is_ceiling or box.top + @least >= deck.bottom + move.dy)
 }
 
 fn carry_up_or_down(terrain: Terrain, moves: [Move], start: Rect, ride: Move?) -> CarriedLeg {
