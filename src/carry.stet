@@ -56,6 +56,8 @@ pub fn carry(terrain: Terrain, moves: [Move], start: Rect, ride: Move?) -> Carri
 // Returns the platform that a rider is on once all have moved across, and it has gone from `start`
 // to `box`. That may be another piece of the same floor, or none if it was scraped or pushed off.
 fn ride_at(moves: [Move], ride: Move?, start: Rect, box: Rect) -> Move? {
+  claim if result is some(move) { move.corner().box.shares_columns(box) }
+
   own = try ride
   if own.corner().box.shares_columns(box) { return own }
 
@@ -241,8 +243,11 @@ fn as_met(move: Move, box: Rect, dx: Int) -> Deck {
   move.stretched_across(carried_by: 0).deck
 }
 
+// The second half of the leg, in which the platforms move up or down. `ride` is the one that the
+// box is on by now, as `ride_at` found it.
 fn carry_up_or_down(terrain: Terrain, moves: [Move], start: Rect, ride: Move?) -> CarriedLeg {
   proved require terrain.is_clear(start.area())
+  proved require if ride is some(own) { own.corner().box.shares_columns(start) }
   claim terrain.is_clear(result.box.area()) and result.box.has_size_of(start)
   spec is_free = ride is some(own)
     and own.corner().supports(start)
@@ -278,12 +283,7 @@ fn carry_up_or_down(terrain: Terrain, moves: [Move], start: Rect, ride: Move?) -
     }
   }
 
-  // A rider that was scraped off on the way across is left behind.
-  wanted = match ride {
-    some(move) if move.end().box.shares_columns(start) => move.end().box.top - start.bottom
-    else => 0
-  }
-
+  wanted = if ride is some(move) { move.end().box.top - start.bottom } else { 0 }
   box = rise_or_fall(Scene { terrain, decks: [] }, start, leeway.nearest(wanted))
   lift = box.top - start.top
   CarriedLeg { box, is_crushed: not leeway.allows(lift), lift }

@@ -124,8 +124,9 @@ test "a box is crushed from above or below just when no shift would save it" (se
     })
 
     // The box hasn't been carried across here, so it may have been scraped off.
-    wanted = if jam.ride is some(ride) and ride.corner().supports(jam.box) { ride.dy } else { 0 }
-    carried = carry_up_or_down(jam.level.terrain(), jam.moves, jam.box, jam.ride)
+    ride: Move? = if jam.ride is some(own) and own.corner().supports(jam.box) { own } else { none }
+    wanted = ride?.dy else 0
+    carried = carry_up_or_down(jam.level.terrain(), jam.moves, jam.box, ride)
     expect carried.is_crushed == escapes.is_empty()
     if escapes.min_by(box => (box.top - jam.box.top - wanted).abs()) is some(best) {
       expect carried.box == best
