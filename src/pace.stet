@@ -1,7 +1,9 @@
-// Joins a tick's two legs, in which the platforms move and then a box makes its own move. Between
-// the legs, a box that's really keeping pace with a platform is out of line with it, and could come
-// back on its far side. Such a tick is played again with a stand-in for that platform, which covers
-// the line all the way.
+// Joins a tick's two legs, in which the platforms carry a box and then it makes its own move.
+//
+// Playing them one after the other goes wrong for a box that keeps pace with a platform. Take a
+// hero that falls onto a fast ferry, at the ferry's speed across. The ferry leaves in the first
+// leg, and the hero catches up in the second, by when it's underneath. So such a tick is played
+// again with a stand-in: the ferry, stretched over its whole way, for the hero to land on.
 
 part proofs/pace
 
@@ -34,12 +36,13 @@ pub fn PlannedTick.play(self) -> PlayedTick {
   claim @is_kept_by(result) and @keeps_sides(result) and @leaves_alone(result)
   claim if @is_idle_ride() { @rides_along(result) }
 
+  // The loop ends because each replay keeps the stand-ins that it had and adds a new one, and there
+  // are only so many. Each is one platform, stretched by a carry that's no longer than the map.
   var played = @play_legs()
   loop {
-    // Every replay keeps the rules for the two legs, so only the whole tick is left to get right.
     invariant @has_sound_legs(played)
 
-    played = @mend(played) else return played
+    played = @replay(played) else return played
   }
 }
 
@@ -63,28 +66,29 @@ fn PlannedTick.play_with(self, stand_ins: [Move]) -> PlayedTick {
 }
 
 // Plays the tick again with one more stand-in, or returns none if the box got past no platform that
-// it keeps pace with. The nearest comes first, since it keeps the box from those beyond.
-fn PlannedTick.mend(self, played: PlayedTick) -> PlayedTick? {
+// it keeps pace with.
+fn PlannedTick.replay(self, played: PlayedTick) -> PlayedTick? {
   proved require @is_sound() and @has_sound_legs(played)
-  claim if result is some(replay) { @has_sound_legs(replay) } else { @keeps_sides(played) }
+  claim if result is some(again) { @has_sound_legs(again) } else { @keeps_sides(played) }
 
+  // The nearest comes first, since it may keep the box from those beyond.
   var crossings = @moves.filter_map(move => @crossing(move, played))
+  if crossings.is_empty() { return none }
   crossings.sort_by(crossing => @start.gap_to(crossing.move.deck.box, crossing.toward))
 
   for at, crossing in crossings {
     invariant every earlier in crossings[..at] { @keeps_side(earlier.move, played) }
 
+    // A box can get past a stand-in too, by a crush or a slope, and a second one wouldn't help.
     stand_in = crossing.stand_in()
     if played.stand_ins.has(stand_in) { continue }
 
-    // The box may have been stopped short only because it was on the wrong side.
-    unstopped = played.carried_leg.box.shifted(@dx, @dy)
-    if not @keeps_pace(crossing, @closest(crossing, played.own_leg.box, unstopped)) { continue }
+    pace = @pace(crossing, played)
+    if pace is :lost { continue }
 
-    replay = @play_with(copy played.stand_ins + [stand_in])
-    if @keeps_pace(crossing, played.own_leg.box) or @keeps_pace(crossing, replay.own_leg.box) {
-      return replay
-    }
+    // A doubt is settled by where the box ends once the stand-in has kept it on the right side.
+    again = @play_with(copy played.stand_ins + [stand_in])
+    if pace is :kept or @keeps_pace(crossing, again.own_leg.box) { return again }
   }
 
   none
@@ -100,27 +104,35 @@ data Crossing {
 }
 
 fn PlannedTick.crossing(self, move: Move, played: PlayedTick) -> Crossing? {
-  toward = try way_to(move.deck, @start)
-  end = move.end().box
-  midway = played.carried_leg.box
-  if midway.gap_to(end, toward) >= 0 and played.own_leg.box.gap_to(end, toward) >= 0 { return none }
-  if toward is :up | :down {
-    return Crossing { move, toward, carried_by: midway.left - @start.left }
-  }
-
-  // A step of one subpixel is no wall, so the box may go over one that sinks.
   lift = played.carried_leg.lift
-  if move.deck.box.top + 1 == @start.bottom and move.dy > lift { return none }
-  Crossing { move, toward, carried_by: lift }
+  toward = try way_to(move, @start, lift)
+  (midway, end) = (played.carried_leg.box, move.end().box)
+  if midway.gap_to(end, toward) >= 0 and played.own_leg.box.gap_to(end, toward) >= 0 { return none }
+
+  carried_by = if toward is :up | :down { midway.left - @start.left } else { lift }
+  Crossing { move, toward, carried_by }
 }
 
-// Returns the way that the box would go to be stopped by the deck, or none if it isn't in line.
-fn way_to(deck: Deck, box: Rect) -> Direction? {
-  if box.shares_columns(deck.box) and box.bottom <= deck.box.top { return :down }
-  if deck.kind is :one_way or box.overlaps(deck.box) { return none }
-  if box.shares_columns(deck.box) { return :up }
-  if not box.shares_rows(deck.box) { return none }
+// Returns the way that the box would go to be stopped by the platform, or none if that has no top,
+// underside or wall in line with it. `lift` is how far down the carried leg takes the box.
+fn way_to(move: Move, box: Rect, lift: Int) -> Direction? {
+  deck = move.deck
+  if box.shares_columns(deck.box) {
+    if box.bottom <= deck.box.top { return :down }
+    return if deck.kind is :solid and deck.box.bottom <= box.top { :up } else { none }
+  }
+
+  is_wall =
+    deck.kind is :solid and box.shares_rows(deck.box) and not is_sinking_step(move, box, lift)
+  if not is_wall { return none }
   if box.right <= deck.box.left { :right } else { :left }
+}
+
+// Whether a platform beside the box is only a step of one subpixel, and sinks away from its feet.
+// That's no wall, so the box may go right over it. A stand-in wouldn't sink, and would hold the box
+// up where the step no longer is.
+fn is_sinking_step(move: Move, box: Rect, lift: Int) -> Bool {
+  move.deck.box.top + 1 == box.bottom and move.dy > lift
 }
 
 // Returns a box with x measured along the line.
@@ -137,23 +149,41 @@ fn Crossing.stand_in(self) -> Move {
   }
 }
 
-// Returns the place from `first` to `last` that's closest to going just as far as the platform.
-fn PlannedTick.closest(self, crossing: Crossing, first: Rect, last: Rect) -> Rect {
-  (wanted, way) = (@start.shifted(crossing.move.dx, crossing.move.dy), first.joined(last))
-  wanted.shifted(
-    0.clamp(way.left - wanted.left, way.right - wanted.right),
-    0.clamp(way.top - wanted.top, way.bottom - wanted.bottom),
+// Whether a box that got past a platform was keeping pace with it, and so should have been stopped.
+type Pace =
+  // It was, going by where it ended.
+  | kept
+  // It wasn't, and wouldn't have been if it had gone any more of its way. It fairly went round.
+  | lost
+  // It would have been, but something turned it aside or stopped it short. That may be a thing that
+  // it only met by being on the wrong side, and it takes a replay to tell.
+  | in_doubt
+
+fn PlannedTick.pace(self, crossing: Crossing, played: PlayedTick) -> Pace {
+  // Most crossings end at this first question, which spares each of them a replay.
+  if not @keeps_pace(crossing, @best_end(crossing, played)) { return :lost }
+  if @keeps_pace(crossing, played.own_leg.box) { :kept } else { :in_doubt }
+}
+
+// Of the places from where the box ended to where it would have with nothing in its way, returns
+// the one that's nearest to keeping its place by the platform. If any keeps pace, that one does.
+fn PlannedTick.best_end(self, crossing: Crossing, played: PlayedTick) -> Rect {
+  ends = played.own_leg.box.joined(played.carried_leg.box.shifted(@dx, @dy))
+  in_step = @start.shifted(crossing.move.dx, crossing.move.dy)
+  in_step.shifted(
+    0.clamp(ends.left - in_step.left, ends.right - in_step.right),
+    0.clamp(ends.top - in_step.top, ends.bottom - in_step.bottom),
   )
 }
 
-// Whether a box that ends at `end` has gone after the platform, and is in line with it again.
+// Whether a box that ends at `end` has gone after the platform, and is in line with it all the way.
 fn PlannedTick.keeps_pace(self, crossing: Crossing, end: Rect) -> Bool {
+  // As seen from the platform, the box slides along the line from `from` to `to`, and the two legs
+  // take it there by way of `carried_to`. If that's no detour, they've met the platform rightly.
   Crossing { move, toward, carried_by } = crossing
   (from, to) = (crossing.along(@start.shifted(move.dx, move.dy)), crossing.along(end))
   carried_to = crossing.along(@start).left + carried_by
-  if not (carried_to < min(from.left, to.left) or carried_to > max(from.left, to.left)) {
-    return false
-  }
+  if min(from.left, to.left) <= carried_to <= max(from.left, to.left) { return false }
 
   pieces = @moves.filter(piece => is_same_face(piece, move, toward))
   is_bridged(pieces.map(piece => crossing.along(piece.end().box)), from, to)

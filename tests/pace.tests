@@ -170,6 +170,13 @@ test "a hero gets right over a sinking lift from one subpixel down, and meets it
   expect report.footing is :air and report.events == Events {}
 }
 
+test "a lift that rises with a hero is a wall, even one subpixel below its top" {
+  var level = Level(30, 60)
+  level.add_slab([(100, 700, 10), (100, 60, 10)], width: 8, height: 32)
+  report = throw(level, 89, 677, 42, -65)
+  expect (report.x, report.y) == (90, 613) and report.velocity_x == 0
+}
+
 test "a hero on a ledge walks onto a lift that has sunk to a step of one subpixel" {
   var level = Level(30, 30, [(5, 7, Tile.solid)])
   level.add_slab([(96, 110, 10), (96, 120, 10)])
