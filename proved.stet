@@ -1,5 +1,7 @@
 // Laws that span several ticks. Each function plays out a story with the real code, and its claim
 // is proved for all of its arguments. None of this is built into the library.
+//
+// All but the last make the calls that C makes, in any level, and go by the reports that C gets.
 
 import ./platformer { Report, World }
 import ./src/character { Buttons, Character, Tuning }
@@ -8,84 +10,6 @@ import ./src/platform { Waypoint }
 import ./src/rect { Coordinate, Length }
 import ./src/scene { PlatformKind }
 import ./src/tile { Tile }
-
-// A character with any past leaves a ledge without jumping, falls for `delay` ticks, and presses
-// jump. That fires just if it's within the grace period, and nothing that the player does with the
-// button for the rest of the fall fires another.
-pub fn late_press_fires_once(
-  start: JumpTimer,
-  windows: JumpWindows,
-  delay: Ticks,
-  later: [Bool],
-) -> Bool {
-  claim result
-
-  var timer = start
-  jumped_off = timer.tick(windows, is_grounded: true, is_held: false)
-  if jumped_off { return true }
-
-  for waited in 0..delay {
-    invariant timer == JumpTimer { grace_left: max(windows.grace_ticks - waited, 0) }
-
-    if timer.tick(windows, is_grounded: false, is_held: false) { return false }
-  }
-
-  fired = timer.tick(windows, is_grounded: false, is_held: true)
-  for is_held in later {
-    // The grace period has either run out, or been used up by the jump.
-    invariant timer.grace_left == 0
-
-    if timer.tick(windows, is_grounded: false, is_held: is_held) { return false }
-  }
-
-  fired == (delay < windows.grace_ticks)
-}
-
-// A character in midair presses jump, falls for `delay` more ticks, and is then on the ground. That
-// fires just if the press is still remembered, whether or not the button was kept down.
-pub fn early_press_fires_on_landing(
-  start: JumpTimer,
-  windows: JumpWindows,
-  delay: Ticks,
-  is_held: Bool,
-) -> Bool {
-  require start.grace_left == 0 and not start.was_held
-  claim result
-
-  var timer = start
-  if timer.tick(windows, is_grounded: false, is_held: true) { return false }
-  for waited in 0..delay {
-    invariant timer.grace_left == 0 and (timer.was_held or not is_held)
-    invariant timer.buffer_left == max(windows.buffer_ticks - waited, 0)
-
-    if timer.tick(windows, is_grounded: false, is_held: is_held) { return false }
-  }
-
-  timer.tick(windows, is_grounded: true, is_held: is_held) == (delay < windows.buffer_ticks)
-}
-
-pub data Frame { is_grounded: Bool, is_held: Bool }
-
-// In any game, every jump has a press of its own, made since the jump before it.
-pub fn no_press_fires_twice(windows: JumpWindows, frames: [Frame]) -> Bool {
-  claim result
-
-  var timer = JumpTimer {}, was_held = false, has_unused_press = false
-  for frame in frames {
-    invariant timer.was_held == was_held and (has_unused_press or timer.buffer_left == 0)
-
-    if frame.is_held and not was_held { has_unused_press = true }
-    was_held = frame.is_held
-    if timer.tick(windows, frame.is_grounded, frame.is_held) {
-      if not has_unused_press { return false }
-      has_unused_press = false
-    }
-  }
-
-  true
-}
-
-// The laws below make the calls that C makes, in any level, and go by the reports that C gets.
 
 pub type Change =
   | replace_tiles(Coordinate, Coordinate, Length, List<Tile>)
@@ -162,7 +86,8 @@ fn is_on_ground(report: Report) -> Bool { report.footing is not :air or report.e
 
 // A character steps off the ground or loses its floor, falls with the button up, and then presses
 // it. That fires just if it's within the grace period, and nothing that the player does fires
-// another before it's back on the ground. `grace_ticks` stands for the character's own.
+// another before it's back on the ground. `grace_ticks` stands for the character's own. This holds
+// whatever its past, while the next law only follows a character until it's placed.
 pub fn late_press_fires_once_in_play(
   start: World,
   id: Int,
@@ -173,7 +98,7 @@ pub fn late_press_fires_once_in_play(
   later: [Input],
 ) -> Bool {
   proved require start.state_of(id) is some(hero)
-    and hero.footing is not :air
+    and hero.is_grounded()
     and hero.tuning.windows.grace_ticks == grace_ticks
   require not step_off.buttons.jump and fall.all(input => not input.buttons.jump)
   require press.buttons.jump
@@ -220,7 +145,8 @@ spec fn has_grace(world: World, id: Int, report: Report, ticks: Int) -> Bool {
 
 // In a new character's whole life, a jump fires in just those ticks that are soon enough after both
 // a press and a tick on the ground, neither of which an earlier jump has used. The ground is what
-// the player last saw, before any changes, so losing a floor never costs a jump or gives two.
+// the player last saw, before any changes, so losing a floor never costs a jump or gives two. And
+// since a jump uses up its press, no press fires twice.
 pub fn jumps_fire_just_when_due(
   start: World,
   x: Coordinate,
@@ -298,4 +224,31 @@ pub fn no_button_spoils_a_launch(
   }
 
   true
+}
+
+// A character in midair presses jump, falls for `delay` more ticks, and is then on the ground. That
+// fires just if the press is still remembered, whether or not the button was kept down.
+//
+// This speaks of the bare timer, which `World.tick` claims to obey. What it adds to
+// `jumps_fire_just_when_due` is that the timer may have any past, so it also covers a character
+// that has been placed.
+pub fn early_press_fires_on_landing(
+  start: JumpTimer,
+  windows: JumpWindows,
+  delay: Ticks,
+  is_held: Bool,
+) -> Bool {
+  require start.grace_left == 0 and not start.was_held
+  claim result
+
+  var timer = start
+  if timer.tick(windows, is_grounded: false, is_held: true) { return false }
+  for waited in 0..delay {
+    invariant timer.grace_left == 0 and (timer.was_held or not is_held)
+    invariant timer.buffer_left == max(windows.buffer_ticks - waited, 0)
+
+    if timer.tick(windows, is_grounded: false, is_held: is_held) { return false }
+  }
+
+  timer.tick(windows, is_grounded: true, is_held: is_held) == (delay < windows.buffer_ticks)
 }
