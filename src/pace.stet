@@ -86,6 +86,10 @@ fn PlannedTick.replay(self, played: PlayedTick) -> PlayedTick? {
     pace = @pace(crossing, played)
     if pace is :lost { continue }
 
+    // No replay disturbs an idle rider, or a box that the platforms leave alone.
+    prove not @is_idle_ride()
+    prove @allows([stand_in])
+
     // A doubt is settled by where the box ends once the stand-in has kept it on the right side.
     again = @play_with(copy played.stand_ins + [stand_in])
     if pace is :kept or @keeps_pace(crossing, again.own_leg.box) { return again }
@@ -99,7 +103,7 @@ data Crossing {
   move: Move,
   // The way from the box to that face, when the tick began.
   toward: Direction,
-  // How far the first leg took the box along the line, apart from slopes.
+  // How far the carried leg took the box along the line, apart from slopes.
   carried_by: Int,
 }
 
