@@ -194,6 +194,7 @@ fn shift_across(
     way = start.joined(goal)
     if Scene { terrain, decks }.fits(way) {
       proof {
+        // A level way passes no floor or ceiling, and a clear one passes no wall.
         level_holds(terrain, start, goal)
         sweep_meets_walls(met, start, goal)
       }

@@ -40,6 +40,7 @@ pub fn PlannedTick.play(self) -> PlayedTick {
   // are only so many. Each is one platform, stretched by a carry that's no longer than the map.
   var played = @play_legs()
   loop {
+    // Every replay keeps the rules for the two legs, so only the whole tick is left to get right.
     invariant @has_sound_legs(played)
 
     played = @replay(played) else return played
